@@ -1,0 +1,148 @@
+// Points and outlines on the ground. Coordinates are whole numbers, so that which side of a border
+// a point is on never depends on rounding.
+
+// One unit is about a centimetre.
+pub type Degrees = Decimal(7)
+pub type Latitude = Int where -900_000_000 <= it <= 900_000_000
+pub type Longitude = Int where -1_800_000_000 <= it <= 1_800_000_000
+pub data Point { lat: Latitude, lon: Longitude }
+
+// Where something may be: anywhere less than `radius` millimetres from the centre, or at it.
+pub data Circle { centre: Point, radius: Int }
+
+// On a sphere of the Earth's mean radius.
+const millimetres_per_unit = 11.119508
+const units_per_degree = 10_000_000.0
+
+// Returns none for a point that isn't on the globe.
+pub fn Point.from_degrees(lat: F64, lon: F64) -> Point? {
+  north = try Degrees.from_float(lat, :half_even)
+  east = try Degrees.from_float(lon, :half_even)
+  Point { lat: try Latitude.of(north.units), lon: try Longitude.of(east.units) }
+}
+
+// Returns the millimetres in one unit of longitude at this latitude.
+fn east_scale(lat: Int) -> F64 {
+  millimetres_per_unit * (F64(lat) / units_per_degree).to_radians().cos()
+}
+
+// Returns millimetres, rounded up. The ground between the two points is treated as flat.
+pub fn distance(a: Point, b: Point) -> Size {
+  north = F64((a.lat - b.lat).abs()) * millimetres_per_unit
+  east = F64((a.lon - b.lon).abs()) * east_scale((a.lat + b.lat) / 2)
+  (north * north + east * east).sqrt().ceil().to_int(0, 1 << 56) else panic("the globe is finite")
+}
+
+data Edge { from: Point, to: Point }
+
+// Whether a ray that goes due east from the point crosses this edge. The ray starts a hair east of
+// the point and a much finer hair north, so it never meets a corner or starts on a border.
+fn Edge.is_east_of(self, point: Point) -> Bool {
+  (south, north) = if @from.lat <= @to.lat { (@from, @to) } else { (@to, @from) }
+  south.lat <= point.lat < north.lat
+    and (point.lon - south.lon) * (north.lat - south.lat)
+      < (north.lon - south.lon) * (point.lat - south.lat)
+}
+
+// Returns the millimetres from the point to the nearest part of this edge.
+fn Edge.distance_from(self, point: Point, scale: F64) -> F64 {
+  x = F64(@from.lon - point.lon) * scale
+  y = F64(@from.lat - point.lat) * millimetres_per_unit
+  dx = F64(@to.lon - @from.lon) * scale
+  dy = F64(@to.lat - @from.lat) * millimetres_per_unit
+  length_squared = dx * dx + dy * dy
+  along = if length_squared > 0.0 {
+    (-(x * dx + y * dy) / length_squared).clamp(0.0, 1.0)
+  } else {
+    0.0
+  }
+
+  ((x + along * dx).powi(2) + (y + along * dy).powi(2)).sqrt()
+}
+
+// A rectangle that holds some points, for ruling things out quickly.
+data Bounds { south: Int, north: Int, west: Int, east: Int }
+
+fn Bounds.of_edge(edge: Edge) -> Bounds {
+  Bounds {
+    south: min(edge.from.lat, edge.to.lat),
+    north: max(edge.from.lat, edge.to.lat),
+    west: min(edge.from.lon, edge.to.lon),
+    east: max(edge.from.lon, edge.to.lon),
+  }
+}
+
+fn Bounds.of_corners(corners: [Point]) -> Bounds {
+  require not corners.is_empty()
+
+  first = corners[0]
+  var bounds = Bounds { south: first.lat, north: first.lat, west: first.lon, east: first.lon }
+  for corner in corners {
+    bounds = Bounds {
+      south: min(bounds.south, corner.lat),
+      north: max(bounds.north, corner.lat),
+      west: min(bounds.west, corner.lon),
+      east: max(bounds.east, corner.lon),
+    }
+  }
+
+  bounds
+}
+
+fn Bounds.has(self, point: Point) -> Bool {
+  @south <= point.lat <= @north and @west <= point.lon <= @east
+}
+
+// If this is false, nothing in the bounds is inside the circle.
+fn Bounds.is_near(self, circle: Circle, scale: F64) -> Bool {
+  Point { lat, lon } = circle.centre
+  reach = F64(circle.radius)
+  F64(max(@south - lat, lat - @north)) * millimetres_per_unit < reach
+    and F64(max(@west - lon, lon - @east)) * scale < reach
+}
+
+// A closed line.
+pub type Ring { edges: List<Edge>, bounds: Bounds }
+
+// The last corner is joined to the first.
+pub fn Ring.new(corners: [Point]) -> Ring {
+  require not corners.is_empty()
+
+  edges = List.filled_by(corners.size, at => Edge {
+    from: corners[at],
+    to: corners[(at + 1) % corners.size],
+  })
+
+  Ring { edges, bounds: Bounds.of_corners(corners) }
+}
+
+fn Ring.contains(self, point: Point) -> Bool {
+  @bounds.has(point) and @edges.count(edge => edge.is_east_of(point)) % 2 == 1
+}
+
+fn Ring.cuts(self, circle: Circle, scale: F64) -> Bool {
+  @bounds.is_near(circle, scale) and @edges.any(edge => {
+    Bounds.of_edge(edge).is_near(circle, scale)
+      and edge.distance_from(circle.centre, scale) < F64(circle.radius)
+  })
+}
+
+pub data Polygon { shell: Ring, holes: List<Ring> = [] }
+
+// The land of one place, which may be in several pieces.
+pub data Outline { polygons: List<Polygon> }
+
+// A point on a border belongs to the land east of it, or north of it if the border runs due east.
+pub fn Outline.contains(self, point: Point) -> Bool {
+  @polygons.any(polygon => {
+    polygon.shell.contains(point) and not polygon.holes.any(hole => hole.contains(point))
+  })
+}
+
+// Whether a border passes through the circle. One that only touches it doesn't.
+pub fn Outline.cuts(self, circle: Circle) -> Bool {
+  scale = east_scale(circle.centre.lat)
+  @polygons.any(polygon => {
+    polygon.shell.cuts(circle, scale) or polygon.holes.any(hole => hole.cuts(circle, scale))
+  })
+}

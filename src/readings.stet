@@ -1,0 +1,68 @@
+// Works out one position, and how unsure it is, from a visit's readings.
+import ./geometry { Circle, Latitude, Longitude, Point, distance }
+
+type ExactMetres = Decimal(3)
+
+const metre = 1000
+
+// In millimetres. No two places are more than half the way round the Earth apart.
+pub type Accuracy = Int where 0 <= it <= 20_000_000_000
+pub data Reading { point: Point, accuracy: Accuracy }
+
+// `kept` are the readings that the circle was worked out from.
+pub data Position { circle: Circle, kept: List<Reading> }
+
+// A surveyor may walk this far about the field between two readings.
+const walking_distance = 100 * metre
+
+// Returns none for numbers that can't be a real reading. A receiver with no fix reports 0, 0.
+pub fn Reading.of(lat: F64, lon: F64, accuracy_metres: F64) -> Reading? {
+  point = try Point.from_degrees(lat, lon)
+  if point == (Point { lat: 0, lon: 0 }) or accuracy_metres < 0.0 { return none }
+  accuracy = try ExactMetres.from_float(accuracy_metres, :up)
+  Reading { point, accuracy: try Accuracy.of(accuracy.units) }
+}
+
+// Whether both readings could have been taken on the same visit.
+fn agree(a: Reading, b: Reading) -> Bool {
+  distance(a.point, b.point) <= a.accuracy + b.accuracy + walking_distance
+}
+
+// Of two readings that disagree, the one that fewer readings agree with is a stray. In a tie both
+// are, since a receiver that's wrong can still report a fine accuracy.
+fn without_strays(readings: [Reading]) -> List<Reading> {
+  votes = readings.map(reading => Vote {
+    reading,
+    support: readings.count(other => agree(reading, other)),
+  })
+
+  votes
+    .filter(
+      vote => votes.all(rival => rival.support < vote.support or agree(vote.reading, rival.reading))
+    )
+    .map(vote => vote.reading)
+}
+
+data Vote { reading: Reading, support: Int }
+
+// Such a reading, as from a phone mast, says nothing that the best one doesn't.
+fn is_vague(reading: Reading, best: Accuracy) -> Bool { reading.accuracy > 3 * best + 10 * metre }
+
+fn middle(readings: [Reading]) -> Point {
+  require not readings.is_empty()
+
+  lat = readings.sum(reading => reading.point.lat) / readings.size
+  lon = readings.sum(reading => reading.point.lon) / readings.size
+  Point { lat: Latitude(lat), lon: Longitude(lon) }
+}
+
+// Returns none if no reading is left once the wild ones are discarded. Readings taken together
+// share their errors, so more of them never make the circle smaller than the best one's.
+pub fn position(readings: [Reading]) -> Position? {
+  agreeing = without_strays(readings)
+  best = try agreeing.map(reading => reading.accuracy).min()
+  kept = agreeing.filter(reading => not is_vague(reading, best))
+  centre = middle(kept)
+  spread = kept.map(reading => distance(centre, reading.point)).max() else panic("the best is kept")
+  Position { circle: Circle { centre, radius: spread + best }, kept }
+}

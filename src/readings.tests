@@ -1,0 +1,80 @@
+// A reading this many steps north of a field near Multan. A step is 1.11 m.
+fn north(steps: Int, accuracy_metres: Int) -> Reading {
+  Reading {
+    point: Point { lat: 300_000_000 + steps * 100, lon: 710_000_000 },
+    accuracy: accuracy_metres * 1000,
+  }
+}
+
+fn kept(readings: [Reading]) -> List<Reading> { position(readings)?.kept else [] }
+
+test "impossible numbers aren't a reading" {
+  expect Reading.of(30.0, 71.0, 5.0) == north(0, 5)
+  expect Reading.of(30.0, 71.0, 0.0001)?.accuracy == 1
+  expect Reading.of(0.0, 0.0, 5.0) is none
+  expect Reading.of(91.0, 71.0, 5.0) is none
+  expect Reading.of(30.0, 71.0, each(-1.0, -0.0001, 1e9, 1e300)) is none
+}
+
+test "one reading is its own circle" {
+  expect position([north(0, 5)])?.circle == Circle { centre: north(0, 5).point, radius: 5000 }
+  expect position([]) is none
+}
+
+test "scattered readings widen the circle" {
+  expect position([north(-10, 5), north(0, 4), north(10, 6)])?.circle
+    == Circle { centre: north(0, 0).point, radius: 11_120 + 4000 }
+}
+
+test "a stray is discarded, however accurate it says it is" {
+  expect kept([north(5000, 1), north(0, 8), north(3, 9)]) == [north(0, 8), north(3, 9)]
+}
+
+test "two readings that agree outvote any number that don't" {
+  expect kept([north(900, 3), north(0, 8), north(-900, 3), north(3, 9), north(5000, 3)])
+    == [north(0, 8), north(3, 9)]
+}
+
+test "a tie leaves no position" {
+  expect position([north(0, 3), north(5000, 9)]) is none
+  expect position([north(0, 3), north(1, 3), north(5000, 3), north(5001, 3)]) is none
+}
+
+test "a vague reading that agrees with both sides doesn't pick one" {
+  expect kept([north(0, 3), north(2000, 10), north(900, 3000)]) == [north(900, 3000)]
+}
+
+test "readings agree while their circles are within 100 m" {
+  expect kept([north(0, 5), north(98, 5)]).size == 2
+  expect kept([north(0, 5), north(99, 5)]).size == 0
+}
+
+test "a vague reading is only used if there's nothing much better" {
+  expect kept([north(0, 5), north(9, 25), north(9, 26)]) == [north(0, 5), north(9, 25)]
+  expect kept([north(0, 800), north(9, 900)]).size == 2
+}
+
+type Near = Int where -40 <= it <= 40
+type Far = Int where 3000 <= it <= 1_000_000
+type Metres = Int where 0 <= it <= 1000
+
+test "a minority of far readings changes nothing" (
+  good: List<(Near, Metres)>,
+  wild: List<(Far, Metres)>,
+) {
+  honest = good.map(((steps, metres)) => north(steps, metres))
+  strays = wild.first_items(max(good.size - 1, 0)).map(((steps, metres)) => north(steps, metres))
+  expect position(strays + honest) == position(honest)
+}
+
+test "the order of the readings doesn't matter" (drawn: List<(Near, Near)>) {
+  readings = drawn.map(((steps, metres)) => north(steps * 5, metres.abs()))
+  expect position(readings)?.circle == position(readings.reversed())?.circle
+}
+
+test "the circle holds every kept reading" (readings: List<Reading>) {
+  found = position(readings) else return
+  expect found.kept.all(
+    reading => distance(found.circle.centre, reading.point) <= found.circle.radius
+  )
+}

@@ -1,0 +1,39 @@
+// Finds the district and the village that a position is in.
+import ./geometry { Circle, Outline }
+
+pub data Place { district: Text, village: Text }
+
+pub fn Place.path(self) -> Text { "{@district}/{@village}" }
+
+// A district, whose parts are its villages, or a village, which has none.
+pub data Region { name: Text, outline: Outline, parts: List<Region> = [] }
+
+// Why a position can't be given to one of some regions. The lists hold the regions' names.
+pub type Doubt = crosses(List<Text>) | outside | overlap(List<Text>)
+
+pub type Location = inside(Place) | no_district(Doubt) | no_village(district: Text, Doubt)
+
+// Returns the index of the one region that holds the whole circle.
+fn sole_holder(regions: [Region], circle: Circle) -> Size {
+  crossed =
+    regions.filter_map(region => if region.outline.cuts(circle) { some(region.name) } else { none })
+  if not crossed.is_empty() { fail Doubt.crosses(crossed) }
+
+  at = regions.find_where(region => region.outline.contains(circle.centre)) else fail Doubt.outside
+  for other in regions[at + 1..] {
+    if other.outline.contains(circle.centre) { fail Doubt.overlap([regions[at].name, other.name]) }
+  }
+
+  at
+}
+
+// The district is found first, so any part of a village that's outside its district doesn't count.
+pub fn locate(districts: [Region], circle: Circle) -> Location {
+  district_at = sole_holder(districts, circle) catch doubt { return :no_district(doubt) }
+  district = districts[district_at]
+  village_at = sole_holder(district.parts, circle) catch doubt {
+    return :no_village(district.name, doubt)
+  }
+
+  :inside(Place { district: district.name, village: district.parts[village_at].name })
+}

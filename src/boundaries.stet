@@ -1,0 +1,89 @@
+// Reads the bureau's outlines from GeoJSON. One mistake refuses the whole file, since a map with a
+// place left out would send visits to the wrong one.
+import json { Node }
+import unicode
+import ./geometry { Outline, Point, Polygon, Ring }
+import ./places { Region }
+
+// The longest name that Linux allows a folder.
+const max_name_bytes = 255
+
+fn is_folder_name(name: Str) -> Bool {
+  0 < name.size <= max_name_bytes
+    and not name.starts_with(".")
+    and not name.chars.any(c => c == '/' or c.is_unsafe_to_print())
+}
+
+fn read_name(node: Node) -> Text {
+  name = node.text()
+  if not is_folder_name(name) { fail node.error("can't be a folder's name") }
+  name
+}
+
+fn read_corner(node: Node) -> Point {
+  Point.from_degrees(lat: node.item(1).float(), lon: node.item(0).float())
+    else fail node.error("must be a longitude and then a latitude, in degrees")
+}
+
+fn read_ring(node: Node) -> Ring {
+  corners = node.list(min_items: 4, f: read_corner)
+  if corners.first() != corners.last() { fail node.error("must end where it starts") }
+  Ring(corners[1..])
+}
+
+fn read_polygon(node: Node) -> Polygon {
+  var rings = node.list(min_items: 1, f: read_ring)
+  shell = rings.remove(0)
+  Polygon { shell, holes: rings }
+}
+
+fn read_outline(geometry: Node) -> Outline {
+  coordinates = geometry.at("coordinates")
+  match geometry.at("type").text() {
+    "Polygon" => Outline { polygons: [read_polygon(coordinates)] }
+    "MultiPolygon" => Outline { polygons: coordinates.list(min_items: 1, f: read_polygon) }
+    else => fail geometry.at("type").error("must be Polygon or MultiPolygon")
+  }
+}
+
+fn read_region(feature: Node, name: Node) -> Region {
+  Region { name: read_name(name), outline: read_outline(feature.at("geometry")) }
+}
+
+fn is_village(feature: Node) -> Bool { feature.at("properties").at("village").has_value() }
+
+// Returns the districts, each with its villages. Names that differ only in case count as the same,
+// since they are one folder on some disks.
+pub fn parse(source: [u8]) -> List<Region> {
+  document = json.parse(source)
+  features = document.at("features").items().list()
+
+  var districts = List<Region>(), district_at = Map<Text, Size>()
+  for feature in features {
+    if is_village(feature) { continue }
+    name = feature.at("properties").at("district")
+    district = read_region(feature, name)
+    key = unicode.name_key(district.name)
+    if district_at.has(key) { fail name.error("already has an outline") }
+    district_at[key] = districts.size
+    districts.push(district)
+  }
+
+  var seen = Set<(Size, Text)>()
+  for feature in features {
+    if not is_village(feature) { continue }
+    (district, name) =
+      (feature.at("properties").at("district"), feature.at("properties").at("village"))
+    at = district_at.get(unicode.name_key(district.text()))
+      else fail district.error("has no outline")
+    village = read_region(feature, name)
+    if not seen.add((at, unicode.name_key(village.name))) {
+      fail name.error("already has an outline")
+    }
+
+    districts[at].parts.push(village)
+  }
+
+  if seen.is_empty() { fail document.at("features").error("must include a village") }
+  districts
+}

@@ -1,0 +1,40 @@
+// Sample files for the tests. They are drawn on a grid near Multan, where a step is 11.1 m north or
+// 9.6 m east.
+
+fn lon(x: Int) -> Text { (71.0 + F64(x) / 10_000.0).to_fixed(4) }
+fn lat(y: Int) -> Text { (30.0 + F64(y) / 10_000.0).to_fixed(4) }
+
+// A ring that reaches from `west` to `east`, and from 0 to 100 north.
+pub fn ring(west: Int, east: Int) -> Text {
+  corners = [(west, 0), (east, 0), (east, 100), (west, 100), (west, 0)]
+  "[{corners.map(((x, y)) => "[{lon(x)},{lat(y)}]").join(",")}]"
+}
+
+pub fn feature(properties: Str, kind: Str, coordinates: Str) -> Text {
+  geometry = "\{\"type\":\"{kind}\",\"coordinates\":{coordinates}}"
+  "\{\"type\":\"Feature\",\"properties\":\{{properties}},\"geometry\":{geometry}}"
+}
+
+pub fn district(name: Str, west: Int, east: Int) -> Text {
+  feature("\"district\":\"{name}\"", "Polygon", "[{ring(west, east)}]")
+}
+
+pub fn village(within: Str, name: Str, west: Int, east: Int) -> Text {
+  feature("\"district\":\"{within}\",\"village\":\"{name}\"", "Polygon", "[{ring(west, east)}]")
+}
+
+pub fn collection(features: [Text]) -> Text {
+  "\{\"type\":\"FeatureCollection\",\"features\":[{features.join(",")}]}"
+}
+
+// Two districts of two villages each, which meet at `border`.
+pub fn two_districts(border: Int = 200) -> Text {
+  collection([
+    district("Multan", 0, border),
+    village("Multan", "Alipur", 0, 100),
+    village("Multan", "Basti", 100, border),
+    district("Vehari", border, 400),
+    village("Vehari", "Chak 9", border, 300),
+    village("Vehari", "Dera", 300, 400),
+  ])
+}

@@ -1,0 +1,78 @@
+// The tree of visits on disk, which is laid out as DISTRICT/VILLAGE/VISIT. Surveyors fill it, so no
+// link in it is followed.
+import io
+import ./places { Place }
+import ./visits { Contents, Visit, record_file }
+
+// Every path in a survey starts below the archive's top.
+pub data Survey {
+  visits: List<Visit> = [],
+  // The district and village folders, with each district after its villages.
+  place_folders: List<Text> = [],
+  // Every name in the village folders, whether or not it's a visit.
+  taken: Set<Text> = Set(),
+  // Things that look as if they hold a visit, but aren't treated as one.
+  skipped: List<Skipped> = [],
+}
+
+pub data Skipped { path: Text, why: Oddity }
+
+pub table Oddity | message: Str {
+  link           | "links aren't followed"
+  misplaced      | "a visit has to be in DISTRICT/VILLAGE/VISIT"
+}
+
+// Such folders belong to other programs, or to the file system.
+fn is_ignored(name: Str) -> Bool { name.starts_with(".") or name == "lost+found" }
+
+fn join(folder: Str, name: Str) -> Text {
+  if folder.is_empty() { name } else { "{folder}/{name}" }
+}
+
+// Returns the names of the folders among the entries, and notes any oddities.
+fn Survey.folders_among(edit self, folder: Str, entries: [io.Entry]) -> List<Text> {
+  var names = List<Text>()
+  for entry in entries {
+    if is_ignored(entry.name) { continue }
+    if entry.stat.kind is :folder {
+      names.push(entry.name)
+    } else if entry.stat.kind is :link {
+      @skipped.push(Skipped { path: join(folder, entry.name), why: :link })
+    } else if entry.name == record_file {
+      @skipped.push(Skipped { path: join(folder, entry.name), why: :misplaced })
+    }
+  }
+
+  names
+}
+
+fn read_contents(village: io.Folder, visit: Str) -> Contents {
+  source = village.read("{visit}/{record_file}") catch e { return :unreadable("{e.reason}") }
+  :record(visits.parse(source) catch e { return :unreadable("{e}") })
+}
+
+fn Survey.add_village(edit self, root: io.Folder, place: Place) {
+  path = place.path()
+  village = root.subfolder(path)
+  entries = village.list()
+  for entry in entries { @taken.add(join(path, entry.name)) }
+  for name in @folders_among(path, entries) {
+    @visits.push(Visit { place, name, contents: read_contents(village, name) })
+  }
+
+  @place_folders.push(path)
+}
+
+// Fails if a district or a village can't be listed, since its visits couldn't be counted.
+pub fn survey(root: io.Folder) -> Survey {
+  var found = Survey {}
+  for district in found.folders_among("", root.list()) {
+    for village in found.folders_among(district, root.list(district)) {
+      found.add_village(root, Place { district, village })
+    }
+
+    found.place_folders.push(district)
+  }
+
+  found
+}

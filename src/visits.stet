@@ -1,0 +1,52 @@
+// A field visit, and the file in its folder that describes it.
+import json { Node }
+import ./places { Place }
+import ./readings { Reading }
+
+pub const record_file = "visit.json"
+
+// One unit is less than half a square metre.
+pub type Acres = Decimal(4)
+
+// This is far beyond any field, and keeps a total from overflowing.
+pub type FieldArea = Acres where 0 <= it <= 1_000_000
+
+// `impossible` counts the entries that couldn't be real readings, and aren't in `readings`.
+pub data Record { area: FieldArea, readings: List<Reading>, impossible: Size = 0 }
+
+pub type Contents = record(Record) | unreadable(why: Text)
+
+pub data Visit { place: Place, name: Text, contents: Contents }
+
+pub fn Visit.path(self) -> Text { "{@place.path()}/{@name}" }
+
+// A visit that can't be read adds nothing to a total.
+pub fn Visit.area(self) -> FieldArea {
+  match @contents {
+    :record(record) => record.area
+    :unreadable(_) => 0
+  }
+}
+
+fn read_area(node: Node) -> FieldArea {
+  acres = Acres.from_float(node.float(), :half_even)
+  if acres is some(rounded) and FieldArea.of(rounded) is some(area) { return area }
+  fail node.error("must be 0 to 1,000,000")
+}
+
+fn read_reading(node: Node) -> Reading? {
+  Reading.of(
+    try node.at("lat").as_float(),
+    try node.at("lon").as_float(),
+    try node.at("accuracy_m").as_float(),
+  )
+}
+
+// A receiver that fails may write nulls or nonsense, so a bad reading doesn't spoil the others.
+pub fn parse(source: [u8]) -> Record {
+  document = json.parse(source)
+  area = read_area(document.at("area_acres"))
+  entries = document.at("readings").opt_list(f: read_reading) else []
+  readings = entries.filter_map(entry => entry)
+  Record { area, readings, impossible: entries.size - readings.size }
+}

@@ -38,3 +38,10 @@ pub fn two_districts(border: Int = 200) -> Text {
     village("Vehari", "Dera", 300, 400),
   ])
 }
+
+// A visit.json, whose readings are each a step east and an accuracy in metres.
+pub fn record(acres: Str, readings: [(Int, Int)]) -> Text {
+  entries =
+    readings.map(((x, metres)) => "\{\"lat\":{lat(50)},\"lon\":{lon(x)},\"accuracy_m\":{metres}}")
+  "\{\"area_acres\":{acres},\"readings\":[{entries.join(",")}]}"
+}

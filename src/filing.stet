@@ -1,0 +1,69 @@
+// Decides what to do with each visit. Nothing here touches the disk.
+import ./geometry { Circle }
+import ./places { Doubt, Place, Region }
+import ./readings
+import ./visits { Visit }
+
+// Why a visit needs a person to look at it.
+pub type Flag =
+  | unreadable(why: Text)
+  | no_readings
+  | readings_disagree
+  | no_district(Circle, Doubt)
+  | no_village(Circle, district: Text, Doubt)
+
+// A flagged visit stays where it is.
+pub type Action = keep | move(to: Place, name: Text) | flag(Flag)
+
+// `discarded` counts the visit's wild readings.
+pub data Filing { visit: Visit, action: Action, discarded: Int = 0 }
+
+fn action_at(visit: Visit, circle: Circle, districts: [Region]) -> Action {
+  match places.locate(districts, circle) {
+    :inside(place) => if place == visit.place { :keep } else { :move(place, visit.name) }
+    :no_district(doubt) => :flag(:no_district(circle, doubt))
+    :no_village(district, doubt) => :flag(:no_village(circle, district, doubt))
+  }
+}
+
+fn decide(visit: Visit, districts: [Region]) -> Filing {
+  match visit.contents {
+    :unreadable(why) => Filing { visit, action: :flag(:unreadable(why)) }
+    :record(record) => {
+      listed = record.impossible + record.readings.size
+      found = readings.position(record.readings) else {
+        flag: Flag = if record.readings.is_empty() { :no_readings } else { :readings_disagree }
+        return Filing { visit, action: :flag(flag), discarded: listed }
+      }
+
+      action = action_at(visit, found.circle, districts)
+      Filing { visit, action, discarded: listed - found.kept.size }
+    }
+  }
+}
+
+// Returns the name, or else the first of NAME~2, NAME~3 and so on that's free in the village.
+fn free_name(taken: Set<Text>, place: Place, name: Str) -> Text {
+  var candidate: Text = name, number = 1
+  while taken.has("{place.path()}/{candidate}") {
+    number += 1
+    candidate = "{name}~{number}"
+  }
+
+  candidate
+}
+
+// `taken` has every path in the village folders. The moves have to be made in order, since one may
+// use a name that an earlier one gave up.
+pub fn plan(found: [Visit], take taken: Set<Text>, districts: [Region]) -> List<Filing> {
+  var filings = found.map(visit => decide(visit, districts))
+  for edit filing in filings {
+    :move(to, wanted) = filing.action else continue
+    name = free_name(taken, to, wanted)
+    _ = taken.add("{to.path()}/{name}")
+    _ = taken.swap_remove(filing.visit.path())
+    filing.action = :move(to, name)
+  }
+
+  filings
+}

@@ -1,0 +1,57 @@
+import ./boundaries
+import ./samples
+
+fn visit(path: Str, taken_at: [(Int, Int)]) -> Visit {
+  [district, village, name] = path.split('/').list() else panic("a visit is three folders deep")
+  Visit {
+    place: Place { district, village },
+    name,
+    contents: :record(visits.parse(samples.record("1", taken_at))),
+  }
+}
+
+fn planned(found: [Visit]) -> List<Filing> {
+  plan(found, Set.of(found.map(one => one.path())), boundaries.parse(samples.two_districts()))
+}
+
+fn destinations(found: [Visit]) -> Text {
+  planned(found)
+    .map(filing => if filing.action is :move(to, name) { "{to.path()}/{name}" } else { "-" })
+    .join(", ")
+}
+
+test "a visit in the right village is kept" {
+  expect planned([visit("Multan/Alipur/v", [(50, 5)])])[0].action == :keep
+}
+
+test "a visit is moved by its good readings" {
+  filing = planned([visit("Multan/Alipur/v", [(50, 1), (350, 5), (351, 5), (300, 900)])])[0]
+  expect filing.action == :move(Place { district: "Vehari", village: "Dera" }, "v")
+  expect filing.discarded == 2
+}
+
+test "the right village under the wrong district is still wrong" {
+  expect destinations([visit("Vehari/Alipur/v", [(50, 5)])]) == "Multan/Alipur/v"
+}
+
+test "a visit near a border is flagged, wherever it's filed" {
+  path = each("Multan/Alipur/v", "Multan/Basti/v", "Vehari/Dera/v")
+  expect planned([visit(path, [(99, 10)])])[0].action is :flag(:no_village(_, _, :crosses(_)))
+  expect planned([visit(path, [(98, 1), (103, 1), (103, 1)])])[0].action is :flag(_)
+}
+
+test "a visit with no position is flagged" {
+  expect planned([visit("D/a/v", [])])[0].action == :flag(:no_readings)
+  expect planned([visit("D/a/v", [(50, 5), (350, 5)])])[0].action == :flag(:readings_disagree)
+}
+
+test "a name that's taken gets a number" {
+  found =
+    ["D/a/v", "D/b/v", "Multan/Alipur/v", "Multan/Alipur/v~3"].map(path => visit(path, [(50, 5)]))
+  expect destinations(found) == "Multan/Alipur/v~2, Multan/Alipur/v~4, -, -"
+}
+
+test "two visits with one name can change places" {
+  expect destinations([visit("Multan/Alipur/v", [(150, 5)]), visit("Multan/Basti/v", [(50, 5)])])
+    == "Multan/Basti/v~2, Multan/Alipur/v"
+}

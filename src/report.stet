@@ -1,0 +1,59 @@
+// Words what a run did, for the person who started it.
+import printf
+import ./archive { Skipped }
+import ./filing { Filing, Flag }
+import ./geometry { Circle, Degrees }
+import ./places { Doubt }
+import ./visits { record_file }
+
+fn position_text(circle: Circle) -> Text {
+  (lat, lon) = (Degrees.units(circle.centre.lat), Degrees.units(circle.centre.lon))
+  "{lat.text()}, {lon.text()} (within {circle.radius.ceil_div(1000)} m)"
+}
+
+fn doubt_text(doubt: Doubt, regions: Str) -> Text {
+  match doubt {
+    :crosses(names) => "may be on either side of the border of {names.join(" and ")}"
+    :outside => "is outside every {regions}"
+    :overlap(names) => "is in both {names.join(" and ")}, whose outlines overlap"
+  }
+}
+
+pub fn flag_text(flag: Flag) -> Text {
+  match flag {
+    :unreadable(why) => "can't read {record_file}: {why}"
+    :no_readings => "it has no usable readings"
+    :readings_disagree => "its readings disagree"
+    :no_district(circle, doubt) => "{position_text(circle)} {doubt_text(doubt, "district")}"
+    :no_village(circle, district, doubt) =>
+      "{position_text(circle)} {doubt_text(doubt, "village of {district}")}"
+  }
+}
+
+// Other people chose the folders' names, so one mustn't be able to pass for a line of the report.
+fn line(text: Str) -> Text { "{printf.replace_control_chars(text)}\n" }
+
+fn summary(filings: [Filing]) -> Text {
+  moved = filings.count(one => one.action is :move(_, _))
+  flagged = filings.count(one => one.action is :flag(_))
+  discarded = filings.sum(one => one.discarded).with_noun("wild reading", "wild readings")
+  "{moved} moved, {flagged} flagged, {filings.size - moved - flagged} already in place; {discarded} discarded\n"
+}
+
+pub fn text(filings: [Filing], skipped: [Skipped]) -> Text {
+  var out = ""
+  for one in filings {
+    if one.action is :move(to, name) {
+      out.add(line("moved {one.visit.path()} -> {to.path()}/{name}"))
+    }
+  }
+
+  for one in filings {
+    if one.action is :flag(flag) {
+      out.add(line("flagged {one.visit.path()}: {flag_text(flag)}"))
+    }
+  }
+
+  for item in skipped { out.add(line("skipped {item.path}: {item.why.message}")) }
+  out + summary(filings)
+}

@@ -11,6 +11,7 @@ pub type Flag =
   | readings_disagree
   | no_district(Circle, Doubt)
   | no_village(Circle, district: Text, Doubt)
+  | not_moved(to: Place, why: Text)
 
 // A flagged visit stays where it is.
 pub type Action = keep | move(to: Place, name: Text) | flag(Flag)

@@ -1,19 +1,21 @@
 import cli
 import io
 import json
-import ./archive
+import system
 import ./boundaries
-import ./filing
-import ./places { Region }
 import ./report
+import ./runs { Outcome }
 
-// Shows which district and village each visit in ARCHIVE belongs under.
+// Moves each visit in ARCHIVE under the district and village that its readings fall in.
 data Options {
   archive: cli.File,     // a folder that's laid out as DISTRICT/VILLAGE/VISIT/visit.json
   boundaries: cli.File,  // the districts' and villages' outlines, as GeoJSON
+  dry_run: Bool,         // show what would happen, and change nothing
 }
 
-Options is cli.Cli { archive as "ARCHIVE", boundaries as "BOUNDARIES" }
+Options is cli.Cli {
+  archive as "ARCHIVE", boundaries as "BOUNDARIES", dry_run as "-n --dry-run"
+}
 
 table Exit     | code: u8 {
   all_filed    | 0
@@ -22,26 +24,32 @@ table Exit     | code: u8 {
   unfinished   | 3
 }
 
-fn preview(top: Path, districts: [Region]) -> u8 {
-  found = archive.survey(io.Folder.open_to_read(top))
-  filings = filing.plan(found.visits, found.taken, districts)
-  io.write_stdout(report.text(filings, found.skipped)) catch e {
-    return io.report(Exit.unfinished.code, "refile: the report was lost: {e}")
+fn run(options: Options) -> Outcome {
+  districts = boundaries.parse(io.read(options.boundaries.path()))
+  top = options.archive.path()
+  if options.dry_run { runs.preview(top, districts) } else { runs.refile(top, districts) }
+}
+
+fn finish(outcome: Outcome) -> Exit {
+  for trouble in outcome.troubles { Log.line("refile: {system.unquoted_line(trouble)}") }
+  io.write_stdout(report.text(outcome)) catch e {
+    Log.line("refile: the report was lost: {e}")
+    return :unfinished
   }
 
-  is_clear = found.skipped.is_empty() and not filings.any(one => one.action is :flag(_))
-  if is_clear { Exit.all_filed.code } else { Exit.needs_a_look.code }
+  if not outcome.troubles.is_empty() { return :unfinished }
+  is_clear = outcome.skipped.is_empty() and not outcome.filings.any(one => one.action is :flag(_))
+  if is_clear { :all_filed } else { :needs_a_look }
 }
 
 fn main() -> u8 {
   options = cli.read<Options>("refile") catch e { return cli.report(e) }
-  {
-    districts = boundaries.parse(io.read(options.boundaries.path()))
-    preview(options.archive.path(), districts)
-  } catch e {
-    match e {
+  outcome = run(options) catch e {
+    return match e {
       json.Error(why) => io.report(Exit.not_started.code, "refile: {options.boundaries}: {why}")
       io.Error(why) => io.report(Exit.not_started.code, "refile: {why}")
     }
   }
+
+  finish(outcome).code
 }

@@ -1,5 +1,7 @@
 // These tests run the real main on a simulated machine.
-import server/scenarios { CommandResult, run_command, write_file }
+import server/scenarios {
+  CommandResult, check_concurrent, main_host, read_file, run_command, write_file,
+}
 import ./samples { record }
 
 // Runs a test's commands on a machine that has the sample map, and an archive with no visits.
@@ -15,6 +17,72 @@ fn add_visit(path: Str, acres: Str, readings: [(Int, Int)]) {
 fn refile(options: Str = "") -> CommandResult { run_command("root map {options}") }
 
 fn has_line(result: CommandResult, line: Str) -> Bool { result.stdout.lines().has(line) }
+
+// The paths of the visits in the archive, in order.
+fn filed() -> Text {
+  paths = main_host().edit_disk(disk => disk.files.keys())
+  paths
+    .filter_map(path => path.strip_prefix("root/")?.strip_suffix("/visit.json"))
+    .sorted()
+    .join(", ")
+}
+
+test "a visit moves with all that's in it, and a second run changes nothing" with scenarios {
+  with_tool(() => {
+    add_visit("Multan/Alipur/right", "1", [(50, 5)])
+    add_visit("Multan/Alipur/wrong", "2", [(250, 5), (251, 5), (50, 2)])
+    write_file("root/Multan/Alipur/wrong/photos/1.jpg", "wheat")
+    first = refile()
+    expect first.exit_code == 0
+      and has_line(first, "moved Multan/Alipur/wrong -> Vehari/Chak 9/wrong")
+    expect read_file("root/Vehari/Chak 9/wrong/photos/1.jpg") == "wheat"
+    expect has_line(refile(), "0 moved, 0 flagged, 2 already in place; 1 wild reading discarded")
+    expect filed() == "Multan/Alipur/right, Vehari/Chak 9/wrong"
+  })
+}
+
+test "a dry run changes nothing" with scenarios {
+  with_tool(() => {
+    add_visit("D/a/v", "1", [(50, 5)])
+    expect has_line(refile("--dry-run"), "moved D/a/v -> Multan/Alipur/v")
+    expect filed() == "D/a/v"
+  })
+}
+
+test "nothing is overwritten" with scenarios {
+  with_tool(() => {
+    add_visit("D/a/v", "1", [(50, 5)])
+    add_visit("Multan/Alipur/v", "2", [(50, 5)])
+    write_file("root/Multan/Alipur/v~2", "a note")
+    expect refile().exit_code == 0
+    expect read_file("root/Multan/Alipur/v~3/visit.json") == record("1", [(50, 5)])
+    expect read_file("root/Multan/Alipur/v/visit.json") == record("2", [(50, 5)])
+    expect read_file("root/Multan/Alipur/v~2") == "a note"
+  })
+}
+
+test "a move that fails is flagged, and the others go ahead" with scenarios {
+  with_tool(() => {
+    add_visit("D/a/blocked", "1", [(350, 5)])
+    add_visit("D/a/free", "1", [(50, 5)])
+    write_file("root/Vehari", "a file is in the way")
+    result = refile()
+    expect result.exit_code == 3
+    expect result.stdout.contains(
+      "flagged D/a/blocked: it belongs in Vehari/Dera, but wasn't moved"
+    )
+    expect filed() == "D/a/blocked, Multan/Alipur/free"
+  })
+}
+
+test "two runs at once act as if one ran after the other" with scenarios {
+  with_tool(() => {
+    write_file("redrawn", samples.two_districts(border: 150))
+    add_visit("D/a/v", "1", [(170, 5)])
+    add_visit("D/b/v", "2", [(170, 5)])
+    check_concurrent("root map", each("root redrawn", "root redrawn --dry-run"))
+  })
+}
 
 test "each flag says why" with scenarios {
   with_tool(() => {

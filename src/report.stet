@@ -1,9 +1,9 @@
 // Words what a run did, for the person who started it.
 import printf
-import ./archive { Skipped }
 import ./filing { Filing, Flag }
 import ./geometry { Circle, Degrees }
 import ./places { Doubt }
+import ./runs { Outcome }
 import ./visits { record_file }
 
 fn position_text(circle: Circle) -> Text {
@@ -27,6 +27,7 @@ pub fn flag_text(flag: Flag) -> Text {
     :no_district(circle, doubt) => "{position_text(circle)} {doubt_text(doubt, "district")}"
     :no_village(circle, district, doubt) =>
       "{position_text(circle)} {doubt_text(doubt, "village of {district}")}"
+    :not_moved(to, why) => "it belongs in {to.path()}, but wasn't moved: {why}"
   }
 }
 
@@ -40,8 +41,14 @@ fn summary(filings: [Filing]) -> Text {
   "{moved} moved, {flagged} flagged, {filings.size - moved - flagged} already in place; {discarded} discarded\n"
 }
 
-pub fn text(filings: [Filing], skipped: [Skipped]) -> Text {
-  var out = ""
+pub fn text(outcome: Outcome) -> Text {
+  filings = outcome.filings
+  var out = if outcome.is_dry_run {
+    "This is a dry run, so nothing has really changed.\n"
+  } else {
+    ""
+  }
+
   for one in filings {
     if one.action is :move(to, name) {
       out.add(line("moved {one.visit.path()} -> {to.path()}/{name}"))
@@ -54,6 +61,6 @@ pub fn text(filings: [Filing], skipped: [Skipped]) -> Text {
     }
   }
 
-  for item in skipped { out.add(line("skipped {item.path}: {item.why.message}")) }
+  for item in outcome.skipped { out.add(line("skipped {item.path}: {item.why.message}")) }
   out + summary(filings)
 }

@@ -1,0 +1,63 @@
+// One run over an archive. Each move is a single rename that replaces nothing, so wherever a run is
+// cut off, every visit is whole and in exactly one place, and the next run carries on from there.
+import io
+import ./archive { Skipped }
+import ./filing { Filing }
+import ./places { Place, Region }
+
+pub data Outcome {
+  filings: List<Filing>,
+  skipped: List<Skipped>,
+  is_dry_run: Bool = false,
+  // What went wrong once the run had begun to make changes.
+  troubles: List<Text> = [],
+}
+
+pub fn preview(top: Path, districts: [Region]) -> Outcome {
+  root = io.Folder.open_to_read(top)
+  _lock = root.lock(shared: true)
+  found = archive.survey(root)
+  filings = filing.plan(found.visits, found.taken, districts)
+  Outcome { filings, skipped: found.skipped, is_dry_run: true }
+}
+
+// `made` has the villages that this run has already made sure of, since that costs a sync.
+fn move_folder(root: io.Folder, from: Str, to: Place, name: Str, edit made: Set<Place>) {
+  if not made.has(to) {
+    root.make_folders(to.path())
+    _ = made.add(to)
+  }
+
+  root.rename_new(from, "{to.path()}/{name}")
+}
+
+// A rename whose sync fails has still happened. If the disk won't say, this is false.
+fn has_moved(root: io.Folder, from: Str, to: Str) -> Bool {
+  (root.exists(to) and not root.exists(from)) catch _ { false }
+}
+
+fn Outcome.move_visits(edit self, root: io.Folder) {
+  var made = Set<Place>()
+  for edit one in @filings {
+    :move(to, name) = one.action else continue
+    from = one.visit.path()
+    move_folder(root, from, to, name, edit made) catch e {
+      @troubles.push("while moving {from}: {e}")
+      if not has_moved(root, from, "{to.path()}/{name}") {
+        one.action = :flag(:not_moved(to, "{e.reason}"))
+      }
+    }
+  }
+}
+
+// This only fails before it has changed anything.
+pub fn refile(top: Path, districts: [Region]) -> Outcome {
+  root = io.Folder.open_to_edit(top)
+  _lock = root.lock()
+  found = archive.survey(root)
+  filings = filing.plan(found.visits, found.taken, districts)
+
+  var outcome = Outcome { filings, skipped: found.skipped }
+  outcome.move_visits(root)
+  outcome
+}

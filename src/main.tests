@@ -1,4 +1,5 @@
 // These tests run the real main on a simulated machine.
+import sim
 import server/scenarios {
   CommandResult, check_concurrent, main_host, read_file, run_command, write_file,
 }
@@ -72,6 +73,45 @@ test "a move that fails is flagged, and the others go ahead" with scenarios {
       "flagged D/a/blocked: it belongs in Vehari/Dera, but wasn't moved"
     )
     expect filed() == "D/a/blocked, Multan/Alipur/free"
+  })
+}
+
+fn has_folder(path: Str) -> Bool { main_host().edit_disk(disk => disk.is_folder("root/{path}")) }
+
+test "emptied villages and districts are removed, and nothing else is" with scenarios {
+  with_tool(() => {
+    for village in ["Gone/a", "Kept/a", "Kept/noted"] { add_visit("{village}/v", "1", [(50, 5)]) }
+    write_file("root/Kept/noted/.note", "")
+    main_host().edit_disk(disk => disk.folders["root/Kept/b/empty visit"] = true)
+    expect refile().stdout.lines().filter(line => line.starts_with("removed")).join(", ")
+      == "removed Gone/a, removed Gone, removed Kept/a"
+    expect not has_folder("Gone") and not has_folder("Kept/a")
+    expect has_folder("Kept/noted") and has_folder("Kept/b/empty visit")
+  })
+}
+
+test "a visit that a surveyor files during a run is never lost" with scenarios {
+  with_tool(() => {
+    add_visit("D/a/v", "1", [(50, 5)])
+    operation = each(1..=150)
+    path = each("D/a/late", "Multan/Alipur/v")
+    (result, arrival) = sim.pause_at_file_operation(
+      operation,
+      1m,
+      () => refile(),
+      _ => {
+        is_free = not has_folder(path)
+        if is_free { add_visit(path, "2", [(50, 5)]) }
+        is_free
+      },
+    )
+
+    if operation == 150 { expect arrival is none }  // So no operation was left out.
+    expect filed().count(",") == if arrival == true { 1 } else { 0 }
+    expect result.exit_code == 0
+      or result.stderr.contains(
+        "changed during the run, from 1 visit of 1.0000 acres to 2 visits of 3.0000"
+      )
   })
 }
 

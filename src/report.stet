@@ -62,5 +62,6 @@ pub fn text(outcome: Outcome) -> Text {
   }
 
   for item in outcome.skipped { out.add(line("skipped {item.path}: {item.why.message}")) }
+  for folder in outcome.removed { out.add(line("removed {folder}")) }
   out + summary(filings)
 }

@@ -4,11 +4,13 @@ import io
 import ./archive { Skipped }
 import ./filing { Filing }
 import ./places { Place, Region }
+import ./visits { Totals }
 
 pub data Outcome {
   filings: List<Filing>,
   skipped: List<Skipped>,
   is_dry_run: Bool = false,
+  removed: List<Text> = [],
   // What went wrong once the run had begun to make changes.
   troubles: List<Text> = [],
 }
@@ -50,14 +52,45 @@ fn Outcome.move_visits(edit self, root: io.Folder) {
   }
 }
 
+// Counts the visits on the disk afresh, and returns the place folders that are there now.
+fn Outcome.recount(edit self, root: io.Folder, before: Totals) -> List<Text> {
+  found = archive.survey(root) catch e {
+    @troubles.push("while recounting: {e}")
+    return []
+  }
+
+  after = Totals.of(found.visits)
+  if after != before {
+    @troubles.push("the archive changed during the run, from {before.text()} to {after.text()}")
+  }
+
+  found.place_folders
+}
+
+// This includes folders that were already empty, since a run that was cut off may have left them.
+// The system only removes one that has nothing in it, so a visit that has just arrived is safe.
+fn Outcome.remove_empty(edit self, root: io.Folder, place_folders: [Text]) {
+  for folder in place_folders {
+    was_removed = root.remove_folder_if_empty(folder) catch e {
+      @troubles.push("while removing {folder}: {e}")
+      continue
+    }
+
+    if was_removed { @removed.push(folder) }
+  }
+}
+
 // This only fails before it has changed anything.
 pub fn refile(top: Path, districts: [Region]) -> Outcome {
   root = io.Folder.open_to_edit(top)
   _lock = root.lock()
   found = archive.survey(root)
+  before = Totals.of(found.visits)
   filings = filing.plan(found.visits, found.taken, districts)
 
   var outcome = Outcome { filings, skipped: found.skipped }
   outcome.move_visits(root)
+  place_folders = outcome.recount(root, before)
+  outcome.remove_empty(root, place_folders)
   outcome
 }

@@ -28,6 +28,14 @@ pub fn Visit.area(self) -> FieldArea {
   }
 }
 
+pub data Totals { visits: Int, area: Acres }
+
+pub fn Totals.of(found: [Visit]) -> Totals {
+  Totals { visits: found.size, area: found.sum(visit => visit.area()) }
+}
+
+pub fn Totals.text(self) -> Text { "{@visits.with_noun("visit", "visits")} of {@area} acres" }
+
 fn read_area(node: Node) -> FieldArea {
   acres = Acres.from_float(node.float(), :half_even)
   if acres is some(rounded) and FieldArea.of(rounded) is some(area) { return area }

@@ -19,6 +19,10 @@ pub type Action = keep | move(to: Place, name: Text) | flag(Flag)
 // `discarded` counts the visit's wild readings.
 pub data Filing { visit: Visit, action: Action, discarded: Int = 0 }
 
+pub fn Filing.final_district(self) -> Str {
+  if @action is :move(to, _) { to.district } else { @visit.place.district }
+}
+
 fn action_at(visit: Visit, circle: Circle, districts: [Region]) -> Action {
   match places.locate(districts, circle) {
     :inside(place) => if place == visit.place { :keep } else { :move(place, visit.name) }

@@ -37,8 +37,39 @@ test "a visit moves with all that's in it, and a second run changes nothing" wit
     expect first.exit_code == 0
       and has_line(first, "moved Multan/Alipur/wrong -> Vehari/Chak 9/wrong")
     expect read_file("root/Vehari/Chak 9/wrong/photos/1.jpg") == "wheat"
-    expect has_line(refile(), "0 moved, 0 flagged, 2 already in place; 1 wild reading discarded")
+    expect has_line(
+      refile(),
+      "2 visits: 0 moved, 0 flagged, 2 already in place; 1 wild reading discarded",
+    )
     expect filed() == "Multan/Alipur/right, Vehari/Chak 9/wrong"
+  })
+}
+
+test "a redrawn border refiles the visits that it affects, and shows the shift" with scenarios {
+  with_tool(() => {
+    add_visit("Multan/Alipur/far", "1", [(50, 5)])
+    add_visit("Multan/Basti/ceded", "2.5", [(170, 5)])
+    add_visit("Multan/Basti/on the line", "0.125", [(150, 0)])
+    add_visit("Vehari/Chak 9/near the line", "4", [(151, 20)])
+    write_file("map", samples.two_districts(border: 150))
+    result = refile()
+    expect result.exit_code == 1 and result.stderr == ""
+    expect result.stdout == """
+      moved Multan/Basti/ceded -> Vehari/Chak 9/ceded
+      moved Multan/Basti/on the line -> Vehari/Chak 9/on the line
+      flagged Vehari/Chak 9/near the line: 30.0050000, 71.0151000 (within 20 m) may be on either side of the border of Multan and Vehari
+      removed Multan/Basti
+
+      Multan -> Vehari: 2 visits of 2.6250 acres
+
+      District  Acres before    Lost  Gained  Acres after
+      Multan          3.6250  2.6250  0.0000       1.0000
+      Vehari          4.0000  0.0000  2.6250       6.6250
+      Total           7.6250  2.6250  2.6250       7.6250
+
+      4 visits: 2 moved, 1 flagged, 1 already in place; 0 wild readings discarded
+
+      """
   })
 }
 

@@ -1,10 +1,12 @@
 // Words what a run did, for the person who started it.
 import printf
+import unicode
 import ./filing { Filing, Flag }
 import ./geometry { Circle, Degrees }
 import ./places { Doubt }
 import ./runs { Outcome }
-import ./visits { record_file }
+import ./shifts { Balance, Flow }
+import ./visits { Totals, record_file }
 
 fn position_text(circle: Circle) -> Text {
   (lat, lon) = (Degrees.units(circle.centre.lat), Degrees.units(circle.centre.lon))
@@ -34,14 +36,46 @@ pub fn flag_text(flag: Flag) -> Text {
 // Other people chose the folders' names, so one mustn't be able to pass for a line of the report.
 fn line(text: Str) -> Text { "{printf.replace_control_chars(text)}\n" }
 
+fn balance_row(name: Str, balance: Balance) -> List<Text> {
+  [name, "{balance.before}", "{balance.lost}", "{balance.gained}", "{balance.after}"]
+}
+
+fn area_table(flows: [Flow]) -> Text {
+  var rows: List<List<Text>> = [["District", "Acres before", "Lost", "Gained", "Acres after"]]
+  var total = Balance { before: 0, lost: 0, gained: 0, after: 0 }
+  for district in shifts.districts(flows) {
+    balance = shifts.balance(flows, district)
+    rows.push(balance_row(district, balance))
+    total.before += balance.before
+    total.lost += balance.lost
+    total.gained += balance.gained
+    total.after += balance.after
+  }
+
+  rows.push(balance_row("Total", total))
+  unicode.format_table(rows, [:left, :right, :right, :right, :right])
+}
+
+fn shift_lines(flows: [Flow]) -> Text {
+  var out = ""
+  for flow in flows {
+    if flow.from == flow.to { continue }
+    out.add(
+      line("{flow.from} -> {flow.to}: {Totals { visits: flow.visits, area: flow.area }.text()}")
+    )
+  }
+
+  out
+}
+
 fn summary(filings: [Filing]) -> Text {
   moved = filings.count(one => one.action is :move(_, _))
   flagged = filings.count(one => one.action is :flag(_))
   discarded = filings.sum(one => one.discarded).with_noun("wild reading", "wild readings")
-  "{moved} moved, {flagged} flagged, {filings.size - moved - flagged} already in place; {discarded} discarded\n"
+  "{filings.size.with_noun("visit", "visits")}: {moved} moved, {flagged} flagged, {filings.size - moved - flagged} already in place; {discarded} discarded\n"
 }
 
-pub fn text(outcome: Outcome) -> Text {
+fn event_lines(outcome: Outcome) -> Text {
   filings = outcome.filings
   var out = if outcome.is_dry_run {
     "This is a dry run, so nothing has really changed.\n"
@@ -63,5 +97,11 @@ pub fn text(outcome: Outcome) -> Text {
 
   for item in outcome.skipped { out.add(line("skipped {item.path}: {item.why.message}")) }
   for folder in outcome.removed { out.add(line("removed {folder}")) }
-  out + summary(filings)
+  out
+}
+
+pub fn text(outcome: Outcome) -> Text {
+  flows = shifts.flows(outcome.filings)
+  sections = [event_lines(outcome), shift_lines(flows), area_table(flows), summary(outcome.filings)]
+  sections.filter(section => not section.is_empty()).join("\n")
 }

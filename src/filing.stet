@@ -1,17 +1,9 @@
 // Decides what to do with each visit. Nothing here touches the disk.
+import ./flags { Flag }
 import ./geometry { Circle }
-import ./places { Doubt, Place, Region }
+import ./places { Place, Region }
 import ./readings
 import ./visits { Visit }
-
-// Why a visit needs a person to look at it.
-pub type Flag =
-  | unreadable(why: Text)
-  | no_readings
-  | readings_disagree
-  | no_district(Circle, Doubt)
-  | no_village(Circle, district: Text, Doubt)
-  | not_moved(to: Place, why: Text)
 
 // A flagged visit stays where it is.
 pub type Action = keep | move(to: Place, name: Text) | flag(Flag)

@@ -77,7 +77,7 @@ test "a dry run changes nothing" with scenarios {
   with_tool(() => {
     add_visit("D/a/v", "1", [(50, 5)])
     expect has_line(refile("--dry-run"), "moved D/a/v -> Multan/Alipur/v")
-    expect filed() == "D/a/v"
+    expect filed() == "D/a/v" and read_file("root/flagged.csv") is none
   })
 }
 
@@ -171,6 +171,20 @@ test "each flag says why" with scenarios {
       flagged D/a/negative: can't read visit.json: "area_acres": must be 0 to 1,000,000
       flagged D/a/split: its readings disagree
       """
+  })
+}
+
+test "a flag is saved until its cause is gone" with scenarios {
+  with_tool(() => {
+    header = "\u{feff}district,village,visit,reason\r\n"
+    add_visit("D/a/=v,1", "1", [])
+    expect refile().exit_code == 1
+    expect read_file("root/flagged.csv")
+      == header + `"D","a","'=v,1","it has no usable readings"` + "\r\n"
+
+    add_visit("D/a/=v,1", "1", [(50, 5)])
+    expect refile().exit_code == 0
+    expect read_file("root/flagged.csv") == header
   })
 }
 

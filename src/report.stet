@@ -1,37 +1,10 @@
 // Words what a run did, for the person who started it.
 import printf
 import unicode
-import ./filing { Filing, Flag }
-import ./geometry { Circle, Degrees }
-import ./places { Doubt }
+import ./filing { Filing }
 import ./runs { Outcome }
 import ./shifts { Balance, Flow }
-import ./visits { Totals, record_file }
-
-fn position_text(circle: Circle) -> Text {
-  (lat, lon) = (Degrees.units(circle.centre.lat), Degrees.units(circle.centre.lon))
-  "{lat.text()}, {lon.text()} (within {circle.radius.ceil_div(1000)} m)"
-}
-
-fn doubt_text(doubt: Doubt, regions: Str) -> Text {
-  match doubt {
-    :crosses(names) => "may be on either side of the border of {names.join(" and ")}"
-    :outside => "is outside every {regions}"
-    :overlap(names) => "is in both {names.join(" and ")}, whose outlines overlap"
-  }
-}
-
-pub fn flag_text(flag: Flag) -> Text {
-  match flag {
-    :unreadable(why) => "can't read {record_file}: {why}"
-    :no_readings => "it has no usable readings"
-    :readings_disagree => "its readings disagree"
-    :no_district(circle, doubt) => "{position_text(circle)} {doubt_text(doubt, "district")}"
-    :no_village(circle, district, doubt) =>
-      "{position_text(circle)} {doubt_text(doubt, "village of {district}")}"
-    :not_moved(to, why) => "it belongs in {to.path()}, but wasn't moved: {why}"
-  }
-}
+import ./visits { Totals }
 
 // Other people chose the folders' names, so one mustn't be able to pass for a line of the report.
 fn line(text: Str) -> Text { "{printf.replace_control_chars(text)}\n" }
@@ -90,9 +63,7 @@ fn event_lines(outcome: Outcome) -> Text {
   }
 
   for one in filings {
-    if one.action is :flag(flag) {
-      out.add(line("flagged {one.visit.path()}: {flag_text(flag)}"))
-    }
+    if one.action is :flag(flag) { out.add(line("flagged {one.visit.path()}: {flag.text()}")) }
   }
 
   for item in outcome.skipped { out.add(line("skipped {item.path}: {item.why.message}")) }

@@ -1,10 +1,13 @@
 // One run over an archive. Each move is a single rename that replaces nothing, so wherever a run is
 // cut off, every visit is whole and in exactly one place, and the next run carries on from there.
+import csv
 import io
 import ./archive { Skipped }
 import ./filing { Filing }
 import ./places { Place, Region }
 import ./visits { Totals }
+
+const flags_file = "flagged.csv"
 
 pub data Outcome {
   filings: List<Filing>,
@@ -80,6 +83,26 @@ fn Outcome.remove_empty(edit self, root: io.Folder, place_folders: [Text]) {
   }
 }
 
+// The list is replaced at each run, so a flag lasts only as long as its cause.
+fn Outcome.save_flags(edit self, root: io.Folder) {
+  var sheet = csv.Writer.for_people(',')
+  sheet.write_row(["district", "village", "visit", "reason"])
+  for one in @filings {
+    :flag(flag) = one.action else continue
+    sheet.write_row([
+      one.visit.place.district,
+      one.visit.place.village,
+      one.visit.name,
+      flag.text(),
+    ])
+  }
+
+  // Without the byte-order mark, Excel garbles names in Urdu.
+  root.save(flags_file, "\u{feff}{sheet.take_text()}") catch e {
+    @troubles.push("while saving the flags: {e}")
+  }
+}
+
 // This only fails before it has changed anything.
 pub fn refile(top: Path, districts: [Region]) -> Outcome {
   root = io.Folder.open_to_edit(top)
@@ -90,6 +113,7 @@ pub fn refile(top: Path, districts: [Region]) -> Outcome {
 
   var outcome = Outcome { filings, skipped: found.skipped }
   outcome.move_visits(root)
+  outcome.save_flags(root)
   place_folders = outcome.recount(root, before)
   outcome.remove_empty(root, place_folders)
   outcome

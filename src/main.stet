@@ -1,6 +1,7 @@
 import cli
 import io
 import json
+import sockets { Signals }
 import system
 import ./boundaries
 import ./report
@@ -51,5 +52,9 @@ fn main() -> u8 {
     }
   }
 
-  finish(outcome).code
+  exit = finish(outcome)
+
+  // Shells expect a program to end by the signal that it received.
+  if outcome.stopped_by is some(signal) { Signals.exit_with_signal(signal) }
+  exit.code
 }

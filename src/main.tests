@@ -1,7 +1,7 @@
 // These tests run the real main on a simulated machine.
 import sim
 import server/scenarios {
-  CommandResult, check_concurrent, main_host, read_file, run_command, write_file,
+  CommandResult, check_concurrent, main_host, read_file, run_command, start_command, write_file,
 }
 import ./samples { record }
 
@@ -143,6 +143,21 @@ test "a visit that a surveyor files during a run is never lost" with scenarios {
       or result.stderr.contains(
         "changed during the run, from 1 visit of 1.0000 acres to 2 visits of 3.0000"
       )
+  })
+}
+
+test "a signal stops the moves, and those that were made are reported" with scenarios {
+  with_tool(() => {
+    for name in ["1", "2", "3"] { add_visit("D/a/{name}", "1", [(50, 5)]) }
+    scenarios.set_disk_fault(:slow(1s))
+    process = start_command("root map")
+    scenarios.wait_for(1m, () => has_folder("Multan/Alipur/1"))
+    process.signal(:term)
+    expect process.wait_for_exit(1m) == 143
+    expect process.stdout().contains("moved D/a/1 -> Multan/Alipur/1\n")
+    expect process.stdout()
+      .contains("D/a/3: it belongs in Multan/Alipur, but wasn't moved: the run was stopped")
+    expect filed() == "D/a/2, D/a/3, Multan/Alipur/1"
   })
 }
 

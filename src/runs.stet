@@ -2,6 +2,8 @@
 // cut off, every visit is whole and in exactly one place, and the next run carries on from there.
 import csv
 import io
+import sockets { SignalQueue }
+import unix { SignalKind }
 import ./archive { Skipped }
 import ./filing { Filing }
 import ./places { Place, Region }
@@ -16,6 +18,7 @@ pub data Outcome {
   removed: List<Text> = [],
   // What went wrong once the run had begun to make changes.
   troubles: List<Text> = [],
+  stopped_by: SignalKind? = none,
 }
 
 pub fn preview(top: Path, districts: [Region]) -> Outcome {
@@ -41,10 +44,16 @@ fn has_moved(root: io.Folder, from: Str, to: Str) -> Bool {
   (root.exists(to) and not root.exists(from)) catch _ { false }
 }
 
-fn Outcome.move_visits(edit self, root: io.Folder) {
+fn Outcome.move_visits(edit self, root: io.Folder, signals: SignalQueue) {
   var made = Set<Place>()
   for edit one in @filings {
     :move(to, name) = one.action else continue
+    @stopped_by = @stopped_by else signals.next(wait: 0s)
+    if @stopped_by is not none {
+      one.action = :flag(:not_moved(to, "the run was stopped"))
+      continue
+    }
+
     from = one.visit.path()
     move_folder(root, from, to, name, edit made) catch e {
       @troubles.push("while moving {from}: {e}")
@@ -112,9 +121,15 @@ pub fn refile(top: Path, districts: [Region]) -> Outcome {
   filings = filing.plan(found.visits, found.taken, districts)
 
   var outcome = Outcome { filings, skipped: found.skipped }
-  outcome.move_visits(root)
-  outcome.save_flags(root)
-  place_folders = outcome.recount(root, before)
-  outcome.remove_empty(root, place_folders)
+
+  // From here on a signal only stops the moves, so that those already made are still reported.
+  sockets.receive_signals([:int, :term, :hup], signals => {
+    outcome.move_visits(root, signals)
+    outcome.save_flags(root)
+    place_folders = outcome.recount(root, before)
+    outcome.remove_empty(root, place_folders)
+    outcome.stopped_by = outcome.stopped_by else signals.next(wait: 0s)
+  })
+
   outcome
 }

@@ -224,3 +224,119 @@ test "a run that can't start says why" with scenarios {
     expect run_command("--help").stdout.contains("usage")
   })
 }
+
+// Each visit has its own area, and a photo that repeats it. This lists both for every visit.
+fn whole_visits() -> Text {
+  visits = filed().split_text(", ").map(path => {
+    area = json.parse(read_file("root/{path}/visit.json") else "").at("area_acres").int()
+    "{area}={read_file("root/{path}/photo") else "lost"}"
+  })
+
+  visits.sorted().join(" ")
+}
+
+test "whatever fails, every visit is whole and in one place, and the next run finishes"
+    with scenarios {
+  set_time_limit(120s)
+  with_tool(() => {
+    for index, (path, x) in [
+      ("D/a/v", 50),
+      ("D/b/v", 50),
+      ("Multan/Basti/w", 350),
+      ("E/a/edge", 100),
+    ] {
+      add_visit(path, "{index}", [(x, 5)])
+      write_file("root/{path}/photo", "{index}")
+    }
+
+    finished = "E/a/edge, Multan/Alipur/v, Multan/Alipur/v~2, Vehari/Dera/w"
+    result = simulate(() => refile())
+    expect whole_visits() == "0=0 1=1 2=2 3=3"
+
+    // What a run reports as moved is still there after a power cut, unless it reported trouble.
+    scenarios.power_loss()
+    expect whole_visits() == "0=0 1=1 2=2 3=3"
+    if result.exit_code == 1 {
+      for line in result.stdout.lines().filter(line => line.starts_with("moved")) {
+        expect has_folder(line.cut_text(" -> ").1 else panic("a move has a destination"))
+      }
+    }
+
+    expect refile().exit_code == 1
+    expect filed() == finished and not has_folder("D") and not has_folder("Multan/Basti")
+    scenarios.power_loss()
+    expect whole_visits() == "0=0 1=1 2=2 3=3"
+  })
+}
+
+table Village | path: Str {
+  alipur      | "Multan/Alipur"
+  basti       | "Multan/Basti"
+  chak        | "Vehari/Chak 9"
+  dera        | "Vehari/Dera"
+  abolished   | "Old/Town"
+}
+
+// These are on a border, a step from one, or far from any.
+table Spot           | x: Int {
+  beyond             | -50
+  west_edge          | 0
+  deep               | 50
+  near               | 99
+  on_village_border  | 100
+  ceded              | 170
+  on_district_border | 200
+  past               | 201
+  east               | 350
+  east_edge          | 400
+}
+
+table Fix | metres: Int {
+  exact   | 0
+  fine    | 9
+  rough   | 10
+}
+
+data Drawn { filed_under: Village, spot: Spot, fix: Fix, acres: u8, has_wild_reading: Bool }
+
+// Where SPEC.md says that the visit belongs, or none if it's to be flagged.
+fn Drawn.home(self, border: Int) -> Village? {
+  x = @spot.x
+  crosses = [0, 100, border, 300, 400].any(line => F64((line - x).abs()) * 9.63 < F64(@fix.metres))
+  if crosses or x < 0 or x >= 400 { return none }
+  if x < 100 { :alipur } else if x < border { :basti } else if x < 300 { :chak } else { :dera }
+}
+
+test "a run and a redrawing match a simple model" (drawn: List<Drawn>) with scenarios {
+  set_time_limit(120s)
+  with_tool(() => {
+    for index, one in drawn {
+      good = (one.spot.x, one.fix.metres)
+      add_visit(
+        "{one.filed_under.path}/{index}",
+        "{one.acres}",
+        if one.has_wild_reading { [(250 + one.spot.x, 1), good, good] } else { [good] },
+      )
+    }
+
+    var villages = drawn.map(one => one.filed_under)
+    for border in [200, 170] {
+      write_file("map", samples.two_districts(border))
+      result = refile()
+      var paths = List<Text>(), flags = 0
+      for index, one in drawn {
+        if one.home(border) is some(home) { villages[index] = home } else { flags += 1 }
+        paths.push("{villages[index].path}/{index}")
+        expect result.stdout.contains("flagged {paths[index]}:") == (one.home(border) is none)
+      }
+
+      expect filed() == paths.sorted().join(", ")
+      expect result.exit_code == min(flags, 1)
+      for village in Village.all { expect has_folder(village.path) == villages.has(village) }
+
+      acres = "{drawn.sum(one => Int(one.acres))}.0000"
+      total = result.stdout.lines().first_where(line => line.starts_with("Total")) else ""
+      expect total.words().get(1) == acres and total.words().get(4) == acres
+    }
+  })
+}

@@ -1,6 +1,7 @@
 #!/bin/sh
 # Tests the output and exit codes of the built program, $PROGRAM. It runs in an empty folder.
 set -eu
+example=$(dirname "$0")/../example
 
 # Runs a command, saves what it prints in the files out and err, and checks its exit code.
 expect_exit() {
@@ -23,3 +24,37 @@ expect_text err 'no such file or folder'
 
 expect_exit 0 "$PROGRAM" --help
 expect_text out usage
+
+# The example from README.md. A move keeps the folder itself, so it keeps its inode.
+cp -r "$example/visits" visits
+inode=$(stat -c %i visits/Multan/Alipur/cotton-02)
+expect_exit 1 "$PROGRAM" --dry-run visits "$example/borders.geojson"
+diff -r "$example/visits" visits
+expect_exit 1 "$PROGRAM" visits "$example/borders.geojson"
+expect_text out 'moved Multan/Alipur/cotton-02 -> Multan/Basti Nau/cotton-02'
+expect_text visits/flagged.csv mango-03
+expect_exit 1 "$PROGRAM" visits "$example/redrawn.geojson"
+expect_text out 'Multan -> Vehari: 1 visit of 12.0000 acres'
+test ! -e 'visits/Multan/Basti Nau'
+test "$(stat -c %i 'visits/Vehari/Basti Nau/cotton-02')" = "$inode"
+
+# A name needn't be UTF-8, and a pipe in place of a visit's file doesn't hang the run.
+odd=$(printf 'caf\351')
+mkdir -p odd/D/a/pipe
+mkfifo odd/D/a/pipe/visit.json
+cp -r "$example/visits/Multan/Alipur/wheat-01" "odd/D/a/$odd"
+expect_exit 1 timeout 20 "$PROGRAM" odd "$example/borders.geojson"
+expect_text out "flagged D/a/pipe: can't read visit.json"
+test -f "odd/Multan/Alipur/$odd/visit.json"
+
+# A link in place of a district doesn't lead a visit out of the archive.
+mkdir -p linked/D/a elsewhere
+ln -s ../elsewhere linked/Multan
+cp -r "$example/visits/Multan/Alipur/wheat-01" linked/D/a
+expect_exit 3 "$PROGRAM" linked "$example/borders.geojson"
+test -f linked/D/a/wheat-01/visit.json
+rmdir elsewhere
+
+# A run waits for another program that has locked the archive.
+expect_exit 124 flock visits timeout 1 "$PROGRAM" visits "$example/borders.geojson"
+test -d 'visits/Vehari/Basti Nau/cotton-02'

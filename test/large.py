@@ -1,0 +1,105 @@
+#!/usr/bin/env python3
+"""Files an archive under a map as large as Pakistan's, redraws the map, and checks every visit.
+
+The first run is killed partway, and the second is interrupted. To try another number of visits,
+pass it as the argument.
+"""
+import glob
+import json
+import os
+import random
+import signal
+import subprocess
+import sys
+import time
+
+VISITS = int(sys.argv[1]) if len(sys.argv) > 1 else 5000
+SIDE = 216  # villages along each side of the country, for 46,656 in all
+VILLAGE = 0.04  # degrees
+CORNERS = 8  # on each side of a village
+COMMAND = [os.environ["PROGRAM"], "visits", "map.geojson"]
+
+
+def lon_lat(x, y):
+    return [round(66 + x * VILLAGE, 7), round(25 + y * VILLAGE, 7)]
+
+
+def square(properties, x, y, side, corners):
+    steps = [side * i / corners for i in range(corners)]
+    ring = (
+        [lon_lat(x + s, y) for s in steps]
+        + [lon_lat(x + side, y + s) for s in steps]
+        + [lon_lat(x + side - s, y + side) for s in steps]
+        + [lon_lat(x, y + side - s) for s in steps]
+    )
+    geometry = {"type": "Polygon", "coordinates": [ring + ring[:1]]}
+    return json.dumps({"type": "Feature", "properties": properties, "geometry": geometry})
+
+
+def place(x, y, district_side):
+    return f"D{x // district_side}-{y // district_side}", f"V{x}-{y}"
+
+
+def draw_map(district_side):
+    features = []
+    for x in range(SIDE):
+        for y in range(SIDE):
+            district, village = place(x, y, district_side)
+            features.append(square({"district": district, "village": village}, x, y, 1, CORNERS))
+            if x % district_side == y % district_side == 0:
+                features.append(square({"district": district}, x, y, district_side, 1000))
+    with open("map.geojson", "w") as file:
+        file.write('{"features": [' + ",".join(features) + "]}")
+
+
+def add_visit(name, x, y, is_on_border):
+    lon, lat = lon_lat(x + (0 if is_on_border else 0.5), y + 0.5)
+    readings = [{"lat": lat + i * 1e-5, "lon": lon, "accuracy_m": 5 + i} for i in range(4)]
+    readings.append({"lat": lat + 1, "lon": lon, "accuracy_m": 1})
+    path = f"visits/Old/V{name % 50}/{name}"
+    os.makedirs(path)
+    with open(f"{path}/visit.json", "w") as file:
+        json.dump({"area_acres": 2.5, "readings": readings}, file)
+
+
+def run_and_check(district_side):
+    started = time.time()
+    result = subprocess.run(COMMAND, capture_output=True, text=True)
+    print(f"{time.time() - started:.1f} s: {result.stdout.splitlines()[-1]}")
+    assert (result.returncode, result.stderr) == (1, ""), result.stderr
+    expected = {
+        "visits/{}/{}/{}".format(*(("Old", f"V{name % 50}") if flagged else place(x, y, district_side)), name)
+        for name, x, y, flagged in visits
+    }
+    assert set(glob.glob("visits/*/*/*")) == expected
+    assert set(glob.glob("visits/*/*")) == {os.path.dirname(path) for path in expected}
+    total = result.stdout.splitlines()[-3].split()
+    assert total[1] == total[4] == f"{VISITS * 2.5:.4f}" and total[2] == total[3], total
+
+
+def stop_partway(how):
+    """Returns the exit code and the output of a run that gets the signal as it begins to move."""
+    before = set(os.listdir("visits"))
+    process = subprocess.Popen(COMMAND, stdout=subprocess.PIPE, text=True)
+    while process.poll() is None and set(os.listdir("visits")) <= before:
+        time.sleep(0.001)
+    process.send_signal(how)
+    output = process.communicate()[0]
+    assert len(glob.glob("visits/*/*/*/visit.json")) == VISITS
+    return process.returncode, output
+
+
+random.seed(1)
+visits = [(n, random.randrange(SIDE), random.randrange(SIDE), n % 100 == 0) for n in range(VISITS)]
+for visit in visits:
+    add_visit(*visit)
+
+draw_map(district_side=18)
+assert stop_partway(signal.SIGKILL) == (-signal.SIGKILL, "")
+code, output = stop_partway(signal.SIGINT)
+assert code == -signal.SIGINT and "the run was stopped" in output, code
+run_and_check(district_side=18)
+
+draw_map(district_side=24)
+run_and_check(district_side=24)
+run_and_check(district_side=24)

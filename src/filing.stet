@@ -15,6 +15,21 @@ pub fn Filing.final_district(self) -> Str {
   if @action is :move(to, _) { to.district } else { @visit.place.district }
 }
 
+// The visit has a position, and all of its uncertainty is inside this village and no other.
+spec fn belongs_in(visit: Visit, place: Place, districts: [Region]) -> Bool {
+  visit.contents is :record(record)
+    and readings.position(record.readings) is some(found)
+    and places.is_wholly_in(districts, place, found.circle)
+}
+
+spec fn is_right(filing: Filing, districts: [Region]) -> Bool {
+  match filing.action {
+    :keep => belongs_in(filing.visit, filing.visit.place, districts)
+    :move(to, _) => to != filing.visit.place and belongs_in(filing.visit, to, districts)
+    :flag(_) => every place: Place { not belongs_in(filing.visit, place, districts) }
+  }
+}
+
 fn action_at(visit: Visit, circle: Circle, districts: [Region]) -> Action {
   match places.locate(districts, circle) {
     :inside(place) => if place == visit.place { :keep } else { :move(place, visit.name) }
@@ -24,6 +39,8 @@ fn action_at(visit: Visit, circle: Circle, districts: [Region]) -> Action {
 }
 
 fn decide(visit: Visit, districts: [Region]) -> Filing {
+  claim result.visit == visit and is_right(result, districts)
+
   match visit.contents {
     :unreadable(why) => Filing { visit, action: :flag(:unreadable(why)) }
     :record(record) => {
@@ -53,13 +70,27 @@ fn free_name(taken: Set<Text>, place: Place, name: Str) -> Text {
 // `taken` has every path in the village folders. The moves have to be made in order, since one may
 // use a name that an earlier one gave up.
 pub fn plan(found: [Visit], take taken: Set<Text>, districts: [Region]) -> List<Filing> {
-  var filings = found.map(visit => decide(visit, districts))
-  for edit filing in filings {
-    :move(to, wanted) = filing.action else continue
-    name = free_name(taken, to, wanted)
-    _ = taken.add("{to.path()}/{name}")
-    _ = taken.swap_remove(filing.visit.path())
-    filing.action = :move(to, name)
+  claim result.size == found.size
+  claim every at in 0..found.size {
+    result[at].visit == found[at] and is_right(result[at], districts)
+  }
+
+  var filings = List<Filing>()
+  for done, visit in found {
+    invariant filings.size == done
+    invariant every at in 0..done {
+      filings[at].visit == found[at] and is_right(filings[at], districts)
+    }
+
+    var filing = decide(visit, districts)
+    if filing.action is :move(to, wanted) {
+      name = free_name(taken, to, wanted)
+      _ = taken.add("{to.path()}/{name}")
+      _ = taken.swap_remove(visit.path())
+      filing.action = :move(to, name)
+    }
+
+    filings.push(filing)
   }
 
   filings

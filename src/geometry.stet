@@ -44,6 +44,33 @@ fn Edge.is_east_of(self, point: Point) -> Bool {
       < (north.lon - south.lon) * (point.lat - south.lat)
 }
 
+// Neighbours may draw their shared border in opposite directions, and still agree on each point.
+pub proof fn direction_is_ignored(a: Point, b: Point, point: Point) {
+  claim Edge { from: a, to: b }.is_east_of(point) == Edge { from: b, to: a }.is_east_of(point)
+}
+
+// They also agree if only one of them has a corner partway along it, as where three villages meet.
+pub proof fn extra_corner_is_ignored(a: Point, corner: Point, b: Point, point: Point) {
+  require a.lat <= corner.lat <= b.lat
+  require (corner.lon - a.lon) * (b.lat - a.lat) == (b.lon - a.lon) * (corner.lat - a.lat)
+  claim Edge { from: a, to: b }.is_east_of(point)
+    == (Edge { from: a, to: corner }.is_east_of(point)
+      != Edge { from: corner, to: b }.is_east_of(point))
+
+  // A point's offset from each part is in proportion to its offset from the whole.
+  spec (height, lower, upper) = (b.lat - a.lat, corner.lat - a.lat, b.lat - corner.lat)
+  prove offset(a, corner, point) * height == offset(a, b, point) * lower
+  prove offset(corner, b, point) * height == offset(a, b, point) * upper
+  prove if lower > 0 { (offset(a, corner, point) < 0) == (offset(a, b, point) < 0) }
+  prove if upper > 0 { (offset(corner, b, point) < 0) == (offset(a, b, point) < 0) }
+}
+
+// Negative if the point is west of the line.
+spec fn offset(south: Point, north: Point, point: Point) -> Int {
+  (point.lon - south.lon) * (north.lat - south.lat)
+    - (north.lon - south.lon) * (point.lat - south.lat)
+}
+
 // Returns the millimetres from the point to the nearest part of this edge.
 fn Edge.distance_from(self, point: Point, scale: F64) -> F64 {
   x = F64(@from.lon - point.lon) * scale

@@ -7,6 +7,20 @@ import ./boundaries
 import ./report
 import ./runs { Outcome }
 
+// These are the only ways in which the program changes the disk. None can replace or remove a
+// visit.
+claim never uses files except [
+  files.read,
+  io.Folder.open_to_edit,
+  io.Folder.lock,
+  io.Folder.make_folders,
+  io.Folder.rename_new,
+  io.Folder.remove_folder_if_empty,
+  io.Folder.save,
+]
+
+claim before io.Folder.save(_, path, _, _, _) { path == "flagged.csv" }
+
 // Moves each visit in ARCHIVE under the district and village that its readings fall in.
 data Options {
   archive: cli.File,     // a folder that's laid out as DISTRICT/VILLAGE/VISIT/visit.json
@@ -26,6 +40,8 @@ table Exit     | code: u8 {
 }
 
 fn run(options: Options) -> Outcome {
+  claim if options.dry_run { runs.refile never called }
+
   districts = boundaries.parse(io.read(options.boundaries.path()))
   top = options.archive.path()
   if options.dry_run { runs.preview(top, districts) } else { runs.refile(top, districts) }

@@ -13,8 +13,31 @@ pub type Doubt = crosses(List<Text>) | outside | overlap(List<Text>)
 
 pub type Location = inside(Place) | no_district(Doubt) | no_village(district: Text, Doubt)
 
+// No border of any of the regions cuts the circle, and its centre is in this one alone.
+spec fn holds_alone(regions: [Region], at: Int, circle: Circle) -> Bool {
+  0 <= at < regions.size and every other in 0..regions.size {
+    not regions[other].outline.cuts(circle)
+      and regions[other].outline.contains(circle.centre) == (other == at)
+  }
+}
+
+pub spec fn is_wholly_in(districts: [Region], place: Place, circle: Circle) -> Bool {
+  any d in 0..districts.size {
+    districts[d].name == place.district
+      and holds_alone(districts, d, circle)
+      and any v in 0..districts[d].parts.size {
+        districts[d].parts[v].name == place.village and holds_alone(districts[d].parts, v, circle)
+      }
+  }
+}
+
 // Returns the index of the one region that holds the whole circle.
 fn sole_holder(regions: [Region], circle: Circle) -> Size {
+  claim if succeeds { holds_alone(regions, result, circle) }
+  claim every at in 0..regions.size {
+    if holds_alone(regions, at, circle) { succeeds and result == at }
+  }
+
   crossed =
     regions.filter_map(region => if region.outline.cuts(circle) { some(region.name) } else { none })
   if not crossed.is_empty() { fail Doubt.crosses(crossed) }
@@ -29,6 +52,11 @@ fn sole_holder(regions: [Region], circle: Circle) -> Size {
 
 // The district is found first, so any part of a village that's outside its district doesn't count.
 pub fn locate(districts: [Region], circle: Circle) -> Location {
+  claim if result is :inside(place) { is_wholly_in(districts, place, circle) }
+  claim every place: Place {
+    if is_wholly_in(districts, place, circle) { result == :inside(place) }
+  }
+
   district_at = sole_holder(districts, circle) catch doubt { return :no_district(doubt) }
   district = districts[district_at]
   village_at = sole_holder(district.parts, circle) catch doubt {

@@ -31,6 +31,10 @@ fn agree(a: Reading, b: Reading) -> Bool {
 // Of two readings that disagree, the one that fewer readings agree with is a stray. In a tie both
 // are, since a receiver that's wrong can still report a fine accuracy.
 fn without_strays(readings: [Reading]) -> List<Reading> {
+  claim every a in result {
+    readings.has(a) and every b in result { agree(a, b) or agree(b, a) }
+  }
+
   votes = readings.map(reading => Vote {
     reading,
     support: readings.count(other => agree(reading, other)),
@@ -59,6 +63,21 @@ fn middle(readings: [Reading]) -> Point {
 // Returns none if no reading is left once the wild ones are discarded. Readings taken together
 // share their errors, so more of them never make the circle smaller than the best one's.
 pub fn position(readings: [Reading]) -> Position? {
+  // The circle reaches past every kept reading by at least the accuracy of one of them.
+  claim if result is some(found) {
+    any sharpest in found.kept {
+      every reading in found.kept {
+        distance(found.circle.centre, reading.point) + sharpest.accuracy <= found.circle.radius
+      }
+    }
+  }
+
+  claim if result is some(found) {
+    every a in found.kept {
+      readings.has(a) and every b in found.kept { agree(a, b) or agree(b, a) }
+    }
+  }
+
   agreeing = without_strays(readings)
   best = try agreeing.map(reading => reading.accuracy).min()
   kept = agreeing.filter(reading => not is_vague(reading, best))

@@ -22,6 +22,8 @@ pub data Outcome {
 }
 
 pub fn preview(top: Path, districts: [Region]) -> Outcome {
+  claim never uses files except [files.read, io.Folder.lock]
+
   root = io.Folder.open_to_read(top)
   _lock = root.lock(shared: true)
   found = archive.survey(root)
@@ -45,6 +47,10 @@ fn has_moved(root: io.Folder, from: Str, to: Str) -> Bool {
 }
 
 fn Outcome.move_visits(edit self, root: io.Folder, signals: SignalQueue) {
+  claim before move_folder(_, from, to, name, _) {
+    any one in old @filings { one.visit.path() == from and one.action == :move(to, name) }
+  }
+
   var made = Set<Place>()
   for edit one in @filings {
     :move(to, name) = one.action else continue

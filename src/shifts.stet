@@ -7,6 +7,9 @@ pub data Flow { from: Text, to: Text, visits: Int = 0, area: Acres = 0 }
 
 // Returns a flow for each pair of districts that has one, in order of their names.
 pub fn flows(filings: [Filing]) -> List<Flow> {
+  claim result.sum(flow => flow.visits) == filings.size
+  claim result.sum(flow => flow.area) == filings.sum(one => one.visit.area())
+
   var all = List<Flow>()
   for one in filings {
     (from, to) = (one.visit.place.district, one.final_district())
@@ -26,6 +29,8 @@ pub fn flows(filings: [Filing]) -> List<Flow> {
 pub data Balance { before: Acres, lost: Acres, gained: Acres, after: Acres }
 
 pub fn balance(all: [Flow], district: Str) -> Balance {
+  claim result.before - result.lost + result.gained == result.after
+
   Balance {
     before: area_of(all, flow => flow.from == district),
     lost: area_of(all, flow => flow.from == district and flow.to != district),

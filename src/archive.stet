@@ -74,5 +74,11 @@ pub fn survey(root: io.Folder) -> Survey {
     found.place_folders.push(district)
   }
 
+  // A misplaced visit's own folders only look like places, and aren't ours to remove.
+  skipped = Set.of(found.skipped.map(item => item.path))
+  found.place_folders.retain(folder => {
+    not skipped.has(record_file) and not skipped.has(join(folder.cut('/').0, record_file))
+  })
+
   found
 }

@@ -42,6 +42,12 @@ test "links and visits at the wrong depth are reported" {
     == "E link, D/a/alias link, D/shallow/visit.json misplaced"
 }
 
+test "the folders inside a misplaced visit aren't taken for places, which could be removed" {
+  put(each("visit.json", "stray/visit.json"))
+  Fs.folders["root/stray/photos"] = true
+  expect surveyed().place_folders.is_empty()
+}
+
 test "a village that can't be listed fails the survey" {
   put("D/a/one/visit.json")
   Fs.denied = ["root/D/a"]

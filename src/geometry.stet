@@ -57,9 +57,12 @@ pub proof fn extra_corner_is_ignored(a: Point, corner: Point, b: Point, point: P
     == (Edge { from: a, to: corner }.is_east_of(point)
       != Edge { from: corner, to: b }.is_east_of(point))
 
-  // A point's offset from each part is in proportion to its offset from the whole.
   spec (height, lower, upper) = (b.lat - a.lat, corner.lat - a.lat, b.lat - corner.lat)
+
+  // A point's offset from the lower part is in proportion to its offset from the whole.
   prove offset(a, corner, point) * height == offset(a, b, point) * lower
+
+  // So is its offset from the upper part, and so all three have the same sign.
   prove offset(corner, b, point) * height == offset(a, b, point) * upper
   prove if lower > 0 { (offset(a, corner, point) < 0) == (offset(a, b, point) < 0) }
   prove if upper > 0 { (offset(corner, b, point) < 0) == (offset(a, b, point) < 0) }

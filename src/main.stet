@@ -40,7 +40,13 @@ table Exit     | code: u8 {
 }
 
 fn run(options: Options) -> Outcome {
-  claim if options.dry_run { runs.refile never called }
+  claim if options.dry_run {
+    runs.refile never called
+      and io.Folder.make_folders never called
+      and io.Folder.rename_new never called
+      and io.Folder.remove_folder_if_empty never called
+      and io.Folder.save never called
+  }
 
   districts = boundaries.parse(io.read(options.boundaries.path()))
   top = options.archive.path()

@@ -22,3 +22,22 @@ SPEC.md gives no formats or thresholds, so these are our answers until the burea
 7. The area that one district loses is the area that others gain.
 
 ## Other rules
+- Every visible folder in a village is a visit. If its visit.json can't be read, it's flagged, and
+  counts as a visit with no area.
+- Hidden names and lost+found are ignored. Links, and a visit.json at the wrong depth, are reported
+  as skipped and left alone.
+- If a district or village folder can't be listed, or the outlines have any mistake in their format,
+  the run changes nothing.
+- Outlines that differ only in the case of their names are refused as duplicates. Folders are matched
+  exactly, so a visit under "multan" is moved to "Multan".
+- A visit in a gap between outlines, or where two overlap, is flagged. So is one near a border that's
+  filed far from it: it isn't moved to the right district alone.
+- A circle that only touches a border doesn't cross it. Every line of an outline is a border, even
+  one between two pieces of the same village.
+- A village ends at its district's border, even if its own outline goes further.
+- Place folders that were empty before the run are removed too. One with any file in it stays.
+- A dry run doesn't list the folders that would be removed, and can't foresee a move that would fail.
+- A flagged visit's area counts for the district that it's filed under.
+- Areas are rounded to 4 places, and may be 0 to 1,000,000 acres. Coordinates are rounded to 7 places.
+- Distances treat the ground nearby as flat, which doesn't hold at the poles or across longitude 180.
+- A run that's killed prints no report, and the next run reports only its own moves.

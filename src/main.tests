@@ -189,6 +189,71 @@ test "each flag says why" with scenarios {
   })
 }
 
+const example_map: [u8] = embed "../example/borders.geojson"
+
+// Files one visit on the example map, where Alipur ends and Basti Nau begins at longitude 71.72.
+// Each reading is a longitude and an accuracy in metres. `events` are the report's first lines, and
+// `summary` is its last.
+fn expect_report(path: Str, readings: [(F64, F64)], exit_code: u8, events: [Str], summary: Str) {
+  entries =
+    readings.map(((lon, metres)) => "\{\"lat\":30.01,\"lon\":{lon},\"accuracy_m\":{metres}}")
+  areas = """
+    District  Acres before    Lost  Gained  Acres after
+    Multan          8.0000  0.0000  0.0000       8.0000
+    Total           8.0000  0.0000  0.0000       8.0000
+    """
+  opening = if events.is_empty() { "" } else { "{events.join("\n")}\n\n" }
+  with_tool(() => {
+    write_file("map", example_map)
+    write_file("root/{path}/visit.json", "\{\"area_acres\":8,\"readings\":[{entries.join(",")}]}")
+    expect refile() == CommandResult { exit_code, stdout: "{opening}{areas}\n\n{summary}\n" }
+  })
+}
+
+test "a phone mast doesn't outvote two good readings" with scenarios {
+  expect_report(
+    "Multan/Alipur/mast",
+    List.filled(3, (71.73, 600.0)) + [(71.71, 4.0), (71.71002, 4.0)],
+    exit_code: 0,
+    events: [],
+    summary: "1 visit: 0 moved, 0 flagged, 1 already in place; 3 wild readings discarded",
+  )
+}
+
+test "a phone mast doesn't back a stray" with scenarios {
+  expect_report(
+    "Multan/Basti Nau/mast-and-stray",
+    List.filled(3, (71.73, 800.0))
+      + [(71.729, 5.0), (71.71, 4.0), (71.71002, 4.0), (71.71001, 4.0)],
+    exit_code: 0,
+    events: [
+      "moved Multan/Basti Nau/mast-and-stray -> Multan/Alipur/mast-and-stray",
+      "removed Multan/Basti Nau",
+    ],
+    summary: "1 visit: 1 moved, 0 flagged, 0 already in place; 4 wild readings discarded",
+  )
+}
+
+test "a visit whose only fine reading is outvoted is flagged" with scenarios {
+  expect_report(
+    "Multan/Alipur/one-fix",
+    List.filled(3, (71.73, 600.0)) + [(71.71, 4.0)],
+    exit_code: 1,
+    events: ["flagged Multan/Alipur/one-fix: its readings disagree"],
+    summary: "1 visit: 0 moved, 1 flagged, 0 already in place; 4 wild readings discarded",
+  )
+}
+
+test "a reading of 100 m is fine, and a worse one is coarse" with scenarios {
+  expect_report(
+    "Multan/Alipur/limit",
+    List.filled(3, (71.73, each(100.5, 100.0001))) + [(71.71, 100.0), (71.7101, 100.0)],
+    exit_code: 0,
+    events: [],
+    summary: "1 visit: 0 moved, 0 flagged, 1 already in place; 3 wild readings discarded",
+  )
+}
+
 test "a flag is saved until its cause is gone" with scenarios {
   with_tool(() => {
     header = "\u{feff}district,village,visit,reason\r\n"

@@ -60,6 +60,10 @@ fn middle(readings: [Reading]) -> Point {
   Point { lat: Latitude(lat), lon: Longitude(lon) }
 }
 
+spec fn fine_ones(readings: [Reading]) -> [Reading] {
+  readings.filter(reading => reading.accuracy <= 100 * metre)
+}
+
 // Returns none if no reading is left once the wild ones are discarded. Readings taken together
 // share their errors, so more of them never make the circle smaller than the best one's.
 pub fn position(readings: [Reading]) -> Position? {
@@ -78,10 +82,19 @@ pub fn position(readings: [Reading]) -> Position? {
     }
   }
 
+  // Coarse readings alone never place a visit that has a fine one.
+  claim if result is some(found) and fine_ones(readings).size > 0 { fine_ones(found.kept).size > 0 }
+
   agreeing = without_strays(readings)
   best = try agreeing.map(reading => reading.accuracy).min()
   kept = agreeing.filter(reading => not is_vague(reading, best))
   centre = middle(kept)
   spread = kept.map(reading => distance(centre, reading.point)).max() else panic("the best is kept")
   Position { circle: Circle { centre, radius: spread + best }, kept }
+}
+
+// Once a visit has two fine readings, it makes no difference what coarse ones are among them.
+pub proof fn coarse_readings_have_no_say(a: [Reading], b: [Reading]) {
+  require fine_ones(a) == fine_ones(b) and fine_ones(a).size >= 2
+  claim position(a) == position(b)
 }

@@ -50,14 +50,21 @@ Each run replaces `ARCHIVE/flagged.csv`, which lists the flagged visits and the 
 ## How a visit is placed
 
 1. Impossible readings are discarded: incomplete, off the globe, at 0, 0, or of negative accuracy.
-2. Two readings disagree if their circles are over 100 m apart. The one that fewer readings agree
-   with is discarded, and in a tie both are.
-3. So is one whose accuracy is worse than three times the best that's left, plus 10 m.
-4. The position is the mean of the rest. Its uncertainty is the distance to the farthest of them,
+2. A reading is fine if its accuracy is 100 m or better, and otherwise coarse. If two or more are
+   fine, the coarse ones are discarded, and have no say in what follows.
+3. Two readings disagree if their circles are over 100 m apart. The one that fewer readings agree
+   with is discarded as a stray, and in a tie both are.
+4. If nothing is left, or the only fine reading was a stray, the visit stays and is flagged "its
+   readings disagree".
+5. A reading whose accuracy is worse than three times the best that's left, plus 10 m, is discarded.
+6. The position is the mean of the rest. Its uncertainty is the distance to the farthest of them,
    plus the best accuracy.
-5. If that circle is wholly inside one district and one of its villages, the visit goes there.
+7. If that circle is wholly inside one district and one of its villages, the visit goes there.
    Otherwise it stays and is flagged. An exact point on a border belongs to the village east of it,
    or north of it if the border runs due east.
+
+No rule can always tell which readings are right. Fine readings that agree with each other, and are
+wrong together, can still misplace a visit.
 
 A move is one rename that replaces nothing, and is synced to the disk. Runs take turns by an `flock`
 on ARCHIVE. Ctrl-C stops between two moves and reports those that were made. After a kill or a power
@@ -75,6 +82,8 @@ Proved:
   only tested.
 - The kept readings all agree with each other, and the circle reaches past all of them. The
   distances, and the rule for agreeing, are only tested.
+- Once a visit has two fine readings, coarse ones make no difference to its circle, or to whether it
+  has one. Coarse readings alone never place a visit that has a fine one.
 - Which side of a stretch of border a point is on doesn't depend on the direction it was drawn in,
   or on an extra corner that's exactly on it. That whole villages then share out their border's
   points, one owner each, is only tested.

@@ -49,6 +49,25 @@ fn without_strays(readings: [Reading]) -> List<Reading> {
 
 data Vote { reading: Reading, support: Int }
 
+// The others are coarse, as from a phone mast.
+fn is_fine(reading: Reading) -> Bool { reading.accuracy <= 100 * metre }
+
+// A phone repeats its mast's position, so coarse readings mustn't win by their number. Returns no
+// readings if they disagree, as they do when the only fine one is a stray.
+fn credible(readings: [Reading]) -> List<Reading> {
+  claim every a in result {
+    readings.has(a) and every b in result { agree(a, b) or agree(b, a) }
+  }
+
+  claim if fine_ones(readings).size > 0 and result.size > 0 { result.any(is_fine) }
+
+  fine = readings.filter(is_fine)
+  if fine.size >= 2 { return without_strays(fine) }
+
+  agreeing = without_strays(readings)
+  if fine is [lone] and not agreeing.has(lone) { [] } else { agreeing }
+}
+
 // Such a reading, as from a phone mast, says nothing that the best one doesn't.
 fn is_vague(reading: Reading, best: Accuracy) -> Bool { reading.accuracy > 3 * best + 10 * metre }
 
@@ -85,7 +104,7 @@ pub fn position(readings: [Reading]) -> Position? {
   // Coarse readings alone never place a visit that has a fine one.
   claim if result is some(found) and fine_ones(readings).size > 0 { fine_ones(found.kept).size > 0 }
 
-  agreeing = without_strays(readings)
+  agreeing = credible(readings)
   best = try agreeing.map(reading => reading.accuracy).min()
   kept = agreeing.filter(reading => not is_vague(reading, best))
   centre = middle(kept)

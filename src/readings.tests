@@ -41,7 +41,8 @@ test "a tie leaves no position" {
 }
 
 test "a vague reading that agrees with both sides doesn't pick one" {
-  expect kept([north(0, 3), north(2000, 10), north(900, 3000)]) == [north(900, 3000)]
+  expect kept([north(0, 3), north(2000, 10), north(900, 3000)]) == []
+  expect kept([north(0, 103), north(2000, 110), north(900, 3000)]) == [north(900, 3000)]
 }
 
 test "readings agree while their circles are within 100 m" {
@@ -58,13 +59,23 @@ type Near = Int where -40 <= it <= 40
 type Far = Int where 3000 <= it <= 1_000_000
 type Metres = Int where 0 <= it <= 1000
 
-test "a minority of far readings changes nothing" (
+test "a minority of far readings changes nothing, unless it has half of the fine ones" (
   good: List<(Near, Metres)>,
   wild: List<(Far, Metres)>,
 ) {
   honest = good.map(((steps, metres)) => north(steps, metres))
   strays = wild.first_items(max(good.size - 1, 0)).map(((steps, metres)) => north(steps, metres))
-  expect position(strays + honest) == position(honest)
+  fine = (strays + honest).filter(is_fine)
+  fine_strays = strays.count(is_fine)
+  expected = if fine_strays == 0 or 2 * fine_strays < fine.size {
+    position(honest)
+  } else if fine.size == 1 {
+    none
+  } else {
+    position(fine)
+  }
+
+  expect position(strays + honest) == expected
 }
 
 test "the order of the readings doesn't matter" (drawn: List<(Near, Near)>) {

@@ -254,6 +254,28 @@ test "a reading of 100 m is fine, and a worse one is coarse" with scenarios {
   )
 }
 
+test "one sharp reading that jumped doesn't beat five that agree" with scenarios {
+  expect_report(
+    "Multan/Alipur/jump",
+    List.filled(5, (71.7194, 20.0)) + [(71.7206, 3.0)],
+    exit_code: 1,
+    events: [
+      "flagged Multan/Alipur/jump: 30.0100000, 71.7196000 (within 100 m) may be on either side of the border of Alipur and Basti Nau",
+    ],
+    summary: "1 visit: 0 moved, 1 flagged, 0 already in place; 0 wild readings discarded",
+  )
+}
+
+test "a receiver that warms up is placed by its sharp reading" with scenarios {
+  expect_report(
+    "Multan/Alipur/warm-up",
+    [(71.7198, 65.0), (71.72, 40.0), (71.7203, 3.0)],
+    exit_code: 0,
+    events: ["moved Multan/Alipur/warm-up -> Multan/Basti Nau/warm-up", "removed Multan/Alipur"],
+    summary: "1 visit: 1 moved, 0 flagged, 0 already in place; 2 wild readings discarded",
+  )
+}
+
 test "a flag is saved until its cause is gone" with scenarios {
   with_tool(() => {
     header = "\u{feff}district,village,visit,reason\r\n"

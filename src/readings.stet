@@ -104,6 +104,16 @@ pub fn position(readings: [Reading]) -> Position? {
   // Coarse readings alone never place a visit that has a fine one.
   claim if result is some(found) and fine_ones(readings).size > 0 { fine_ones(found.kept).size > 0 }
 
+  // A credible reading is only discarded for a sharper one that's kept, and whose circle it
+  // reaches.
+  claim every reading in credible(readings) {
+    result is some(found)
+      and (found.kept.has(reading) or any sharper in found.kept {
+        sharper.accuracy < reading.accuracy
+          and distance(reading.point, sharper.point) <= reading.accuracy + sharper.accuracy
+      })
+  }
+
   agreeing = credible(readings)
   best = try agreeing.map(reading => reading.accuracy).min()
   kept = agreeing.filter(reading => not is_vague(reading, best))

@@ -15,6 +15,8 @@ None.
 7. The area that one district loses is the area that others gain.
 8. Where a visit has two fine readings, adding coarse ones never changes where it goes or whether
    it's flagged.
+9. A fine reading that's no stray is discarded only if its circle reaches that of a sharper reading
+   that's kept.
 
 ## Other rules
 - An accuracy of 0 means exact. Any other accuracy crosses a border that the point is on, so only

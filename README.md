@@ -56,7 +56,9 @@ Each run replaces `ARCHIVE/flagged.csv`, which lists the flagged visits and the 
    with is discarded as a stray, and in a tie both are.
 4. If nothing is left, or the only fine reading was a stray, the visit stays and is flagged "its
    readings disagree".
-5. A reading whose accuracy is worse than three times the best that's left, plus 10 m, is discarded.
+5. The limit is three times the best accuracy that's left, plus 10 m. A reading that's worse is
+   discarded if its circle overlaps or touches that of a remaining reading within the limit, as when
+   a receiver sharpens as it warms up. Otherwise it's kept.
 6. The position is the mean of the rest. Its uncertainty is the distance to the farthest of them,
    plus the best accuracy.
 7. If that circle is wholly inside one district and one of its villages, the visit goes there.
@@ -84,6 +86,7 @@ Proved:
   distances, and the rule for agreeing, are only tested.
 - Once a visit has two fine readings, coarse ones make no difference to its circle, or to whether it
   has one. Coarse readings alone never place a visit that has a fine one.
+- Step 5 discards a reading only if its circle reaches that of a sharper reading that's kept.
 - Which side of a stretch of border a point is on doesn't depend on the direction it was drawn in,
   or on an extra corner that's exactly on it. That whole villages then share out their border's
   points, one owner each, is only tested.

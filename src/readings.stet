@@ -68,8 +68,30 @@ fn credible(readings: [Reading]) -> List<Reading> {
   if fine is [lone] and not agreeing.has(lone) { [] } else { agreeing }
 }
 
-// Such a reading, as from a phone mast, says nothing that the best one doesn't.
 fn is_vague(reading: Reading, best: Accuracy) -> Bool { reading.accuracy > 3 * best + 10 * metre }
+
+// Whether their circles overlap or touch.
+fn overlap(a: Reading, b: Reading) -> Bool { distance(a.point, b.point) <= a.accuracy + b.accuracy }
+
+// The reading's circle reaches that of a sharper one among these.
+spec fn gives_way(reading: Reading, kept: [Reading]) -> Bool {
+  any sharper in kept {
+    sharper.accuracy < reading.accuracy
+      and distance(reading.point, sharper.point) <= reading.accuracy + sharper.accuracy
+  }
+}
+
+// A vague reading says nothing new if its circle reaches a sharp one's. If it reaches none, it's
+// evidence that the sharp ones jumped, so it stays.
+fn without_redundant(readings: [Reading], best: Accuracy) -> List<Reading> {
+  claim every reading in result { readings.has(reading) }
+  claim every reading in readings { result.has(reading) or gives_way(reading, result) }
+
+  sharp = readings.filter(reading => not is_vague(reading, best))
+  readings.filter(
+    reading => not is_vague(reading, best) or not sharp.any(other => overlap(reading, other))
+  )
+}
 
 fn middle(readings: [Reading]) -> Point {
   require not readings.is_empty()
@@ -107,16 +129,14 @@ pub fn position(readings: [Reading]) -> Position? {
   // A credible reading is only discarded for a sharper one that's kept, and whose circle it
   // reaches.
   claim every reading in credible(readings) {
-    result is some(found)
-      and (found.kept.has(reading) or any sharper in found.kept {
-        sharper.accuracy < reading.accuracy
-          and distance(reading.point, sharper.point) <= reading.accuracy + sharper.accuracy
-      })
+    result is some(found) and (found.kept.has(reading) or gives_way(reading, found.kept))
   }
 
   agreeing = credible(readings)
   best = try agreeing.map(reading => reading.accuracy).min()
-  kept = agreeing.filter(reading => not is_vague(reading, best))
+  kept = without_redundant(agreeing, best)
+  prove any reading in kept { reading.accuracy == best }
+
   centre = middle(kept)
   spread = kept.map(reading => distance(centre, reading.point)).max() else panic("the best is kept")
   Position { circle: Circle { centre, radius: spread + best }, kept }

@@ -55,6 +55,18 @@ test "a vague reading is only used if there's nothing much better" {
   expect kept([north(0, 800), north(9, 900)]).size == 2
 }
 
+test "a vague reading is kept unless its circle reaches a sharp one's" {
+  // 90 steps are 100.076 m.
+  touching = Reading { ..north(90, 0), accuracy: 95_076 }
+  apart = Reading { ..touching, accuracy: 95_075 }
+  expect kept([north(0, 5), touching]) == [north(0, 5)]
+  expect kept([north(0, 5), apart]) == [north(0, 5), apart]
+
+  // Any sharp one will do, but another vague one won't.
+  expect kept([north(0, 5), north(40, 25), north(80, 30)]) == [north(0, 5), north(40, 25)]
+  expect kept([north(0, 5), north(20, 26), north(60, 30)]) == [north(0, 5), north(60, 30)]
+}
+
 type Near = Int where -40 <= it <= 40
 type Far = Int where 3000 <= it <= 1_000_000
 type Metres = Int where 0 <= it <= 1000

@@ -276,6 +276,31 @@ test "a receiver that warms up is placed by its sharp reading" with scenarios {
   )
 }
 
+test "a walk across a border is flagged" with scenarios {
+  expect_report(
+    "Multan/Alipur/walk",
+    [(71.7193, 5.0), (71.7202, 5.0), (71.7211, 5.0)],
+    exit_code: 1,
+    events: [
+      "flagged Multan/Alipur/walk: 30.0100000, 71.7202000 (within 92 m) may be on either side of the border of Alipur and Basti Nau",
+    ],
+    summary: "1 visit: 0 moved, 1 flagged, 0 already in place; 0 wild readings discarded",
+  )
+}
+
+test "a walk inside one village loses only its stray" with scenarios {
+  expect_report(
+    "Multan/Alipur/walk-and-stray",
+    [(71.7293, 5.0), (71.7302, 5.0), (71.7311, 5.0), (71.75, 2.0)],
+    exit_code: 0,
+    events: [
+      "moved Multan/Alipur/walk-and-stray -> Multan/Basti Nau/walk-and-stray",
+      "removed Multan/Alipur",
+    ],
+    summary: "1 visit: 1 moved, 0 flagged, 0 already in place; 1 wild reading discarded",
+  )
+}
+
 test "a flag is saved until its cause is gone" with scenarios {
   with_tool(() => {
     header = "\u{feff}district,village,visit,reason\r\n"

@@ -55,3 +55,22 @@ test "two visits with one name can change places" {
   expect destinations([visit("Multan/Alipur/v", [(150, 5)]), visit("Multan/Basti/v", [(50, 5)])])
     == "Multan/Basti/v~2, Multan/Alipur/v"
 }
+
+type NearBorder = Int where 85 <= it <= 115
+type Tenths = Int where -10 <= it <= 10
+type Metres = Int where 0 <= it <= 120
+
+test "a walk loses no reading, and is flagged if it's on both sides of a border" (
+  midway: NearBorder,
+  metres: Metres,
+  strides: List<Tenths>,
+) {
+  // A reading this many steps away still agrees.
+  reach = (100 + 2 * metres) * 100 / 963
+  walk = strides.map(tenths => midway + tenths * reach / 10) + [midway]
+  filing = planned([visit("Multan/Alipur/v", walk.map(x => (x, metres)))])[0]
+  expect filing.discarded == 0
+  if walk.any(x => x < 100) and walk.any(x => x >= 100) {
+    expect filing.action is :flag(:no_village(_, _, :crosses(_)))
+  }
+}

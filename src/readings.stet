@@ -147,3 +147,13 @@ pub proof fn coarse_readings_have_no_say(a: [Reading], b: [Reading]) {
   require fine_ones(a) == fine_ones(b) and fine_ones(a).size >= 2
   claim position(a) == position(b)
 }
+
+// Equally accurate readings that all agree with one of them are a walk, and none of it is lost.
+pub proof fn walk_is_kept_whole(walk: [Reading], midway: Reading) {
+  require walk.has(midway)
+  require every reading in walk {
+    reading.accuracy == midway.accuracy and agree(midway, reading)
+  }
+
+  claim position(walk) is some(found) and found.kept == walk
+}

@@ -17,6 +17,8 @@ None.
    it's flagged.
 9. A fine reading that's no stray is discarded only if its circle reaches that of a sharper reading
    that's kept.
+10. A walk whose readings all agree with one of them, and are equally accurate, loses none of them,
+    and is flagged if they lie on both sides of a border.
 
 ## Other rules
 - An accuracy of 0 means exact. Any other accuracy crosses a border that the point is on, so only

@@ -53,7 +53,9 @@ Each run replaces `ARCHIVE/flagged.csv`, which lists the flagged visits and the 
 2. A reading is fine if its accuracy is 100 m or better, and otherwise coarse. If two or more are
    fine, the coarse ones are discarded, and have no say in what follows.
 3. Two readings disagree if their circles are over 100 m apart. The one that fewer readings agree
-   with is discarded as a stray, and in a tie both are.
+   with loses, and in a tie both do. A loser is saved if it agrees with a reading that never lost, as
+   the ends of a walk agree with its middle. A saved reading saves no others. The remaining losers
+   are strays, and are discarded.
 4. If nothing is left, or the only fine reading was a stray, the visit stays and is flagged "its
    readings disagree".
 5. The limit is three times the best accuracy that's left, plus 10 m. A reading that's worse is
@@ -82,11 +84,15 @@ Proved:
   and no border of a district, or of that district's villages, cuts the circle. It flags a visit
   that has a circle only if there's no such village. The geometry that answers "in" and "cuts" is
   only tested.
-- The kept readings all agree with each other, and the circle reaches past all of them. The
-  distances, and the rule for agreeing, are only tested.
+- The readings that never lost all agree with each other. Each kept reading agrees with one of them,
+  and the circle reaches past every kept reading. The distances, the rule for agreeing, and which
+  readings lose, are only tested.
 - Once a visit has two fine readings, coarse ones make no difference to its circle, or to whether it
   has one. Coarse readings alone never place a visit that has a fine one.
-- Step 5 discards a reading only if its circle reaches that of a sharper reading that's kept.
+- A fine reading that's no stray is discarded only if its circle reaches that of a sharper reading
+  that's kept.
+- A walk whose readings all agree with one of them, and are equally accurate, loses none of them.
+  That it's then flagged if it crosses a border rests on the geometry, and is only tested.
 - Which side of a stretch of border a point is on doesn't depend on the direction it was drawn in,
   or on an extra corner that's exactly on it. That whole villages then share out their border's
   points, one owner each, is only tested.
@@ -99,5 +105,5 @@ Proved:
 Checked on every run but a dry one: the visits are counted again on the disk after the moves, and
 their number and total area are compared with those from before.
 
-Only tested: reading the files, which readings are wild, which empty folders are removed, the
+Only tested: reading the files, the rest of the rules for wild readings, which empty folders are removed, the
 report's text, locking, signals, and that no visit is lost in a kill, a power cut or a disk failure.

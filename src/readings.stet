@@ -28,11 +28,15 @@ fn agree(a: Reading, b: Reading) -> Bool {
   distance(a.point, b.point) <= a.accuracy + b.accuracy + walking_distance
 }
 
-// Of two readings that disagree, the one that fewer readings agree with is a stray. In a tie both
-// are, since a receiver that's wrong can still report a fine accuracy.
-fn without_strays(readings: [Reading]) -> List<Reading> {
+// Of two readings that disagree, the one that fewer readings agree with loses. In a tie both do,
+// since a receiver that's wrong can still report a fine accuracy.
+fn survivors(readings: [Reading]) -> List<Reading> {
   claim every a in result {
     readings.has(a) and every b in result { agree(a, b) or agree(b, a) }
+  }
+
+  claim every a in readings {
+    if every b in readings { agree(a, b) } { result.has(a) }
   }
 
   votes = readings.map(reading => Vote {
@@ -49,14 +53,31 @@ fn without_strays(readings: [Reading]) -> List<Reading> {
 
 data Vote { reading: Reading, support: Int }
 
+// A stray agrees with no survivor. The ends of a walk may both lose, yet agree with its middle.
+fn without_strays(readings: [Reading]) -> List<Reading> {
+  survived = survivors(readings)
+  readings.filter(reading => survived.any(survivor => agree(survivor, reading)))
+}
+
 // The others are coarse, as from a phone mast.
 fn is_fine(reading: Reading) -> Bool { reading.accuracy <= 100 * metre }
+
+spec fn fine_ones(readings: [Reading]) -> [Reading] {
+  readings.filter(reading => reading.accuracy <= 100 * metre)
+}
+
+// The reading is one of those that are compared, and agrees with one that survives.
+spec fn is_supported(reading: Reading, readings: [Reading]) -> Bool {
+  compared = if fine_ones(readings).size >= 2 { fine_ones(readings) } else { readings }
+  compared.has(reading) and any survivor in survivors(compared) { agree(survivor, reading) }
+}
 
 // A phone repeats its mast's position, so coarse readings mustn't win by their number. Returns no
 // readings if they disagree, as they do when the only fine one is a stray.
 fn credible(readings: [Reading]) -> List<Reading> {
-  claim every a in result {
-    readings.has(a) and every b in result { agree(a, b) or agree(b, a) }
+  claim every reading in result { readings.has(reading) and is_supported(reading, readings) }
+  claim every reading in fine_ones(readings) {
+    if is_supported(reading, readings) { result.has(reading) }
   }
 
   claim if fine_ones(readings).size > 0 and result.size > 0 { result.any(is_fine) }
@@ -101,10 +122,6 @@ fn middle(readings: [Reading]) -> Point {
   Point { lat: Latitude(lat), lon: Longitude(lon) }
 }
 
-spec fn fine_ones(readings: [Reading]) -> [Reading] {
-  readings.filter(reading => reading.accuracy <= 100 * metre)
-}
-
 // Returns none if no reading is left once the wild ones are discarded. Readings taken together
 // share their errors, so more of them never make the circle smaller than the best one's.
 pub fn position(readings: [Reading]) -> Position? {
@@ -118,9 +135,7 @@ pub fn position(readings: [Reading]) -> Position? {
   }
 
   claim if result is some(found) {
-    every a in found.kept {
-      readings.has(a) and every b in found.kept { agree(a, b) or agree(b, a) }
-    }
+    every reading in found.kept { readings.has(reading) and is_supported(reading, readings) }
   }
 
   // Coarse readings alone never place a visit that has a fine one.
@@ -155,5 +170,13 @@ pub proof fn walk_is_kept_whole(walk: [Reading], midway: Reading) {
     reading.accuracy == midway.accuracy and agree(midway, reading)
   }
 
-  claim position(walk) is some(found) and found.kept == walk
+  claim if position(walk) returns placed { placed is some(found) and found.kept == walk }
+
+  // They are all fine or all coarse, so all are compared.
+  prove fine_ones(walk) == walk or fine_ones(walk) == []
+
+  // The midway reading survives, and saves all the others.
+  prove if without_strays(walk) returns saved { saved == walk }
+  prove if credible(walk) returns agreeing { agreeing == walk }
+  prove if without_redundant(walk, midway.accuracy) returns kept { kept == walk }
 }

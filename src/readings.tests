@@ -42,7 +42,19 @@ test "a tie leaves no position" {
 
 test "a vague reading that agrees with both sides doesn't pick one" {
   expect kept([north(0, 3), north(2000, 10), north(900, 3000)]) == []
-  expect kept([north(0, 103), north(2000, 110), north(900, 3000)]) == [north(900, 3000)]
+  expect kept([north(0, 103), north(2000, 110), north(900, 3000)])
+    == [north(0, 103), north(2000, 110)]
+}
+
+test "a reading that agrees with a survivor is saved, and saves no others" {
+  walk = [north(-80, 5), north(-80, 5), north(0, 5), north(80, 5)]
+  expect kept(walk + [north(160, 5)]) == walk
+}
+
+test "an only fine reading that's saved is no stray, and doesn't silence those that beat it" {
+  mast = List.filled(3, north(2000, 600))
+  expect kept(mast + [north(0, 4)]) == []
+  expect kept(mast + [north(0, 4), north(1000, 3000)]) == mast + [north(0, 4)]
 }
 
 test "readings agree while their circles are within 100 m" {

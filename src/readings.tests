@@ -113,3 +113,53 @@ test "the circle holds every kept reading" (readings: List<Reading>) {
     reading => distance(found.circle.centre, reading.point) <= found.circle.radius
   )
 }
+
+// A reading for the model. These stand 55.6 m apart on one line, so that many only just agree.
+data Mark { post: Post, grade: Grade }
+type Marks = List<Mark> where it.size <= 12
+type Post = Int where 0 <= it <= 9
+
+table Grade | metres: Int {
+  exact     | 0
+  sharp     | 3
+  at_limit  | 19
+  vague     | 20
+  rough     | 60
+  just_fine | 100
+  coarse    | 101
+  mast      | 600
+}
+
+fn Mark.reading(self) -> Reading { north(@post * 50, @grade.metres) }
+fn Mark.is_coarse(self) -> Bool { @grade.metres > 100 }
+
+// The metres between the two circles.
+fn Mark.gap(self, other: Mark) -> F64 {
+  F64((@post - other.post).abs()) * 55.59754 - F64(@grade.metres + other.grade.metres)
+}
+
+// Steps 2 to 5 of "How a visit is placed", in README.md.
+fn model_kept(marks: [Mark]) -> List<Mark> {
+  fine_count = marks.count(mark => not mark.is_coarse())
+  compared = marks.filter(mark => fine_count < 2 or not mark.is_coarse())
+  var losers = List<Mark>()
+  for a in compared {
+    for b in compared {
+      for_a = compared.count(mark => mark.gap(a) <= 100.0)
+      for_b = compared.count(mark => mark.gap(b) <= 100.0)
+      if a.gap(b) > 100.0 and for_a <= for_b { losers.push(a) }
+    }
+  }
+
+  strays = losers.filter(loser => compared.all(mark => losers.has(mark) or mark.gap(loser) > 100.0))
+  if fine_count == 1 and strays.any(stray => not stray.is_coarse()) { return [] }
+
+  left = compared.filter(mark => not strays.has(mark))
+  best = left.map(mark => mark.grade.metres).min() else return []
+  within = left.filter(mark => mark.grade.metres <= 3 * best + 10)
+  left.filter(mark => within.has(mark) or within.all(other => other.gap(mark) > 0.0))
+}
+
+test "the kept readings match a simple model" (marks: Marks) {
+  expect kept(marks.map(mark => mark.reading())) == model_kept(marks).map(mark => mark.reading())
+}

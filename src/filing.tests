@@ -71,6 +71,17 @@ test "a walk loses no reading, and is flagged if it's on both sides of a border"
   filing = planned([visit("Multan/Alipur/v", walk.map(x => (x, metres)))])[0]
   expect filing.discarded == 0
   if walk.any(x => x < 100) and walk.any(x => x >= 100) {
-    expect filing.action is :flag(:no_village(_, _, :crosses(_)))
+    // The district's own edge is 555.975 m to the north, and is looked at first.
+    if filing.action is :flag(:no_district(circle, doubt)) {
+      expect circle.radius > 555_975 and doubt is :crosses(_)
+    } else {
+      expect filing.action is :flag(:no_village(_, _, :crosses(_)))
+    }
   }
+}
+
+test "a walk that's wide enough is flagged for its district's border" {
+  walk = [112, 102, 51, 102, 119, 108, 85].map(x => (x, 114))
+  expect planned([visit("Multan/Alipur/v", walk)])[0].action
+    is :flag(:no_district(_, :crosses(["Multan"])))
 }

@@ -28,6 +28,7 @@ None.
   counts as a visit with no area.
 - Hidden names and lost+found are ignored. Links, and a visit.json at the wrong depth, are reported
   as skipped and left alone.
+- Outlines are refused if they give a place a name that's ignored, or name a district flagged.csv.
 - If a district or village folder can't be listed, or the outlines have any mistake in their format,
   the run changes nothing.
 - Outlines that differ only in the case of their names are refused as duplicates. Folders are matched

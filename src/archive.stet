@@ -1,6 +1,7 @@
 // The tree of visits on disk, which is laid out as DISTRICT/VILLAGE/VISIT. Surveyors fill it, so no
 // link in it is followed.
 import io
+import ./layout { is_ignored }
 import ./places { Place }
 import ./visits { Contents, Visit, record_file }
 
@@ -21,9 +22,6 @@ pub table Oddity | message: Str {
   link           | "links aren't followed"
   misplaced      | "a visit has to be in DISTRICT/VILLAGE/VISIT"
 }
-
-// Such folders belong to other programs, or to the file system.
-fn is_ignored(name: Str) -> Bool { name.starts_with(".") or name == "lost+found" }
 
 fn join(folder: Str, name: Str) -> Text {
   if folder.is_empty() { name } else { "{folder}/{name}" }

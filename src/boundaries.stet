@@ -3,20 +3,12 @@
 import json { Node }
 import unicode
 import ./geometry { Outline, Point, Polygon, Ring }
+import ./layout { flags_file, is_place_name }
 import ./places { Region }
-
-// The longest name that Linux allows a folder.
-const max_name_bytes = 255
-
-fn is_folder_name(name: Str) -> Bool {
-  0 < name.size <= max_name_bytes
-    and not name.starts_with(".")
-    and not name.chars.any(c => c == '/' or c.is_unsafe_to_print())
-}
 
 fn read_name(node: Node) -> Text {
   name = node.text()
-  if not is_folder_name(name) { fail node.error("can't be a folder's name") }
+  if not is_place_name(name) { fail node.error("can't be a folder's name") }
   name
 }
 
@@ -63,6 +55,7 @@ pub fn parse(source: [u8]) -> List<Region> {
     if is_village(feature) { continue }
     name = feature.at("properties").at("district")
     district = read_region(feature, name)
+    if district.name == flags_file { fail name.error("is the name of the list of flags") }
     key = unicode.name_key(district.name)
     if district_at.has(key) { fail name.error("already has an outline") }
     district_at[key] = districts.size

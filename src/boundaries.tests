@@ -35,11 +35,16 @@ test "a place may have several pieces, and holes" {
 }
 
 test "a name has to be one visible folder" {
-  name = each("", ".", "..", ".git", "a/b", `a\nb`, `a\u0000`, "x".repeat(256))
+  name = each("", ".", "..", ".git", "lost+found", "a/b", `a\nb`, `a\u0000`, "x".repeat(256))
   expect refusal([district(name, 0, 5)])
     == "features[0].properties.district can't be a folder's name"
   expect refusal([district("A", 0, 5), village("A", name, 0, 5)])
     == "features[1].properties.village can't be a folder's name"
+}
+
+test "a district can't take the place of the list of flags" {
+  expect refusal([district("flagged.csv", 0, 5)])
+    == "features[0].properties.district is the name of the list of flags"
 }
 
 test "a name may be in Urdu" {

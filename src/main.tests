@@ -337,6 +337,54 @@ test "a run that can't start says why" with scenarios {
   })
 }
 
+test "a map is refused if a visit would be lost in one of its places" with scenarios {
+  (district, village, field) = each(
+    ("Multan", "lost+found", "features[1].properties.village"),
+    ("lost+found", "Alipur", "features[0].properties.district"),
+  )
+
+  with_tool(() => {
+    add_visit("D/a/v", "1", [(50, 5)])
+    write_file("map", samples.one_village(district, village))
+    expect refile() == CommandResult {
+      exit_code: 2,
+      stderr: "refile: map: \"{field}\": can't be a folder's name\n",
+    }
+
+    expect filed() == "D/a/v"
+  })
+}
+
+test "a map is refused, or else the next run counts what was moved by it" with scenarios {
+  name = each(
+    "lost+found",
+    "Lost+Found",
+    "lost+found2",
+    ".a",
+    "a.",
+    " ",
+    "-",
+    "~2",
+    `a\\b`,
+    "flagged.csv",
+    "visit.json",
+    "ملتان",
+    "x".repeat(255),
+  )
+  (district, village) = each((name, "Alipur"), ("Multan", name))
+  is_refused = name is "lost+found" | ".a" or district == "flagged.csv"
+  with_tool(() => {
+    add_visit("D/a/v", "1", [(50, 5)])
+    write_file("map", samples.one_village(district, village))
+    expect refile().exit_code == if is_refused { 2 } else { 0 }
+    if is_refused { return }
+    expect has_line(
+      refile(),
+      "1 visit: 0 moved, 0 flagged, 1 already in place; 0 wild readings discarded",
+    )
+  })
+}
+
 // Each visit has its own area, and a photo that repeats it. This lists both for every visit.
 fn whole_visits() -> Text {
   visits = filed().split_text(", ").map(path => {

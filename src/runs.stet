@@ -6,10 +6,9 @@ import sockets { SignalQueue }
 import unix { SignalKind }
 import ./archive { Skipped }
 import ./filing { Filing }
+import ./layout { flags_file }
 import ./places { Place, Region }
 import ./visits { Totals }
-
-const flags_file = "flagged.csv"
 
 pub data Outcome {
   filings: List<Filing>,

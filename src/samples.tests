@@ -27,6 +27,10 @@ pub fn collection(features: [Text]) -> Text {
   "\{\"type\":\"FeatureCollection\",\"features\":[{features.join(",")}]}"
 }
 
+pub fn one_village(within: Str, name: Str) -> Text {
+  collection([district(within, 0, 100), village(within, name, 0, 100)])
+}
+
 // Two districts of two villages each, which meet at `border`.
 pub fn two_districts(border: Int = 200) -> Text {
   collection([

@@ -1,0 +1,18 @@
+// The names that an archive may use. The map's reader and the survey share these rules, so that no
+// visit is moved to where a later run wouldn't look.
+
+// This is at the archive's top, beside the districts.
+pub const flags_file = "flagged.csv"
+
+// The longest name that Linux allows a folder.
+const max_name_bytes = 255
+
+// Such folders belong to other programs, or to the file system.
+pub fn is_ignored(name: Str) -> Bool { name.starts_with(".") or name == "lost+found" }
+
+// Whether a district or a village may have this name.
+pub fn is_place_name(name: Str) -> Bool {
+  0 < name.size <= max_name_bytes
+    and not is_ignored(name)
+    and not name.chars.any(c => c == '/' or c.is_unsafe_to_print())
+}

@@ -1,7 +1,7 @@
 // The tree of visits on disk, which is laid out as DISTRICT/VILLAGE/VISIT. Surveyors fill it, so no
 // link in it is followed.
 import io
-import ./layout { is_ignored }
+import ./layout { is_counted, is_ignored }
 import ./places { Place }
 import ./visits { Contents, Visit, record_file }
 
@@ -29,6 +29,12 @@ fn join(folder: Str, name: Str) -> Text {
 
 // Returns the names of the folders among the entries, and notes any oddities.
 fn Survey.folders_among(edit self, folder: Str, entries: [io.Entry]) -> List<Text> {
+  claim every entry in entries {
+    if entry.stat.kind is :folder and is_counted(entry.name) { result.has(entry.name) }
+  }
+
+  claim every name in result { not is_ignored(name) }
+
   var names = List<Text>()
   for entry in entries {
     if is_ignored(entry.name) { continue }
@@ -63,6 +69,10 @@ fn Survey.add_village(edit self, root: io.Folder, place: Place) {
 
 // Fails if a district or a village can't be listed, since its visits couldn't be counted.
 pub fn survey(root: io.Folder) -> Survey {
+  claim if succeeds {
+    every visit in result.visits { not is_ignored(visit.name) }
+  }
+
   var found = Survey {}
   for district in found.folders_among("", root.list()) {
     for village in found.folders_among(district, root.list(district)) {

@@ -47,6 +47,8 @@ fn is_village(feature: Node) -> Bool { feature.at("properties").at("village").ha
 // Returns the districts, each with its villages. Names that differ only in case count as the same,
 // since they are one folder on some disks.
 pub fn parse(source: [u8]) -> List<Region> {
+  claim if succeeds { places.are_all_counted(result) }
+
   document = json.parse(source)
   features = document.at("features").items().list()
 

@@ -1,6 +1,7 @@
 // Decides what to do with each visit. Nothing here touches the disk.
 import ./flags { Flag }
 import ./geometry { Circle }
+import ./layout { is_ignored }
 import ./places { Place, Region }
 import ./readings
 import ./visits { Visit }
@@ -16,7 +17,7 @@ pub fn Filing.final_district(self) -> Str {
 }
 
 // The visit has a position, and all of its uncertainty is inside this village and no other.
-spec fn belongs_in(visit: Visit, place: Place, districts: [Region]) -> Bool {
+pub spec fn belongs_in(visit: Visit, place: Place, districts: [Region]) -> Bool {
   visit.contents is :record(record)
     and readings.position(record.readings) is some(found)
     and places.is_wholly_in(districts, place, found.circle)
@@ -30,6 +31,11 @@ spec fn is_right(filing: Filing, districts: [Region]) -> Bool {
   }
 }
 
+// A move doesn't give the visit a name that a survey would ignore.
+spec fn stays_visible(filing: Filing) -> Bool {
+  if filing.action is :move(_, name) { is_ignored(filing.visit.name) or not is_ignored(name) }
+}
+
 fn action_at(visit: Visit, circle: Circle, districts: [Region]) -> Action {
   match places.locate(districts, circle) {
     :inside(place) => if place == visit.place { :keep } else { :move(place, visit.name) }
@@ -40,6 +46,7 @@ fn action_at(visit: Visit, circle: Circle, districts: [Region]) -> Action {
 
 fn decide(visit: Visit, districts: [Region]) -> Filing {
   claim result.visit == visit and is_right(result, districts)
+  claim if result.action is :move(_, name) { name == visit.name }
 
   match visit.contents {
     :unreadable(why) => Filing { visit, action: :flag(:unreadable(why)) }
@@ -58,6 +65,8 @@ fn decide(visit: Visit, districts: [Region]) -> Filing {
 
 // Returns the name, or else the first of NAME~2, NAME~3 and so on that's free in the village.
 fn free_name(taken: Set<Text>, place: Place, name: Str) -> Text {
+  claim if not is_ignored(name) { not is_ignored(result) }
+
   var candidate: Text = name, number = 1
   while taken.has("{place.path()}/{candidate}") {
     number += 1
@@ -75,12 +84,16 @@ pub fn plan(found: [Visit], take taken: Set<Text>, districts: [Region]) -> List<
     result[at].visit == found[at] and is_right(result[at], districts)
   }
 
+  claim every filing in result { stays_visible(filing) }
+
   var filings = List<Filing>()
   for done, visit in found {
     invariant filings.size == done
     invariant every at in 0..done {
       filings[at].visit == found[at] and is_right(filings[at], districts)
     }
+
+    invariant every filing in filings { stays_visible(filing) }
 
     var filing = decide(visit, districts)
     if filing.action is :move(to, wanted) {

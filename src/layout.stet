@@ -10,9 +10,17 @@ const max_name_bytes = 255
 // Such folders belong to other programs, or to the file system.
 pub fn is_ignored(name: Str) -> Bool { name.starts_with(".") or name == "lost+found" }
 
+// The name is one level of a path, and a survey looks in a folder that has it.
+pub spec fn is_counted(name: Str) -> Bool {
+  name.size > 0 and not name.has('/') and not is_ignored(name)
+}
+
 // Whether a district or a village may have this name.
 pub fn is_place_name(name: Str) -> Bool {
+  claim if result { is_counted(name) }
+
   0 < name.size <= max_name_bytes
     and not is_ignored(name)
-    and not name.chars.any(c => c == '/' or c.is_unsafe_to_print())
+    and not name.has('/')
+    and not name.chars.any(c => c.is_unsafe_to_print())
 }

@@ -19,6 +19,9 @@ claim never uses files except [
   io.Folder.save,
 ]
 
+// So the claims about this function's calls cover every rename.
+claim never uses io.Folder.rename_new except [runs.move_folder]
+
 claim before io.Folder.save(_, path, _, _, _) { path == "flagged.csv" }
 
 // Moves each visit in ARCHIVE under the district and village that its readings fall in.

@@ -1,5 +1,6 @@
 // Finds the district and the village that a position is in.
 import ./geometry { Circle, Outline }
+import ./layout { is_counted }
 
 pub data Place { district: Text, village: Text }
 
@@ -7,6 +8,13 @@ pub fn Place.path(self) -> Text { "{@district}/{@village}" }
 
 // A district, whose parts are its villages, or a village, which has none.
 pub data Region { name: Text, outline: Outline, parts: List<Region> = [] }
+
+// A survey would look in the folder of each district and village.
+pub spec fn are_all_counted(districts: [Region]) -> Bool {
+  every district in districts {
+    is_counted(district.name) and every village in district.parts { is_counted(village.name) }
+  }
+}
 
 // Why a position can't be given to one of some regions. The lists hold the regions' names.
 pub type Doubt = crosses(List<Text>) | outside | overlap(List<Text>)

@@ -6,7 +6,7 @@ import sockets { SignalQueue }
 import unix { SignalKind }
 import ./archive { Skipped }
 import ./filing { Filing }
-import ./layout { flags_file }
+import ./layout { flags_file, is_counted, is_ignored }
 import ./places { Place, Region }
 import ./visits { Totals }
 
@@ -32,6 +32,12 @@ pub fn preview(top: Path, districts: [Region]) -> Outcome {
 
 // `made` has the villages that this run has already made sure of, since that costs a sync.
 fn move_folder(root: io.Folder, from: Str, to: Place, name: Str, edit made: Set<Place>) {
+  claim before io.Folder.rename_new(_, source, target, is_durable, _) {
+    source == from and target == "{to.district}/{to.village}/{name}" and is_durable
+  }
+
+  claim if succeeds { io.Folder.rename_new returned _ }
+
   if not made.has(to) {
     root.make_folders(to.path())
     _ = made.add(to)
@@ -119,6 +125,20 @@ fn Outcome.save_flags(edit self, root: io.Folder) {
 
 // This only fails before it has changed anything.
 pub fn refile(top: Path, districts: [Region]) -> Outcome {
+  proved require places.are_all_counted(districts)
+
+  // Only a visit that the survey found is moved, and only to the village that holds its circle.
+  claim before move_folder(_, from, to, _, _) {
+    last archive.survey returned found and any visit in found.visits {
+      visit.path() == from and filing.belongs_in(visit, to, districts)
+    }
+  }
+
+  // A later run looks where it's moved to.
+  claim before move_folder(_, _, to, name, _) {
+    is_counted(to.district) and is_counted(to.village) and not is_ignored(name)
+  }
+
   root = io.Folder.open_to_edit(top)
   _lock = root.lock()
   found = archive.survey(root)

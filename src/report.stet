@@ -3,7 +3,7 @@ import printf
 import unicode
 import ./filing { Filing }
 import ./runs { Outcome }
-import ./shifts { Balance, Flow }
+import ./shifts { Balance, Flow, Ledger }
 import ./visits { Totals }
 
 // Other people chose the folders' names, so one mustn't be able to pass for a line of the report.
@@ -13,19 +13,10 @@ fn balance_row(name: Str, balance: Balance) -> List<Text> {
   [name, "{balance.before}", "{balance.lost}", "{balance.gained}", "{balance.after}"]
 }
 
-fn area_table(flows: [Flow]) -> Text {
+fn area_table(ledger: Ledger) -> Text {
   var rows: List<List<Text>> = [["District", "Acres before", "Lost", "Gained", "Acres after"]]
-  var total = Balance { before: 0, lost: 0, gained: 0, after: 0 }
-  for district in shifts.districts(flows) {
-    balance = shifts.balance(flows, district)
-    rows.push(balance_row(district, balance))
-    total.before += balance.before
-    total.lost += balance.lost
-    total.gained += balance.gained
-    total.after += balance.after
-  }
-
-  rows.push(balance_row("Total", total))
+  for row in ledger.rows { rows.push(balance_row(row.district, row.balance)) }
+  rows.push(balance_row("Total", ledger.total))
   unicode.format_table(rows, [:left, :right, :right, :right, :right])
 }
 
@@ -72,7 +63,12 @@ fn event_lines(outcome: Outcome) -> Text {
 }
 
 pub fn text(outcome: Outcome) -> Text {
-  flows = shifts.flows(outcome.filings)
-  sections = [event_lines(outcome), shift_lines(flows), area_table(flows), summary(outcome.filings)]
+  ledger = shifts.ledger(outcome.filings)
+  sections = [
+    event_lines(outcome),
+    shift_lines(ledger.flows),
+    area_table(ledger),
+    summary(outcome.filings),
+  ]
   sections.filter(section => not section.is_empty()).join("\n")
 }

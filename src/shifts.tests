@@ -19,8 +19,9 @@ fn Drawn.filing(self) -> Filing {
   }
 }
 
-test "the balances match adding up the visits one by one" (drawn: List<Drawn>) {
-  all = flows(drawn.map(one => one.filing()))
+test "the ledger matches adding up the visits one by one" (drawn: List<Drawn>) {
+  filings = drawn.map(one => one.filing())
+  var expected_rows = List<Row>()
   for district in District.all {
     var expected = Balance { before: 0, lost: 0, gained: 0, after: 0 }
     for one in drawn {
@@ -31,8 +32,11 @@ test "the balances match adding up the visits one by one" (drawn: List<Drawn>) {
       if to != one.from and to == district { expected.gained += one.area }
     }
 
-    expect balance(all, district.name) == expected
-    expect districts(all).count(name => name == district.name)
-      == if drawn.any(one => one.from == district or one.to == district) { 1 } else { 0 }
+    expect balance(flows(filings), district.name) == expected
+    if drawn.any(one => one.from == district or one.to == district) {
+      expected_rows.push(Row { district: district.name, balance: expected })
+    }
   }
+
+  expect ledger(filings).rows == expected_rows
 }

@@ -21,17 +21,44 @@ pub fn Point.from_degrees(lat: F64, lon: F64) -> Point? {
   Point { lat: try Latitude.of(north.units), lon: try Longitude.of(east.units) }
 }
 
-// Returns the millimetres in one unit of longitude at this latitude.
-fn east_scale(lat: Int) -> F64 {
-  millimetres_per_unit * (F64(lat) / units_per_degree).to_radians().cos()
+// The millimetres in one unit of longitude. The prover can't follow a cosine, so this range is
+// checked as the program runs.
+type Scale = F64 where 0.0 <= it <= millimetres_per_unit
+
+fn east_scale(lat: Int) -> Scale {
+  // This repeats the type's range, which callers' proofs otherwise lose in the cosine.
+  claim 0.0 <= result <= millimetres_per_unit
+
+  Scale(millimetres_per_unit * (F64(lat) / units_per_degree).to_radians().cos())
+}
+
+// No two points are this many millimetres apart, either to the north or to the east.
+const beyond_the_globe = 5e10
+
+fn length(east: F64, north: F64) -> F64 {
+  proved require east.abs() <= beyond_the_globe and north.abs() <= beyond_the_globe
+  claim max(east.abs(), north.abs()) - 0.001 <= result <= east.abs() + north.abs() + 0.001
+  claim if east == 0.0 and north == 0.0 { result == 0.0 }
+
+  (east * east + north * north).sqrt()
 }
 
 // Returns millimetres, rounded up. The ground between the two points is treated as flat.
 pub fn distance(a: Point, b: Point) -> Size {
+  // A unit is 11.12 mm to the north, and at most that to the east.
+  claim if a == b { result == 0 }
+  claim result * 1000 >= (a.lat - b.lat).abs() * 11_119
+  claim result * 1000 <= ((a.lat - b.lat).abs() + (a.lon - b.lon).abs()) * 11_120 + 2000
+
   north = F64((a.lat - b.lat).abs()) * millimetres_per_unit
   east = F64((a.lon - b.lon).abs()) * east_scale((a.lat + b.lat) / 2)
-  (north * north + east * east).sqrt().ceil().to_int(0, 1 << 56) else panic("the globe is finite")
+  prove 0.0 <= east <= F64((a.lon - b.lon).abs()) * 11.1196
+  prove length(east, north).ceil()
+    <= F64((a.lat - b.lat).abs()) * 11.1196 + F64((a.lon - b.lon).abs()) * 11.1196 + 1.1
+  length(east, north).ceil().to_int(0, 1 << 56) else panic("the globe is finite")
 }
+
+pub proof fn distance_is_symmetric(a: Point, b: Point) { claim distance(a, b) == distance(b, a) }
 
 data Edge { from: Point, to: Point }
 
@@ -75,7 +102,7 @@ spec fn offset(south: Point, north: Point, point: Point) -> Int {
 }
 
 // Returns the millimetres from the point to the nearest part of this edge.
-fn Edge.distance_from(self, point: Point, scale: F64) -> F64 {
+fn Edge.distance_from(self, point: Point, scale: Scale) -> F64 {
   x = F64(@from.lon - point.lon) * scale
   y = F64(@from.lat - point.lat) * millimetres_per_unit
   dx = F64(@to.lon - @from.lon) * scale
@@ -124,7 +151,7 @@ fn Bounds.has(self, point: Point) -> Bool {
 }
 
 // If this is false, nothing in the bounds is inside the circle.
-fn Bounds.is_near(self, circle: Circle, scale: F64) -> Bool {
+fn Bounds.is_near(self, circle: Circle, scale: Scale) -> Bool {
   Point { lat, lon } = circle.centre
   reach = F64(circle.radius)
   F64(max(@south - lat, lat - @north)) * millimetres_per_unit < reach
@@ -150,7 +177,7 @@ fn Ring.contains(self, point: Point) -> Bool {
   @bounds.has(point) and @edges.count(edge => edge.is_east_of(point)) % 2 == 1
 }
 
-fn Ring.cuts(self, circle: Circle, scale: F64) -> Bool {
+fn Ring.cuts(self, circle: Circle, scale: Scale) -> Bool {
   @bounds.is_near(circle, scale) and @edges.any(edge => {
     Bounds.of_edge(edge).is_near(circle, scale)
       and edge.distance_from(circle.centre, scale) < F64(circle.radius)

@@ -25,6 +25,24 @@ test "distances allow for the latitude" {
   expect distance(at(0, 0), at(100, 0)) == 962_978
 }
 
+test "distances match the ground's, on a slant and up to the poles" {
+  // These are from the haversine formula, on the same sphere.
+  (a, b, millimetres) = each(
+    (at(0, 0), at(30, 40), 530_364),
+    (
+      Point { lat: 370_000_000, lon: 750_000_000 },
+      Point { lat: 369_990_000, lon: 750_020_000 },
+      209_547,
+    ),
+    (Point { lat: -600_000_000, lon: -10_000 }, Point { lat: -600_010_000, lon: 10_000 }, 157_253),
+  )
+
+  expect distance(a, b) == millimetres
+
+  pole = each(900_000_000, -900_000_000)
+  expect distance(Point { lat: pole, lon: 0 }, Point { lat: pole, lon: 1_800_000_000 }) <= 1
+}
+
 test "any two points have a distance" (a: Point, b: Point) {
   expect distance(a, b) == distance(b, a)
 }

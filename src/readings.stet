@@ -114,8 +114,16 @@ fn without_redundant(readings: [Reading], best: Accuracy) -> List<Reading> {
   )
 }
 
+// The point is less than one unit from the mean, both to the north and to the east.
+spec fn is_mean(point: Point, readings: [Reading]) -> Bool {
+  (readings.sum(reading => reading.point.lat) - point.lat * readings.size).abs() < readings.size
+    and (readings.sum(reading => reading.point.lon) - point.lon * readings.size).abs()
+      < readings.size
+}
+
 fn middle(readings: [Reading]) -> Point {
   require not readings.is_empty()
+  claim is_mean(result, readings)
 
   lat = readings.sum(reading => reading.point.lat) / readings.size
   lon = readings.sum(reading => reading.point.lon) / readings.size
@@ -133,6 +141,17 @@ pub fn position(readings: [Reading]) -> Position? {
       }
     }
   }
+
+  // It's no larger than that needs, so a visit isn't flagged for a doubt that it doesn't have.
+  claim if result is some(found) {
+    any farthest in found.kept {
+      every reading in found.kept {
+        found.circle.radius <= distance(found.circle.centre, farthest.point) + reading.accuracy
+      }
+    }
+  }
+
+  claim if result is some(found) { is_mean(found.circle.centre, found.kept) }
 
   claim if result is some(found) {
     every reading in found.kept { readings.has(reading) and is_supported(reading, readings) }
@@ -179,4 +198,26 @@ pub proof fn walk_is_kept_whole(walk: [Reading], midway: Reading) {
   prove if without_strays(walk) returns saved { saved == walk }
   prove if credible(walk) returns agreeing { agreeing == walk }
   prove if without_redundant(walk, midway.accuracy) returns kept { kept == walk }
+}
+
+// A visit with one reading has just that reading's circle, however often it's repeated.
+pub proof fn lone_reading_is_its_own_circle(readings: [Reading], lone: Reading) {
+  require readings.size > 0 and every reading in readings { reading == lone }
+  claim if position(readings) returns placed {
+    placed is some(found) and found.circle == Circle { centre: lone.point, radius: lone.accuracy }
+  }
+
+  prove if position(readings) returns some(found) { found.circle.centre == lone.point } by {
+    if position(readings) returns some(found) {
+      mean_of_one_point(found.kept, found.circle.centre, lone.point)
+    }
+  }
+}
+
+proof fn mean_of_one_point(readings: [Reading], centre: Point, point: Point) {
+  require is_mean(centre, readings) and every reading in readings { reading.point == point }
+  claim centre == point
+
+  sum_bounds(readings, reading => reading.point.lat, point.lat, point.lat)
+  sum_bounds(readings, reading => reading.point.lon, point.lon, point.lon)
 }

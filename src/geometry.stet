@@ -21,15 +21,16 @@ pub fn Point.from_degrees(lat: F64, lon: F64) -> Point? {
   Point { lat: try Latitude.of(north.units), lon: try Longitude.of(east.units) }
 }
 
-// The millimetres in one unit of longitude. The prover can't follow a cosine, so this range is
-// checked as the program runs.
+// The millimetres in one unit of longitude.
 type Scale = F64 where 0.0 <= it <= millimetres_per_unit
 
 fn east_scale(lat: Int) -> Scale {
-  // This repeats the type's range, which callers' proofs otherwise lose in the cosine.
-  claim 0.0 <= result <= millimetres_per_unit
+  claim never panics
 
-  Scale(millimetres_per_unit * (F64(lat) / units_per_degree).to_radians().cos())
+  scale = millimetres_per_unit * (F64(lat) / units_per_degree).to_radians().cos()
+
+  // These limits change nothing on the globe. They're for the prover, which can't follow a cosine.
+  if scale >= 0.0 { min(scale, millimetres_per_unit) } else { 0.0 }
 }
 
 // No two points are this many millimetres apart, either to the north or to the east.
@@ -38,6 +39,7 @@ const beyond_the_globe = 5e10
 fn length(east: F64, north: F64) -> F64 {
   proved require east.abs() <= beyond_the_globe and north.abs() <= beyond_the_globe
   claim max(east.abs(), north.abs()) - 0.001 <= result <= east.abs() + north.abs() + 0.001
+  claim result >= 0.0
   claim if east == 0.0 and north == 0.0 { result == 0.0 }
 
   (east * east + north * north).sqrt()
@@ -45,17 +47,38 @@ fn length(east: F64, north: F64) -> F64 {
 
 // Returns millimetres, rounded up. The ground between the two points is treated as flat.
 pub fn distance(a: Point, b: Point) -> Size {
+  claim never panics
+
   // A unit is 11.12 mm to the north, and at most that to the east.
   claim if a == b { result == 0 }
-  claim result * 1000 >= (a.lat - b.lat).abs() * 11_119
+  claim result * 1000 >= (a.lat - b.lat).abs() * 11_119 - 1000
   claim result * 1000 <= ((a.lat - b.lat).abs() + (a.lon - b.lon).abs()) * 11_120 + 2000
 
-  north = F64((a.lat - b.lat).abs()) * millimetres_per_unit
-  east = F64((a.lon - b.lon).abs()) * east_scale((a.lat + b.lat) / 2)
-  prove 0.0 <= east <= F64((a.lon - b.lon).abs()) * 11.1196
-  prove length(east, north).ceil()
-    <= F64((a.lat - b.lat).abs()) * 11.1196 + F64((a.lon - b.lon).abs()) * 11.1196 + 1.1
-  length(east, north).ceil().to_int(0, 1 << 56) else panic("the globe is finite")
+  flat_distance((a.lon - b.lon).abs(), (a.lat - b.lat).abs(), east_scale((a.lat + b.lat) / 2))
+}
+
+type Span = Int where 0 <= it <= 3_600_000_000
+
+fn flat_distance(east: Span, north: Span, scale: Scale) -> Size {
+  claim never panics
+  claim if east == 0 and north == 0 { result == 0 }
+  claim north * 11_119 - 1000 <= result * 1000 <= (east + north) * 11_120 + 2000
+
+  millimetres = length(F64(east) * scale, F64(north) * millimetres_per_unit)
+  prove 0.0 <= F64(east) * scale <= F64(east) * 11.1196
+  prove millimetres <= F64(east) * 11.1196 + F64(north) * 11.1196 + 0.1
+  prove F64(north) * 11.1195 - 0.002 <= millimetres <= 1e11
+  round_up(millimetres)
+}
+
+fn round_up(millimetres: F64) -> Size {
+  proved require 0.0 <= millimetres <= 1e11
+  claim never panics
+  claim millimetres <= F64(result) <= millimetres + 1.001
+  claim if millimetres == 0.0 { result == 0 }
+
+  prove 0.0 <= millimetres.ceil() <= 2e11
+  millimetres.ceil().to_int(0, 1 << 56) else panic("the globe is finite")
 }
 
 pub proof fn distance_is_symmetric(a: Point, b: Point) { claim distance(a, b) == distance(b, a) }

@@ -1,4 +1,6 @@
 // Works out one position, and how unsure it is, from a visit's readings.
+part proofs/readings
+
 import ./geometry { Circle, Latitude, Longitude, Point, distance }
 
 type ExactMetres = Decimal(3)
@@ -28,6 +30,22 @@ fn agree(a: Reading, b: Reading) -> Bool {
   distance(a.point, b.point) <= a.accuracy + b.accuracy + walking_distance
 }
 
+// The circles are at most 100 m apart.
+spec fn are_close(a: Reading, b: Reading) -> Bool {
+  distance(a.point, b.point) - a.accuracy - b.accuracy <= 100_000
+}
+
+spec fn support(reading: Reading, readings: [Reading]) -> Int {
+  readings.count(other => are_close(reading, other))
+}
+
+// It has more support than any reading that it disagrees with.
+spec fn never_loses(reading: Reading, readings: [Reading]) -> Bool {
+  every rival in readings {
+    are_close(reading, rival) or support(rival, readings) < support(reading, readings)
+  }
+}
+
 // Of two readings that disagree, the one that fewer readings agree with loses. In a tie both do,
 // since a receiver that's wrong can still report a fine accuracy.
 fn survivors(readings: [Reading]) -> List<Reading> {
@@ -39,10 +57,25 @@ fn survivors(readings: [Reading]) -> List<Reading> {
     if every b in readings { agree(a, b) } { result.has(a) }
   }
 
+  claim every a in readings { result.has(a) == never_loses(a, readings) }
+
   votes = readings.map(reading => Vote {
     reading,
     support: readings.count(other => agree(reading, other)),
   })
+
+  prove every vote in votes { vote.support == support(vote.reading, readings) } by {
+    count_same(
+      readings,
+      other => agree(vote.reading, other),
+      other => are_close(vote.reading, other),
+    )
+  }
+
+  prove every vote in votes {
+    votes.all(rival => rival.support < vote.support or agree(vote.reading, rival.reading))
+      == never_loses(vote.reading, readings)
+  }
 
   votes
     .filter(
@@ -53,9 +86,30 @@ fn survivors(readings: [Reading]) -> List<Reading> {
 
 data Vote { reading: Reading, support: Int }
 
+spec fn is_backed(reading: Reading, readings: [Reading]) -> Bool {
+  any survivor in readings {
+    never_loses(survivor, readings) and are_close(survivor, reading)
+  }
+}
+
+spec fn non_strays(readings: [Reading]) -> [Reading] {
+  readings.filter(reading => is_backed(reading, readings))
+}
+
 // A stray agrees with no survivor. The ends of a walk may both lose, yet agree with its middle.
 fn without_strays(readings: [Reading]) -> List<Reading> {
+  claim result == non_strays(readings)
+
   survived = survivors(readings)
+  prove every reading in readings {
+    survived.any(survivor => agree(survivor, reading)) == is_backed(reading, readings)
+  }
+
+  proof filter_same(
+    readings,
+    reading => survived.any(survivor => agree(survivor, reading)),
+    reading => is_backed(reading, readings),
+  )
   readings.filter(reading => survived.any(survivor => agree(survivor, reading)))
 }
 
@@ -66,10 +120,15 @@ spec fn fine_ones(readings: [Reading]) -> [Reading] {
   readings.filter(reading => reading.accuracy <= 100 * metre)
 }
 
+// The readings that are compared with each other.
+spec fn voters(readings: [Reading]) -> [Reading] {
+  if fine_ones(readings).size >= 2 { fine_ones(readings) } else { readings }
+}
+
 // The reading is one of those that are compared, and agrees with one that survives.
 spec fn is_supported(reading: Reading, readings: [Reading]) -> Bool {
-  compared = if fine_ones(readings).size >= 2 { fine_ones(readings) } else { readings }
-  compared.has(reading) and any survivor in survivors(compared) { agree(survivor, reading) }
+  compared = voters(readings)
+  compared.has(reading) and is_backed(reading, compared)
 }
 
 // A phone repeats its mast's position, so coarse readings mustn't win by their number. Returns no
@@ -82,10 +141,18 @@ fn credible(readings: [Reading]) -> List<Reading> {
 
   claim if fine_ones(readings).size > 0 and result.size > 0 { result.any(is_fine) }
 
+  claim result
+    == if fine_ones(readings).size == 1 and fine_ones(non_strays(readings)).size == 0 {
+      []
+    } else {
+      non_strays(voters(readings))
+    }
+
   fine = readings.filter(is_fine)
   if fine.size >= 2 { return without_strays(fine) }
 
   agreeing = without_strays(readings)
+  prove if fine is [lone] { agreeing.has(lone) == (fine_ones(agreeing).size > 0) }
   if fine is [lone] and not agreeing.has(lone) { [] } else { agreeing }
 }
 
@@ -200,6 +267,36 @@ pub proof fn walk_is_kept_whole(walk: [Reading], midway: Reading) {
   prove if without_redundant(walk, midway.accuracy) returns kept { kept == walk }
 }
 
+// The honest readings are within 100 m of each other, and outnumber the rest. Those are wild: over
+// 100 m from every honest one. They may agree with each other, and be of any accuracy.
+spec fn is_honest_majority(honest: [Reading], readings: [Reading]) -> Bool {
+  honest == readings.filter(reading => honest.has(reading))
+    and 2 * honest.size > readings.size
+    and every a in honest {
+      every b in readings { are_close(a, b) == honest.has(b) }
+    }
+}
+
+// A visit is placed as if its wild readings had never been taken, wherever they are in the list.
+// The exception is when its only fine reading is wild, and then it isn't placed at all.
+pub proof fn wild_readings_lose(readings: [Reading], honest: [Reading]) {
+  require is_honest_majority(honest, voters(readings))
+
+  spec is_only_fine_one_wild = fine_ones(readings).size == 1 and fine_ones(honest).size == 0
+  claim if position(readings) returns placed and position(honest) returns alone {
+    alone is not none and if is_only_fine_one_wild { placed is none } else { placed == alone }
+  }
+
+  majority_is_kept(honest, voters(readings))
+  prove is_honest_majority(honest, honest)
+  majority_is_kept(honest, honest)
+  all_are_voters(honest, readings)
+  prove if credible(honest) returns agreeing { agreeing == honest }
+  prove if credible(readings) returns agreeing {
+    agreeing == if is_only_fine_one_wild { [] } else { honest }
+  }
+}
+
 // A visit with one reading has just that reading's circle, however often it's repeated.
 pub proof fn lone_reading_is_its_own_circle(readings: [Reading], lone: Reading) {
   require readings.size > 0 and every reading in readings { reading == lone }
@@ -212,12 +309,4 @@ pub proof fn lone_reading_is_its_own_circle(readings: [Reading], lone: Reading) 
       mean_of_one_point(found.kept, found.circle.centre, lone.point)
     }
   }
-}
-
-proof fn mean_of_one_point(readings: [Reading], centre: Point, point: Point) {
-  require is_mean(centre, readings) and every reading in readings { reading.point == point }
-  claim centre == point
-
-  sum_bounds(readings, reading => reading.point.lat, point.lat, point.lat)
-  sum_bounds(readings, reading => reading.point.lon, point.lon, point.lon)
 }

@@ -1,5 +1,6 @@
 // Points and outlines on the ground. Coordinates are whole numbers, so that which side of a border
 // a point is on never depends on rounding.
+part proofs/outlines
 
 // One unit is about a centimetre.
 pub type Degrees = Decimal(7)
@@ -154,6 +155,7 @@ fn Bounds.of_edge(edge: Edge) -> Bounds {
 
 fn Bounds.of_corners(corners: [Point]) -> Bounds {
   require not corners.is_empty()
+  claim every corner in corners { result.has(corner) }
 
   first = corners[0]
   var bounds = Bounds { south: first.lat, north: first.lat, west: first.lon, east: first.lon }
@@ -181,23 +183,133 @@ fn Bounds.is_near(self, circle: Circle, scale: Scale) -> Bool {
     and F64(max(@west - lon, lon - @east)) * scale < reach
 }
 
+spec fn are_joined(edges: [Edge]) -> Bool {
+  every at in 1..edges.size { edges[at - 1].to == edges[at].from }
+}
+
 // A closed line.
 pub type Ring { edges: List<Edge>, bounds: Bounds }
+  claim @edges.size > 0 and are_joined(@edges) and @edges[@edges.size - 1].to == @edges[0].from
+  claim every edge in @edges { @bounds.has(edge.from) and @bounds.has(edge.to) }
+
+// How often a ray that goes east from the point crosses the line through these corners.
+spec fn crossings(line: [Point], point: Point) -> Int {
+  claim result >= 0
+
+  if line.size < 2 { return 0 }
+  last = Edge { from: line[line.size - 2], to: line[line.size - 1] }
+  crossings(line[..line.size - 1], point) + Int(last.is_east_of(point))
+}
+
+// Whether the point is inside the ring through these corners.
+pub spec fn encloses(corners: [Point], point: Point) -> Bool {
+  corners.size > 0 and crossings(corners + [corners[0]], point) % 2 == 1
+}
 
 // The last corner is joined to the first.
 pub fn Ring.new(corners: [Point]) -> Ring {
   require not corners.is_empty()
+  claim every point: Point { result.contains(point) == encloses(corners, point) }
 
   edges = List.filled_by(corners.size, at => Edge {
     from: corners[at],
     to: corners[(at + 1) % corners.size],
   })
 
+  spec line = corners + [corners[0]]
+  prove every at in 0..edges.size { edges[at].from == line[at] and edges[at].to == line[at + 1] }
+  prove every point: Point {
+    edges.count(edge => edge.is_east_of(point)) == crossings(line, point)
+  } by {
+    crossings_of_edges(edges, line, point)
+  }
+
   Ring { edges, bounds: Bounds.of_corners(corners) }
 }
 
 fn Ring.contains(self, point: Point) -> Bool {
+  claim result == (@edges.count(edge => edge.is_east_of(point)) % 2 == 1)
+
+  prove if not @bounds.has(point) { @edges.count(edge => edge.is_east_of(point)) % 2 == 0 } by {
+    nothing_is_beyond_bounds(self, point)
+  }
+
   @bounds.has(point) and @edges.count(edge => edge.is_east_of(point)) % 2 == 1
+}
+
+// Split a place in two by any border from one of its corners to another. Then each of its points is
+// in one part: never both, and never neither. That includes the points on the new border.
+pub proof fn parts_share_out_every_point(
+  start: Point,
+  one_side: [Point],
+  end: Point,
+  other_side: [Point],
+  border: [Point],
+  point: Point,
+) {
+  spec whole = [start] + one_side + [end] + other_side
+  spec one_part = [start] + one_side + [end] + border.reversed()
+  spec other_part = [start] + border + [end] + other_side
+  claim encloses(whole, point) == (encloses(one_part, point) != encloses(other_part, point))
+
+  ring_in_two_halves(start, one_side, end, other_side, point)
+  ring_in_two_halves(start, one_side, end, border.reversed(), point)
+  ring_in_two_halves(start, border, end, other_side, point)
+  prove ([start] + border + [end]).reversed() == [end] + border.reversed() + [start]
+  crossings_reversed([start] + border + [end], point)
+}
+
+// It makes no difference which corner a ring starts at.
+pub proof fn first_corner_is_ignored(a: [Point], b: [Point], point: Point) {
+  claim encloses(a + b, point) == encloses(b + a, point)
+
+  if a.size > 0 and b.size > 0 {
+    prove a + b == [a[0]] + a[1..] + [b[0]] + b[1..]
+    prove b + a == [b[0]] + b[1..] + [a[0]] + a[1..]
+    ring_in_two_halves(a[0], a[1..], b[0], b[1..], point)
+    ring_in_two_halves(b[0], b[1..], a[0], a[1..], point)
+  }
+}
+
+// Or which way round it goes.
+pub proof fn way_round_is_ignored(first: Point, rest: [Point], point: Point) {
+  claim encloses([first] + rest, point) == encloses([first] + rest.reversed(), point)
+
+  prove ([first] + rest + [first]).reversed() == [first] + rest.reversed() + [first]
+
+  crossings_reversed([first] + rest + [first], point)
+}
+
+// A rectangle has its inside, and its west and south borders.
+pub proof fn rectangle_is_half_open(south_west: Point, north_east: Point, point: Point) {
+  require south_west.lat <= north_east.lat and south_west.lon <= north_east.lon
+
+  spec south_east = Point { lat: south_west.lat, lon: north_east.lon }
+  spec north_west = Point { lat: north_east.lat, lon: south_west.lon }
+  claim encloses([south_west, south_east, north_east, north_west], point)
+    == (south_west.lat <= point.lat < north_east.lat
+      and south_west.lon <= point.lon < north_east.lon)
+}
+
+// A triangle has each point that's on the inner side of all three edges, and none that's on the
+// outer side of one. Any other shape can be split into triangles.
+pub proof fn triangle_has_its_inside(a: Point, b: Point, c: Point, point: Point) {
+  require offset(a, b, c) < 0  // The corners go anticlockwise.
+
+  spec worst = max(offset(a, b, point), max(offset(b, c, point), offset(c, a, point)))
+  claim if worst < 0 { encloses([a, b, c], point) }
+  claim if worst > 0 { not encloses([a, b, c], point) }
+
+  spec (u, v, w) = (offset(b, c, point), offset(c, a, point), offset(a, b, point))
+  prove u + v + w == offset(a, b, c)
+  prove u * (a.lat - point.lat) + v * (b.lat - point.lat) + w * (c.lat - point.lat) == 0
+  crossing_by_offset(a, b, point)
+  crossing_by_offset(b, c, point)
+  crossing_by_offset(c, a, point)
+  prove crossings([a, b, c, a], point)
+    == Int(Edge { from: a, to: b }.is_east_of(point))
+      + Int(Edge { from: b, to: c }.is_east_of(point))
+      + Int(Edge { from: c, to: a }.is_east_of(point))
 }
 
 fn Ring.cuts(self, circle: Circle, scale: Scale) -> Bool {

@@ -1,6 +1,6 @@
 // Points and outlines on the ground. Coordinates are whole numbers, so that which side of a border
 // a point is on never depends on rounding.
-part proofs/outlines
+part proofs/outlines, proofs/rounding
 
 // One unit is about a centimetre.
 pub type Degrees = Decimal(7)
@@ -34,11 +34,14 @@ fn east_scale(lat: Int) -> Scale {
   if scale >= 0.0 { min(scale, millimetres_per_unit) } else { 0.0 }
 }
 
-// No two points are this many millimetres apart, either to the north or to the east.
-const beyond_the_globe = 5e10
+// No two points are farther apart than this, in millimetres.
+spec fn is_on_globe(east: F64, north: F64) -> Bool { east.abs() <= 5e10 and north.abs() <= 5e10 }
+
+spec fn hypotenuse(east: F64, north: F64) -> F64 { (east * east + north * north).sqrt() }
 
 fn length(east: F64, north: F64) -> F64 {
-  proved require east.abs() <= beyond_the_globe and north.abs() <= beyond_the_globe
+  proved require east.abs() <= 2e11 and north.abs() <= 2e11
+  claim identical(result, hypotenuse(east, north))
   claim max(east.abs(), north.abs()) - 0.001 <= result <= east.abs() + north.abs() + 0.001
   claim result >= 0.0
   claim if east == 0.0 and north == 0.0 { result == 0.0 }
@@ -52,8 +55,9 @@ pub fn distance(a: Point, b: Point) -> Size {
 
   // A unit is 11.12 mm to the north, and at most that to the east.
   claim if a == b { result == 0 }
-  claim result * 1000 >= (a.lat - b.lat).abs() * 11_119 - 1000
-  claim result * 1000 <= ((a.lat - b.lat).abs() + (a.lon - b.lon).abs()) * 11_120 + 2000
+  spec north = F64((a.lat - b.lat).abs())
+  spec east = F64((a.lon - b.lon).abs())
+  claim north * 11.119 - 1.0 <= F64(result) <= (east + north) * 11.12 + 2.0
 
   flat_distance((a.lon - b.lon).abs(), (a.lat - b.lat).abs(), east_scale((a.lat + b.lat) / 2))
 }
@@ -63,7 +67,7 @@ type Span = Int where 0 <= it <= 3_600_000_000
 fn flat_distance(east: Span, north: Span, scale: Scale) -> Size {
   claim never panics
   claim if east == 0 and north == 0 { result == 0 }
-  claim north * 11_119 - 1000 <= result * 1000 <= (east + north) * 11_120 + 2000
+  claim F64(north) * 11.119 - 1.0 <= F64(result) <= (F64(east) + F64(north)) * 11.12 + 2.0
 
   millimetres = length(F64(east) * scale, F64(north) * millimetres_per_unit)
   prove 0.0 <= F64(east) * scale <= F64(east) * 11.1196
@@ -125,24 +129,60 @@ spec fn offset(south: Point, north: Point, point: Point) -> Int {
     - (north.lon - south.lon) * (point.lat - south.lat)
 }
 
+// The millimetres from the point to the spot that's `along` the edge, from 0 at its start to 1.
+spec fn Edge.gap_at(self, along: F64, point: Point, scale: Scale) -> F64 {
+  hypotenuse(
+    F64(@from.lon - point.lon) * scale + along * (F64(@to.lon - @from.lon) * scale),
+    F64(@from.lat - point.lat) * 11.119508 + along * (F64(@to.lat - @from.lat) * 11.119508),
+  )
+}
+
+// Some spot on the edge is inside the circle, by more than `depth` millimetres.
+spec fn Edge.enters(self, circle: Circle, scale: Scale, depth: F64) -> Bool {
+  any along: F64 {
+    0.0 <= along <= 1.0 and @gap_at(along, circle.centre, scale) + depth < F64(circle.radius)
+  }
+}
+
+// Returns how far along the line from (x, y) to (x + dx, y + dy) it's nearest to the origin.
+fn nearest_along(x: F64, y: F64, dx: F64, dy: F64) -> F64 {
+  proved require is_on_globe(x, y) and is_on_globe(dx, dy)
+  claim 0.0 <= result <= 1.0
+  claim is_at_bottom(x, y, dx, dy, result) or squared(dx, dy) <= 0.0001
+
+  // A line that's under 0.01 mm long is as good as a point.
+  length_squared = dx * dx + dy * dy
+  if length_squared > 0.0001 { (-(x * dx + y * dy) / length_squared).clamp(0.0, 1.0) } else { 0.0 }
+}
+
 // Returns the millimetres from the point to the nearest part of this edge.
 fn Edge.distance_from(self, point: Point, scale: Scale) -> F64 {
+  claim any along: F64 {
+    0.0 <= along <= 1.0 and result == @gap_at(along, point, scale)
+  }
+
+  claim every other: F64 {
+    if 0.0 <= other <= 1.0 { result <= @gap_at(other, point, scale) + 1.0 }
+  }
+
   x = F64(@from.lon - point.lon) * scale
   y = F64(@from.lat - point.lat) * millimetres_per_unit
   dx = F64(@to.lon - @from.lon) * scale
   dy = F64(@to.lat - @from.lat) * millimetres_per_unit
-  length_squared = dx * dx + dy * dy
-  along = if length_squared > 0.0 {
-    (-(x * dx + y * dy) / length_squared).clamp(0.0, 1.0)
-  } else {
-    0.0
+  along = nearest_along(x, y, dx, dy)
+  gap = length(x + along * dx, y + along * dy)
+  prove gap == @gap_at(along, point, scale)
+  prove every other: F64 {
+    if 0.0 <= other <= 1.0 { gap <= hypotenuse(x + other * dx, y + other * dy) + 1.0 }
+  } by {
+    bottom_is_nearest(x, y, dx, dy, along, other)
   }
 
-  ((x + along * dx).powi(2) + (y + along * dy).powi(2)).sqrt()
+  gap
 }
 
 // A rectangle that holds some points, for ruling things out quickly.
-data Bounds { south: Int, north: Int, west: Int, east: Int }
+data Bounds { south: Latitude, north: Latitude, west: Longitude, east: Longitude }
 
 fn Bounds.of_edge(edge: Edge) -> Bounds {
   Bounds {
@@ -312,11 +352,30 @@ pub proof fn triangle_has_its_inside(a: Point, b: Point, c: Point, point: Point)
       + Int(Edge { from: c, to: a }.is_east_of(point))
 }
 
+fn Edge.cuts(self, circle: Circle, scale: Scale) -> Bool {
+  claim if result { @enters(circle, scale, 0.0) }
+  claim if @enters(circle, scale, 1.0) { result }
+
+  proof bounds_hide_nothing(Bounds.of_edge(self), self, circle, scale)
+  Bounds.of_edge(self).is_near(circle, scale)
+    and @distance_from(circle.centre, scale) < F64(circle.radius)
+}
+
+spec fn Ring.enters(self, circle: Circle, scale: Scale, depth: F64) -> Bool {
+  any edge in @edges { edge.enters(circle, scale, depth) }
+}
+
 fn Ring.cuts(self, circle: Circle, scale: Scale) -> Bool {
-  @bounds.is_near(circle, scale) and @edges.any(edge => {
-    Bounds.of_edge(edge).is_near(circle, scale)
-      and edge.distance_from(circle.centre, scale) < F64(circle.radius)
-  })
+  claim if result { @enters(circle, scale, 0.0) }
+  claim if @enters(circle, scale, 1.0) { result }
+
+  prove every edge in @edges {
+    if edge.enters(circle, scale, 1.0) { @bounds.is_near(circle, scale) }
+  } by {
+    bounds_hide_nothing(@bounds, edge, circle, scale)
+  }
+
+  @bounds.is_near(circle, scale) and @edges.any(edge => edge.cuts(circle, scale))
 }
 
 pub data Polygon { shell: Ring, holes: List<Ring> = [] }
@@ -331,8 +390,21 @@ pub fn Outline.contains(self, point: Point) -> Bool {
   })
 }
 
+// Some spot on a border is inside the circle, by more than `depth` millimetres.
+spec fn Outline.enters(self, circle: Circle, depth: F64) -> Bool {
+  scale = east_scale(circle.centre.lat)
+  any polygon in @polygons {
+    polygon.shell.enters(circle, scale, depth)
+      or any hole in polygon.holes { hole.enters(circle, scale, depth) }
+  }
+}
+
 // Whether a border passes through the circle. One that only touches it doesn't.
 pub fn Outline.cuts(self, circle: Circle) -> Bool {
+  // There's no false alarm, and no border is missed, but for a millimetre of rounding.
+  claim if result { @enters(circle, 0.0) }
+  claim if @enters(circle, 1.0) { result }
+
   scale = east_scale(circle.centre.lat)
   @polygons.any(polygon => {
     polygon.shell.cuts(circle, scale) or polygon.holes.any(hole => hole.cuts(circle, scale))

@@ -1,6 +1,6 @@
 // Points and outlines on the ground. Coordinates are whole numbers, so that which side of a border
 // a point is on never depends on rounding.
-part proofs/outlines, proofs/rounding
+part proofs/circles, proofs/outlines, proofs/rounding
 
 // One unit is about a centimetre.
 pub type Degrees = Decimal(7)
@@ -157,6 +157,7 @@ fn nearest_along(x: F64, y: F64, dx: F64, dy: F64) -> F64 {
 
 // Returns the millimetres from the point to the nearest part of this edge.
 fn Edge.distance_from(self, point: Point, scale: Scale) -> F64 {
+  claim result >= 0.0
   claim any along: F64 {
     0.0 <= along <= 1.0 and result == @gap_at(along, point, scale)
   }
@@ -355,6 +356,7 @@ pub proof fn triangle_has_its_inside(a: Point, b: Point, c: Point, point: Point)
 fn Edge.cuts(self, circle: Circle, scale: Scale) -> Bool {
   claim if result { @enters(circle, scale, 0.0) }
   claim if @enters(circle, scale, 1.0) { result }
+  claim if circle.radius == 0 { not result }
 
   proof bounds_hide_nothing(Bounds.of_edge(self), self, circle, scale)
   Bounds.of_edge(self).is_near(circle, scale)
@@ -405,8 +407,42 @@ pub fn Outline.cuts(self, circle: Circle) -> Bool {
   claim if result { @enters(circle, 0.0) }
   claim if @enters(circle, 1.0) { result }
 
+  // So an exact point on a border is left to `contains`.
+  claim if circle.radius == 0 { not result }
+
   scale = east_scale(circle.centre.lat)
   @polygons.any(polygon => {
     polygon.shell.cuts(circle, scale) or polygon.holes.any(hole => hole.cuts(circle, scale))
   })
+}
+
+// The point is inside the circle by more than 2 mm, which leaves room for rounding.
+pub spec fn Circle.surrounds(self, point: Point) -> Bool {
+  is_well_inside(point, self, east_scale(@centre.lat))
+}
+
+spec fn is_well_inside(point: Point, circle: Circle, scale: Scale) -> Bool {
+  east = F64(point.lon - circle.centre.lon) * scale
+  north = F64(point.lat - circle.centre.lat) * 11.119508
+  hypotenuse(east, north) + 2.0 < F64(circle.radius)
+}
+
+// If no border cuts a circle, then wherever in it a visit really was, it's in the same places as
+// the centre is.
+pub proof fn uncut_circle_is_on_one_side(outline: Outline, circle: Circle, point: Point) {
+  require not outline.cuts(circle) and circle.surrounds(point)
+  claim outline.contains(point) == outline.contains(circle.centre)
+
+  spec scale = east_scale(circle.centre.lat)
+  prove every polygon in outline.polygons {
+    polygon.shell.contains(point) == polygon.shell.contains(circle.centre)
+  } by {
+    ring_has_all_or_none(polygon.shell, circle, point, scale)
+  }
+
+  prove every polygon in outline.polygons {
+    every hole in polygon.holes { hole.contains(point) == hole.contains(circle.centre) }
+  } by {
+    ring_has_all_or_none(hole, circle, point, scale)
+  }
 }

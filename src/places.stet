@@ -1,5 +1,5 @@
 // Finds the district and the village that a position is in.
-import ./geometry { Circle, Outline }
+import ./geometry { Circle, Outline, Point }
 import ./layout { is_counted }
 
 pub data Place { district: Text, village: Text }
@@ -72,4 +72,43 @@ pub fn locate(districts: [Region], circle: Circle) -> Location {
   }
 
   :inside(Place { district: district.name, village: district.parts[village_at].name })
+}
+
+// A visit isn't given to a village if, for all that its circle says, it may have been somewhere
+// else. An exact reading from anywhere in the circle would be in that same village.
+pub proof fn whole_circle_is_in_its_village(
+  districts: [Region],
+  place: Place,
+  circle: Circle,
+  point: Point,
+) {
+  require is_wholly_in(districts, place, circle) and circle.surrounds(point)
+
+  spec exact = Circle { centre: point, radius: 0 }
+  claim is_wholly_in(districts, place, exact)
+
+  prove every d in 0..districts.size {
+    if holds_alone(districts, d, circle) { holds_alone(districts, d, exact) }
+  } by {
+    holds_each_point(districts, d, circle, point)
+  }
+
+  prove every district in districts {
+    every v in 0..district.parts.size {
+      if holds_alone(district.parts, v, circle) { holds_alone(district.parts, v, exact) }
+    }
+  } by {
+    holds_each_point(district.parts, v, circle, point)
+  }
+}
+
+proof fn holds_each_point(regions: [Region], at: Int, circle: Circle, point: Point) {
+  require holds_alone(regions, at, circle) and circle.surrounds(point)
+  claim holds_alone(regions, at, Circle { centre: point, radius: 0 })
+
+  prove every region in regions {
+    region.outline.contains(point) == region.outline.contains(circle.centre)
+  } by {
+    geometry.uncut_circle_is_on_one_side(region.outline, circle, point)
+  }
 }

@@ -84,9 +84,19 @@ proof fn nudge_changes_little(x: F64, y: F64, other_x: F64, other_y: F64) {
   require (x - other_x).abs() <= 0.02 and (y - other_y).abs() <= 0.02
   claim hypotenuse(x, y) <= hypotenuse(other_x, other_y) + 0.2
 
-  spec far = hypotenuse(other_x, other_y)
-  prove other_x.abs() <= far + 0.001 and other_y.abs() <= far + 0.001
   prove squared(x, y) <= squared(other_x, other_y) + 0.05 * (other_x.abs() + other_y.abs()) + 0.002
+
+  square_bounds_root(x, y, other_x, other_y)
+}
+
+proof fn square_bounds_root(x: F64, y: F64, other_x: F64, other_y: F64) {
+  require x.abs() <= 2e11 and y.abs() <= 2e11 and other_x.abs() <= 2e11 and other_y.abs() <= 2e11
+  require squared(x, y)
+    <= squared(other_x, other_y) + 0.05 * (other_x.abs() + other_y.abs()) + 0.002
+  claim hypotenuse(x, y) <= hypotenuse(other_x, other_y) + 0.2
+
+  spec far = hypotenuse(other_x, other_y)
+  legs_are_shorter(other_x, other_y)
   prove squared(other_x, other_y) <= far * far + 0.001 * far + 0.0001
   prove squared(x, y) <= far * far + 0.11 * far + 0.003
   prove squared(x, y) <= (far + 0.15) * (far + 0.15)

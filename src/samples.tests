@@ -4,10 +4,13 @@
 fn lon(x: Int) -> Text { (71.0 + F64(x) / 10_000.0).to_fixed(4) }
 fn lat(y: Int) -> Text { (30.0 + F64(y) / 10_000.0).to_fixed(4) }
 
+pub fn ring_through(corners: [(Int, Int)]) -> Text {
+  "[{(corners + [corners[0]]).map(((x, y)) => "[{lon(x)},{lat(y)}]").join(",")}]"
+}
+
 // A ring that reaches from `west` to `east`, and from 0 to 100 north.
 pub fn ring(west: Int, east: Int) -> Text {
-  corners = [(west, 0), (east, 0), (east, 100), (west, 100), (west, 0)]
-  "[{corners.map(((x, y)) => "[{lon(x)},{lat(y)}]").join(",")}]"
+  ring_through([(west, 0), (east, 0), (east, 100), (west, 100)])
 }
 
 pub fn feature(properties: Str, kind: Str, coordinates: Str) -> Text {
@@ -44,8 +47,9 @@ pub fn two_districts(border: Int = 200) -> Text {
 }
 
 // A visit.json, whose readings are each a step east and an accuracy in metres.
-pub fn record(acres: Str, readings: [(Int, Int)]) -> Text {
-  entries =
-    readings.map(((x, metres)) => "\{\"lat\":{lat(50)},\"lon\":{lon(x)},\"accuracy_m\":{metres}}")
+pub fn record(acres: Str, readings: [(Int, Int)], north: Int = 50) -> Text {
+  entries = readings.map(
+    ((x, metres)) => "\{\"lat\":{lat(north)},\"lon\":{lon(x)},\"accuracy_m\":{metres}}"
+  )
   "\{\"area_acres\":{acres},\"readings\":[{entries.join(",")}]}"
 }

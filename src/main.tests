@@ -429,6 +429,77 @@ test "whatever fails, every visit is whole and in one place, and the next run fi
   })
 }
 
+test "when a sync fails, the report credits each visit to where it really is" with scenarios {
+  with_tool(() => {
+    add_visit("Multan/Alipur/one", "1", [(350, 5)])
+    add_visit("Multan/Alipur/two", "2", [(250, 5)])
+    syncs = each(0..=20)
+    scenarios.set_disk_fault(:error_after(syncs), optional: true)
+    result = refile()
+    scenarios.set_disk_fault(:ok)
+    if syncs == 0 { expect result.exit_code == 3 }
+    if syncs == 20 { expect result.exit_code == 0 }  // So no sync was left out.
+
+    var shifts = List<(Village, Village, Int)>()
+    for (name, home, acres) in [("one", Village.dera, 1), ("two", Village.chak, 2)] {
+      has_moved = has_folder("{home.path}/{name}")
+      expect has_folder("Multan/Alipur/{name}") != has_moved
+      expect has_line(result, "moved Multan/Alipur/{name} -> {home.path}/{name}") == has_moved
+      expect result.stdout.contains("flagged Multan/Alipur/{name}:") != has_moved
+      shifts.push((:alipur, if has_moved { home } else { :alipur }, acres))
+    }
+
+    expect_areas(result.stdout, shifts)
+  })
+}
+
+test "the recount notices a change in the area alone, or in the number alone" with scenarios {
+  (path, acres, after) = each(
+    ("Vehari/Dera/w", "3", "2 visits of 4.0000"),
+    ("Vehari/Dera/late", "0", "3 visits of 3.0000"),
+  )
+
+  with_tool(() => {
+    add_visit("D/a/v", "1", [(50, 5)])
+    add_visit("Vehari/Dera/w", "2", [(350, 5)])
+    scenarios.set_disk_fault(:slow(1s))
+    process = start_command("root map")
+    scenarios.wait_for(1m, () => has_folder("Multan/Alipur/v"))
+    add_visit(path, acres, [(350, 5)])
+    expect process.wait_for_exit(1m) == 3
+    expect process.stderr()
+      == "refile: the archive changed during the run, from 2 visits of 3.0000 acres to {after} acres\n"
+  })
+}
+
+test "a visit at the wrong depth is left whole, and needs a look" with scenarios {
+  with_tool(() => {
+    add_visit("stray", "1", [(50, 5)])
+    main_host().edit_disk(disk => disk.folders["root/stray/photos"] = true)
+    result = refile()
+    expect result.exit_code == 1
+    expect has_line(result, "skipped stray/visit.json: a visit has to be in DISTRICT/VILLAGE/VISIT")
+    expect filed() == "stray" and has_folder("stray/photos")
+  })
+}
+
+test "a visit that two outlines claim is flagged, and stays" with scenarios {
+  with_tool(() => {
+    add_visit("D/a/v", "1", [(50, 0)])
+    write_file("map", samples.collection([
+      samples.district("Multan", 0, 100),
+      samples.village("Multan", "Alipur", 0, 60),
+      samples.village("Multan", "Basti", 40, 100),
+    ]))
+    result = refile()
+    expect result.exit_code == 1 and filed() == "D/a/v"
+    expect has_line(
+      result,
+      "flagged D/a/v: 30.0050000, 71.0050000 (within 0 m) is in both Alipur and Basti, whose outlines overlap",
+    )
+  })
+}
+
 table Village | path: Str {
   alipur      | "Multan/Alipur"
   basti       | "Multan/Basti"

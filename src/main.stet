@@ -19,8 +19,9 @@ claim never uses files except [
   io.Folder.save,
 ]
 
-// So the claims about this function's calls cover every rename.
+// So the claims on these two functions cover every rename.
 claim never uses io.Folder.rename_new except [runs.move_folder]
+claim never uses runs.move_folder except [runs.refile]
 
 claim before io.Folder.save(_, path, _, _, _) { path == "flagged.csv" }
 

@@ -88,7 +88,6 @@ pub fn plan(found: [Visit], take taken: Set<Text>, districts: [Region]) -> List<
 
   var filings = List<Filing>()
   for done, visit in found {
-    invariant filings.size == done
     invariant every at in 0..done {
       filings[at].visit == found[at] and is_right(filings[at], districts)
     }

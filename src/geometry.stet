@@ -82,7 +82,6 @@ fn round_up(millimetres: F64) -> Size {
   claim millimetres <= F64(result) <= millimetres + 1.001
   claim if millimetres == 0.0 { result == 0 }
 
-  prove 0.0 <= millimetres.ceil() <= 2e11
   millimetres.ceil().to_int(0, 1 << 56) else panic("the globe is finite")
 }
 
@@ -258,7 +257,6 @@ pub fn Ring.new(corners: [Point]) -> Ring {
   })
 
   spec line = corners + [corners[0]]
-  prove every at in 0..edges.size { edges[at].from == line[at] and edges[at].to == line[at + 1] }
   prove every point: Point {
     edges.count(edge => edge.is_east_of(point)) == crossings(line, point)
   } by {
@@ -295,8 +293,9 @@ pub proof fn parts_share_out_every_point(
 
   ring_in_two_halves(start, one_side, end, other_side, point)
   ring_in_two_halves(start, one_side, end, border.reversed(), point)
+
+  // Each part has one half of the whole, and the border, whose crossings cancel out.
   ring_in_two_halves(start, border, end, other_side, point)
-  prove ([start] + border + [end]).reversed() == [end] + border.reversed() + [start]
   crossings_reversed([start] + border + [end], point)
 }
 
@@ -305,9 +304,10 @@ pub proof fn first_corner_is_ignored(a: [Point], b: [Point], point: Point) {
   claim encloses(a + b, point) == encloses(b + a, point)
 
   if a.size > 0 and b.size > 0 {
-    prove a + b == [a[0]] + a[1..] + [b[0]] + b[1..]
     prove b + a == [b[0]] + b[1..] + [a[0]] + a[1..]
     ring_in_two_halves(a[0], a[1..], b[0], b[1..], point)
+
+    // The other ring has the same two halves.
     ring_in_two_halves(b[0], b[1..], a[0], a[1..], point)
   }
 }
@@ -315,8 +315,6 @@ pub proof fn first_corner_is_ignored(a: [Point], b: [Point], point: Point) {
 // Or which way round it goes.
 pub proof fn way_round_is_ignored(first: Point, rest: [Point], point: Point) {
   claim encloses([first] + rest, point) == encloses([first] + rest.reversed(), point)
-
-  prove ([first] + rest + [first]).reversed() == [first] + rest.reversed() + [first]
 
   crossings_reversed([first] + rest + [first], point)
 }
@@ -442,7 +440,5 @@ pub proof fn uncut_circle_is_on_one_side(outline: Outline, circle: Circle, point
 
   prove every polygon in outline.polygons {
     every hole in polygon.holes { hole.contains(point) == hole.contains(circle.centre) }
-  } by {
-    ring_has_all_or_none(hole, circle, point, scale)
   }
 }

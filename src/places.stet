@@ -92,14 +92,6 @@ pub proof fn whole_circle_is_in_its_village(
   } by {
     holds_each_point(districts, d, circle, point)
   }
-
-  prove every district in districts {
-    every v in 0..district.parts.size {
-      if holds_alone(district.parts, v, circle) { holds_alone(district.parts, v, exact) }
-    }
-  } by {
-    holds_each_point(district.parts, v, circle, point)
-  }
 }
 
 proof fn holds_each_point(regions: [Region], at: Int, circle: Circle, point: Point) {

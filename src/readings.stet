@@ -240,6 +240,11 @@ pub fn position(readings: [Reading]) -> Position? {
 
   centre = middle(kept)
   spread = kept.map(reading => distance(centre, reading.point)).max() else panic("the best is kept")
+
+  // So the radius is the distance to the farthest reading, plus the best accuracy.
+  prove any farthest in kept { distance(centre, farthest.point) == spread }
+  prove every reading in kept { best <= reading.accuracy }
+
   Position { circle: Circle { centre, radius: spread + best }, kept }
 }
 
@@ -288,10 +293,10 @@ pub proof fn wild_readings_lose(readings: [Reading], honest: [Reading]) {
   }
 
   majority_is_kept(honest, voters(readings))
-  prove is_honest_majority(honest, honest)
   majority_is_kept(honest, honest)
   all_are_voters(honest, readings)
-  prove if credible(honest) returns agreeing { agreeing == honest }
+
+  // So both circles are worked out from the same readings.
   prove if credible(readings) returns agreeing {
     agreeing == if is_only_fine_one_wild { [] } else { honest }
   }

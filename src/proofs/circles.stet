@@ -59,8 +59,6 @@ proof fn passes_north_or_south(west: Point, east: Point, point: Point) {
   spec is_crossed = Edge { from: west, to: east }.is_east_of(point)
   claim if offset(west, east, point) < 0 { is_crossed == (east.lat > point.lat) }
   claim if offset(west, east, point) > 0 { is_crossed == (east.lat <= point.lat) }
-
-  crossing_by_offset(west, east, point)
 }
 
 proof fn meeting_enters(
@@ -199,9 +197,7 @@ proof fn quotient_is_at_most(span: F64, part: F64, whole: F64, limit: F64, left:
     and is_about_below(left, right)
   claim part / whole * span <= limit + 0.0001
 
-  prove (part * span).abs() <= 4.1e9 * whole and (limit * whole).abs() <= 4.1e9 * whole
   prove left.abs() <= 4.2e9 * whole and right.abs() <= 4.2e9 * whole
-  prove part * span <= limit * whole + 0.00006 * whole
 }
 
 proof fn shorter_legs(x: F64, y: F64, far_x: F64, far_y: F64) {
@@ -221,8 +217,6 @@ proof fn shorter_legs(x: F64, y: F64, far_x: F64, far_y: F64) {
 proof fn square_stays_close(near: F64, far: F64) {
   require far.abs() <= 5e10 and near.abs() <= far.abs() + 0.01
   claim near * near <= far * far + 0.03 * far.abs() + 0.0005
-
-  prove near.abs() * near.abs() <= (far.abs() + 0.011) * (far.abs() + 0.011)
 }
 
 proof fn ring_has_all_or_none(ring: Ring, circle: Circle, point: Point, scale: Scale) {

@@ -26,20 +26,9 @@ proof fn nothing_is_beyond_bounds(ring: Ring, point: Point) {
   if point.lon < ring.bounds.west {
     prove every edge in ring.edges {
       edge.is_east_of(point) == ((edge.from.lat <= point.lat) != (edge.to.lat <= point.lat))
-    } by {
-      edge_is_between_its_ends(edge, point)
     }
 
-    count_same(
-      ring.edges,
-      edge => edge.is_east_of(point),
-      edge => (edge.from.lat <= point.lat) != (edge.to.lat <= point.lat),
-    )
     changes_pair_up(ring.edges, corner => corner.lat <= point.lat)
-  } else {
-    prove every edge in ring.edges { not edge.is_east_of(point) } by {
-      edge_is_between_its_ends(edge, point)
-    }
   }
 }
 
@@ -60,8 +49,6 @@ proof fn crossings_join(before: [Point], corner: Point, after: [Point], point: P
   if after.size > 0 {
     spec rest = after[..after.size - 1]
     crossings_join(before, corner, rest, point)
-    prove (before + [corner] + after)[..before.size + after.size] == before + [corner] + rest
-    prove ([corner] + after)[..after.size] == [corner] + rest
   }
 }
 
@@ -75,7 +62,6 @@ proof fn crossings_reversed(line: [Point], point: Point) {
     prove line.reversed() == [last] + [previous] + rest
     prove line[..line.size - 1].reversed() == [previous] + rest
     crossings_join([last], previous, rest, point)
-    direction_is_ignored(last, previous, point)
   }
 }
 

@@ -5,9 +5,7 @@ proof fn all_are_voters(some_voters: [Reading], readings: [Reading]) {
   require some_voters == voters(readings).filter(reading => some_voters.has(reading))
   claim voters(some_voters) == some_voters
 
-  if fine_ones(readings).size >= 2 {
-    prove fine_ones(some_voters) == some_voters
-  } else {
+  if fine_ones(readings).size < 2 {
     prove fine_ones(readings.filter(reading => some_voters.has(reading))).size
       <= fine_ones(readings).size
   }
@@ -19,8 +17,6 @@ proof fn majority_is_kept(honest: [Reading], readings: [Reading]) {
 
   prove every a in readings {
     every b in readings { are_close(a, b) == are_close(b, a) }
-  } by {
-    geometry.distance_is_symmetric(a.point, b.point)
   }
 
   // All the honest readings back an honest one, and none of them backs a wild one.
@@ -41,14 +37,9 @@ proof fn majority_is_kept(honest: [Reading], readings: [Reading]) {
       if never_loses(b, readings) and are_close(b, a) { honest.has(a) }
     }
   }
-
-  prove every a in readings { is_backed(a, readings) == honest.has(a) }
 }
 
 proof fn mean_of_one_point(readings: [Reading], centre: Point, point: Point) {
   require is_mean(centre, readings) and every reading in readings { reading.point == point }
   claim centre == point
-
-  sum_bounds(readings, reading => reading.point.lat, point.lat, point.lat)
-  sum_bounds(readings, reading => reading.point.lon, point.lon, point.lon)
 }

@@ -54,37 +54,17 @@ proof fn step_leads_away(x: F64, y: F64, dx: F64, dy: F64, step: F64) {
   prove x * (step * dx) + y * (step * dy) >= step * slope - 0.001 * moved - 0.00001
 }
 
+// The move's own square makes up for any slight turn toward the origin.
 proof fn leading_away_gets_no_nearer(x: F64, y: F64, dx: F64, dy: F64) {
   require x.abs() <= 2e11 and y.abs() <= 2e11 and dx.abs() <= 2e11 and dy.abs() <= 2e11
   require leads_away(x, y, dx, dy)
   claim hypotenuse(x, y) <= hypotenuse(x + dx, y + dy) + 0.5
-
-  square_outgrows(dx)
-  square_outgrows(dy)
-  prove squared(dx, dy) * 0.5 - 0.05 * (dx.abs() + dy.abs()) >= -0.01
-  prove squared(x + dx, y + dy) >= squared(x, y) * 0.9999999999999 - 0.02
-  roots_stay_close(squared(x, y), squared(x + dx, y + dy))
-}
-
-proof fn square_outgrows(d: F64) {
-  require d.abs() <= 2e11
-  claim d * d * 0.4 + 0.004 >= 0.05 * d.abs()
-
-  prove if d.abs() >= 0.2 { d * d >= 0.19 * d.abs() }
-  prove if d.abs() < 0.2 { (d.abs() - 0.0625) * (d.abs() - 0.0625) >= 0.0 }
-}
-
-proof fn roots_stay_close(a: F64, b: F64) {
-  require 0.0 <= a <= 1e24 and 0.0 <= b <= 1e24 and b >= a * 0.9999999999999 - 0.02
-  claim a.sqrt() <= b.sqrt() + 0.5
 }
 
 proof fn nudge_changes_little(x: F64, y: F64, other_x: F64, other_y: F64) {
   require x.abs() <= 2e11 and y.abs() <= 2e11 and other_x.abs() <= 2e11 and other_y.abs() <= 2e11
   require (x - other_x).abs() <= 0.02 and (y - other_y).abs() <= 0.02
   claim hypotenuse(x, y) <= hypotenuse(other_x, other_y) + 0.2
-
-  prove squared(x, y) <= squared(other_x, other_y) + 0.05 * (other_x.abs() + other_y.abs()) + 0.002
 
   square_bounds_root(x, y, other_x, other_y)
 }
@@ -98,8 +78,6 @@ proof fn square_bounds_root(x: F64, y: F64, other_x: F64, other_y: F64) {
   spec far = hypotenuse(other_x, other_y)
   legs_are_shorter(other_x, other_y)
   prove squared(other_x, other_y) <= far * far + 0.001 * far + 0.0001
-  prove squared(x, y) <= far * far + 0.11 * far + 0.003
-  prove squared(x, y) <= (far + 0.15) * (far + 0.15)
 }
 
 proof fn bounds_hide_nothing(bounds: Bounds, edge: Edge, circle: Circle, scale: Scale) {

@@ -17,12 +17,6 @@ proof fn subtotals_add_up<T: Exact, G: Exact>(
 
   claim groups.sum(subtotal) == items.sum(amount)
 
-  prove every item in items {
-    amount(item) == groups.sum(group => if is_in(item, group) { amount(item) } else { 0 })
-  } by {
-    sum_of_constant(groups, group => is_in(item, group), amount(item))
-  }
-
   sum_by_rows_or_columns(
     groups,
     items,
@@ -30,11 +24,6 @@ proof fn subtotals_add_up<T: Exact, G: Exact>(
     subtotal,
     amount,
   )
-}
-
-proof fn sum_of_constant<T: Exact>(items: [T], is_counted: fn(T) -> Bool, amount: Int) {
-  claim items.sum(item => if is_counted(item) { amount } else { 0 })
-    == items.count(is_counted) * amount
 }
 
 spec fn end_of(one: Filing) -> Str {
@@ -66,12 +55,6 @@ proof fn row_is_credited(all: [Flow], filings: [Filing], row: Row) {
   flows_stand_for_visits(all, filings, (_, to) => to == row.district)
 }
 
-proof fn is_listed_once(rows: [Row], district: Str) {
-  require has_no_repeats(rows.map(row => row.district))
-  claim rows.count(row => row.district == district)
-    == if rows.any(row => row.district == district) { 1 } else { 0 }
-}
-
 proof fn rows_list_each_district(all: [Flow], rows: [Row], filings: [Filing]) {
   spec names = rows.map(row => row.district)
 
@@ -85,9 +68,6 @@ proof fn rows_list_each_district(all: [Flow], rows: [Row], filings: [Filing]) {
       and rows.count(row => ends_in(one, row.district)) == 1
   } by {
     count_range(all, flow => goes(one, flow.from, flow.to))
-    prove names.has(one.visit.place.district) and names.has(end_of(one))
-    is_listed_once(rows, one.visit.place.district)
-    is_listed_once(rows, end_of(one))
     count_same(
       rows,
       row => starts_in(one, row.district),

@@ -182,7 +182,13 @@ fn Edge.distance_from(self, point: Point, scale: Scale) -> F64 {
 }
 
 // A rectangle that holds some points, for ruling things out quickly.
-data Bounds { south: Latitude, north: Latitude, west: Longitude, east: Longitude }
+data Bounds { south: Int, north: Int, west: Int, east: Int }
+
+// As types on the fields, these ranges would make a run on a large map a fifth slower.
+spec fn Bounds.is_in_range(self) -> Bool {
+  -900_000_000 <= @south <= @north <= 900_000_000
+    and -1_800_000_000 <= @west <= @east <= 1_800_000_000
+}
 
 fn Bounds.of_edge(edge: Edge) -> Bounds {
   Bounds {
@@ -195,7 +201,7 @@ fn Bounds.of_edge(edge: Edge) -> Bounds {
 
 fn Bounds.of_corners(corners: [Point]) -> Bounds {
   require not corners.is_empty()
-  claim every corner in corners { result.has(corner) }
+  claim result.is_in_range() and every corner in corners { result.has(corner) }
 
   first = corners[0]
   var bounds = Bounds { south: first.lat, north: first.lat, west: first.lon, east: first.lon }
@@ -230,6 +236,7 @@ spec fn are_joined(edges: [Edge]) -> Bool {
 // A closed line.
 pub type Ring { edges: List<Edge>, bounds: Bounds }
   claim @edges.size > 0 and are_joined(@edges) and @edges[@edges.size - 1].to == @edges[0].from
+  claim @bounds.is_in_range()
   claim every edge in @edges { @bounds.has(edge.from) and @bounds.has(edge.to) }
 
 // How often a ray that goes east from the point crosses the line through these corners.

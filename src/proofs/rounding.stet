@@ -81,7 +81,7 @@ proof fn square_bounds_root(x: F64, y: F64, other_x: F64, other_y: F64) {
 }
 
 proof fn bounds_hide_nothing(bounds: Bounds, edge: Edge, circle: Circle, scale: Scale) {
-  require bounds.has(edge.from) and bounds.has(edge.to)
+  require bounds.is_in_range() and bounds.has(edge.from) and bounds.has(edge.to)
   claim if edge.enters(circle, scale, 1.0) { bounds.is_near(circle, scale) }
 
   prove every along: F64 {
@@ -94,7 +94,10 @@ proof fn bounds_hide_nothing(bounds: Bounds, edge: Edge, circle: Circle, scale: 
 }
 
 proof fn spot_is_in_bounds(bounds: Bounds, edge: Edge, along: F64, point: Point, scale: Scale) {
-  require bounds.has(edge.from) and bounds.has(edge.to) and 0.0 <= along <= 1.0
+  require bounds.is_in_range()
+    and bounds.has(edge.from)
+    and bounds.has(edge.to)
+    and 0.0 <= along <= 1.0
 
   spec gap = edge.gap_at(along, point, scale)
   claim F64(max(bounds.south - point.lat, point.lat - bounds.north)) * 11.119508 <= gap + 1.0

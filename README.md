@@ -77,33 +77,54 @@ moving nearly all of them took 50 s.
 
 ## What's proved, and what's tested
 
-Proved:
-- The plan has each visit that was found exactly once. Finding the visits, and carrying the plan
-  out, are only tested.
-- It keeps or moves a visit only if the centre of its circle is in that district and village alone,
-  and no border of a district, or of that district's villages, cuts the circle. It flags a visit
-  that has a circle only if there's no such village. The geometry that answers "in" and "cuts" is
-  only tested.
-- The readings that never lost all agree with each other. Each kept reading agrees with one of them,
-  and the circle reaches past every kept reading. The distances, the rule for agreeing, and which
-  readings lose, are only tested.
+Proved of the readings:
+- Wild readings lose. Say that most of the readings that are compared agree with each other, and
+  the rest agree with none of those. Then the visit gets the circle that the majority alone would
+  give it. If its only fine reading is among the rest, it gets none.
+- Strays are discarded exactly as steps 2 to 4 say. The readings that never lost all agree with each
+  other, and each kept reading agrees with one of them.
 - Once a visit has two fine readings, coarse ones make no difference to its circle, or to whether it
   has one. Coarse readings alone never place a visit that has a fine one.
 - A fine reading that's no stray is discarded only if its circle reaches that of a sharper reading
-  that's kept.
+  that's kept. The limit in step 5, and that a vague reading is in fact discarded, are only tested.
 - A walk whose readings all agree with one of them, and are equally accurate, loses none of them.
-  That it's then flagged if it crosses a border rests on the geometry, and is only tested.
-- Which side of a stretch of border a point is on doesn't depend on the direction it was drawn in,
-  or on an extra corner that's exactly on it. That whole villages then share out their border's
-  points, one owner each, is only tested.
-- The flows between districts add up to the number and area of the planned visits, and a district's
-  area before, less what it lost, plus what it gained, is its area after. Crediting each visit to
-  the right district is only tested.
+  That it's then flagged if it crosses a border is only tested.
+- The circle is just as step 6 says, and no larger. One reading, however often it's repeated, gives
+  its own circle.
+- A distance is at least the way north or south, and at most that plus the way east or west at the
+  equator, to within 2 mm and a hundredth of a percent. Its exact value is only tested.
+
+Proved of the outlines:
+- A rectangle has just its inside and its west and south borders. A triangle has all of its inside,
+  and nothing outside it. It makes no difference where a ring starts, or which way round it goes.
+- If a ring is split in two along any border, each of its points is in exactly one part, even a
+  point on that border. An extra corner that's exactly on a stretch of border changes nothing.
+  Whether the bureau's villages really are such parts is up to its map. Taking holes out of a place,
+  and putting its pieces together, are only tested.
+- A border cuts a circle only if some spot on it is inside, and always does if one is over 1 mm
+  inside. An exact point is never cut.
+- These treat the ground as flat. How a degree of longitude shrinks with latitude is only tested.
+
+Proved of a run:
+- The plan has each visit that was found exactly once. It keeps or moves a visit only if the centre
+  of its circle is in that district and village alone, and no border of a district, or of that
+  district's villages, cuts the circle. Every point that's over 2 mm inside the circle is then in
+  that village too. It flags a visit that has a circle only if there's no such village.
+- Each rename takes a visit that was found into such a village. That every planned move is made, or
+  else flagged, is only tested.
+- No visit is moved to a district, a village or a name that a run would ignore, and a run picks out
+  every other folder from a listing. Walking the archive's three levels is only tested.
+- A district's area before, lost, gained and after are each the area of just the visits concerned,
+  and so is each shift between two districts. The losses add up to the gains, and the total after
+  equals the total before. This is of the moves that the run recorded: that those match the disk,
+  and the printing of the figures, are only tested.
 - The program changes the disk only by making folders, renaming without replacing, removing empty
   folders and saving `flagged.csv`. A dry run does none of these.
 
 Checked on every run but a dry one: the visits are counted again on the disk after the moves, and
 their number and total area are compared with those from before.
 
-Only tested: reading the files, the rest of the rules for wild readings, which empty folders are removed, the
-report's text, locking, signals, and that no visit is lost in a kill, a power cut or a disk failure.
+Only tested: reading the files, which readings are impossible, the choice of a free name, which
+empty folders are removed, the report's text, locking, signals, and that no visit is lost in a kill,
+a power cut or a disk failure. Whole runs are compared with simple models, on upright borders and on
+slanted ones.

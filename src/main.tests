@@ -483,6 +483,25 @@ test "a visit at the wrong depth is left whole, and needs a look" with scenarios
   })
 }
 
+test "a folder inside a visit at the wrong depth isn't moved out of it" with scenarios {
+  with_tool(() => {
+    add_visit("Multan/wheat", "2", [(50, 5)])
+    add_visit("Multan/wheat/draft", "1", [(350, 5)])
+    write_file("root/Multan/wheat/photos/1.jpg", "wheat")
+    result = refile()
+    expect filed() == "Multan/wheat, Multan/wheat/draft"
+    expect result.exit_code == 1 and not result.stdout.contains("photos")
+  })
+}
+
+test "a loose visit.json in a district doesn't keep its emptied villages" with scenarios {
+  with_tool(() => {
+    add_visit("Multan", "2", [(50, 5)])
+    add_visit("Multan/Basti/v", "1", [(50, 5)])
+    expect has_line(refile(), "removed Multan/Basti") and not has_folder("Multan/Basti")
+  })
+}
+
 test "a visit that two outlines claim is flagged, and stays" with scenarios {
   with_tool(() => {
     add_visit("D/a/v", "1", [(50, 0)])

@@ -502,6 +502,47 @@ test "a loose visit.json in a district doesn't keep its emptied villages" with s
   })
 }
 
+// A folder that a surveyor keeps inside a visit, `depth` levels down.
+data Inner { depth: Depth, holds: Holding }
+type Depth = Int where 1 <= it <= 3
+type Holding = nothing_yet | photo | draft
+
+test "a visit at the wrong depth keeps all that it holds, and changes nothing else in a run" (
+  inners: List<Inner>,
+) with scenarios {
+  set_time_limit(120s)
+  strays = ["stray", "Multan/stray", "Old/stray"]
+  with_tool(() => {
+    // The map names these, so they're places, though each holds a visit.json.
+    for place in ["Multan", "Multan/Alipur", "Vehari/Dera"] { add_visit(place, "4", [(50, 5)]) }
+    for path in ["Multan/Alipur/a", "Multan/Basti/b", "Old/Town/c"] {
+      add_visit(path, "1", [(350, 5)])
+    }
+
+    var folders = List<Text>()
+    for stray in strays {
+      add_visit(stray, "8", [(50, 5)])
+      for index, inner in inners {
+        folder = stray + "/{index}".repeat(inner.depth)
+        match inner.holds {
+          :nothing_yet => main_host().edit_disk(disk => disk.folders["root/{folder}"] = true)
+          :photo => write_file("root/{folder}/1.jpg", "wheat")
+          :draft => add_visit(folder, "16", [(250, 5)])
+        }
+
+        folders.push(folder)
+      }
+    }
+
+    result = refile()
+    expect folders.all(folder => has_folder(folder))
+    expect result.exit_code == 1 and result.stdout.count("skipped ") == 6
+    expect not has_folder("Multan/Basti") and not has_folder("Old/Town")
+    expect result.stdout.contains("\n3 visits: 3 moved, 0 flagged, 0 already in place")
+    expect refile().stdout.contains("\n3 visits: 0 moved, 0 flagged, 3 already in place")
+  })
+}
+
 test "a visit that two outlines claim is flagged, and stays" with scenarios {
   with_tool(() => {
     add_visit("D/a/v", "1", [(50, 0)])

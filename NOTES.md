@@ -26,8 +26,11 @@ None.
 - A visit whose name is taken in the right village is moved as NAME~2, or the next free number.
 - Every visible folder in a village is a visit. If its visit.json can't be read, it's flagged, and
   counts as a visit with no area.
-- Hidden names and lost+found are ignored. Links, and a visit.json at the wrong depth, are reported
-  as skipped and left alone.
+- Hidden names and lost+found are ignored. Links, and a visit.json that's too near the top, are
+  reported as skipped and left alone.
+- A district or village folder that holds a visit.json, and isn't on the map, is taken for a visit at
+  the wrong depth. Nothing in it is counted, moved or removed, and the report says so.
+- While ARCHIVE itself holds a visit.json, no folders are removed.
 - Outlines are refused if they give a place a name that's ignored, or name a district flagged.csv.
 - If a district or village folder can't be listed, or the outlines have any mistake in their format,
   the run changes nothing.

@@ -2,7 +2,7 @@
 // link in it is followed.
 import io
 import ./layout { is_counted, is_ignored }
-import ./places { Place }
+import ./places { Place, Region }
 import ./visits { Contents, Visit, record_file }
 
 // Every path in a survey starts below the archive's top.
@@ -21,6 +21,7 @@ pub data Skipped { path: Text, why: Oddity }
 pub table Oddity | message: Str {
   link           | "links aren't followed"
   misplaced      | "a visit has to be in DISTRICT/VILLAGE/VISIT"
+  not_entered    | "it looks like one visit, so the folders in it aren't counted or moved"
 }
 
 fn join(folder: Str, name: Str) -> Text {
@@ -50,17 +51,41 @@ fn Survey.folders_among(edit self, folder: Str, entries: [io.Entry]) -> List<Tex
   names
 }
 
+// Returns the names of the folders in a district's or a village's folder, or none if it's really a
+// visit at the wrong depth. Only the map can tell such a visit from a place with a loose record.
+fn Survey.folders_in_place(
+  edit self,
+  path: Str,
+  entries: [io.Entry],
+  districts: [Region],
+) -> List<Text>? {
+  claim if places.is_on_map(districts, path) { result is not none }
+  claim if result is some(names) {
+    every name in names { not is_ignored(name) }
+  }
+
+  names = @folders_among(path, entries)
+  if not holds_record(entries) or places.is_on_map(districts, path) { return names }
+  if not names.is_empty() { @skipped.push(Skipped { path, why: :not_entered }) }
+  none
+}
+
+fn holds_record(entries: [io.Entry]) -> Bool {
+  entries.any(entry => entry.name == record_file and entry.stat.kind is not :folder)
+}
+
 fn read_contents(village: io.Folder, visit: Str) -> Contents {
   source = village.read("{visit}/{record_file}") catch e { return :unreadable("{e.reason}") }
   :record(visits.parse(source) catch e { return :unreadable("{e}") })
 }
 
-fn Survey.add_village(edit self, root: io.Folder, place: Place) {
+fn Survey.add_village(edit self, root: io.Folder, place: Place, districts: [Region]) {
   path = place.path()
   village = root.subfolder(path)
   entries = village.list()
+  names = @folders_in_place(path, entries, districts) else return
   for entry in entries { @taken.add(join(path, entry.name)) }
-  for name in @folders_among(path, entries) {
+  for name in names {
     @visits.push(Visit { place, name, contents: read_contents(village, name) })
   }
 
@@ -68,25 +93,23 @@ fn Survey.add_village(edit self, root: io.Folder, place: Place) {
 }
 
 // Fails if a district or a village can't be listed, since its visits couldn't be counted.
-pub fn survey(root: io.Folder) -> Survey {
+pub fn survey(root: io.Folder, districts: [Region]) -> Survey {
   claim if succeeds {
     every visit in result.visits { not is_ignored(visit.name) }
   }
 
   var found = Survey {}
-  for district in found.folders_among("", root.list()) {
-    for village in found.folders_among(district, root.list(district)) {
-      found.add_village(root, Place { district, village })
+  top = root.list()
+  for district in found.folders_among("", top) {
+    villages = found.folders_in_place(district, root.list(district), districts) else continue
+    for village in villages {
+      found.add_village(root, Place { district, village }, districts)
     }
 
     found.place_folders.push(district)
   }
 
-  // A misplaced visit's own folders only look like places, and aren't ours to remove.
-  skipped = Set.of(found.skipped.map(item => item.path))
-  found.place_folders.retain(folder => {
-    not skipped.has(record_file) and not skipped.has(join(folder.cut('/').0, record_file))
-  })
-
+  // If the archive itself is a visit, its folders only look like places, and aren't ours to remove.
+  if holds_record(top) { found.place_folders.clear() }
   found
 }

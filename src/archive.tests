@@ -5,7 +5,7 @@ with Fs, Disk, FileInfo, FileControl = FakeDisk.new()
 
 fn put(path: Str, contents: Str = `{"area_acres":2}`) { Fs.write_file("root/{path}", contents) }
 
-fn surveyed() -> Survey { survey(io.Folder.open_to_read("root")) }
+fn surveyed() -> Survey { survey(io.Folder.open_to_read("root"), []) }
 
 test "every folder in a village is a visit, even if it can't be read" {
   put("D/a/good/visit.json")

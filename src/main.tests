@@ -491,6 +491,10 @@ test "a folder inside a visit at the wrong depth isn't moved out of it" with sce
     result = refile()
     expect filed() == "Multan/wheat, Multan/wheat/draft"
     expect result.exit_code == 1 and not result.stdout.contains("photos")
+    expect has_line(
+      result,
+      "skipped Multan/wheat: it looks like one visit, so the folders in it aren't counted or moved",
+    )
   })
 }
 
@@ -536,7 +540,8 @@ test "a visit at the wrong depth keeps all that it holds, and changes nothing el
 
     result = refile()
     expect folders.all(folder => has_folder(folder))
-    expect result.exit_code == 1 and result.stdout.count("skipped ") == 6
+    expect result.exit_code == 1
+    expect result.stdout.count("skipped ") == if inners.is_empty() { 6 } else { 9 }
     expect not has_folder("Multan/Basti") and not has_folder("Old/Town")
     expect result.stdout.contains("\n3 visits: 3 moved, 0 flagged, 0 already in place")
     expect refile().stdout.contains("\n3 visits: 0 moved, 0 flagged, 3 already in place")

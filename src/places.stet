@@ -16,6 +16,14 @@ pub spec fn are_all_counted(districts: [Region]) -> Bool {
   }
 }
 
+// Whether the path, from the archive's top, is that of one of these districts or their villages.
+pub fn is_on_map(districts: [Region], path: Str) -> Bool {
+  (first, rest) = path.cut('/')
+  district = districts.first_where(region => region.name == first) else return false
+  name = rest else return true
+  district.parts.any(village => village.name == name)
+}
+
 // Why a position can't be given to one of some regions. The lists hold the regions' names.
 pub type Doubt = crosses(List<Text>) | outside | overlap(List<Text>)
 

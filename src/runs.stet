@@ -25,7 +25,7 @@ pub fn preview(top: Path, districts: [Region]) -> Outcome {
 
   root = io.Folder.open_to_read(top)
   _lock = root.lock(shared: true)
-  found = archive.survey(root)
+  found = archive.survey(root, districts)
   filings = filing.plan(found.visits, found.taken, districts)
   Outcome { filings, skipped: found.skipped, is_dry_run: true }
 }
@@ -76,8 +76,8 @@ fn Outcome.move_visits(edit self, root: io.Folder, signals: SignalQueue) {
 }
 
 // Counts the visits on the disk afresh, and returns the place folders that are there now.
-fn Outcome.recount(edit self, root: io.Folder, before: Totals) -> List<Text> {
-  found = archive.survey(root) catch e {
+fn Outcome.recount(edit self, root: io.Folder, districts: [Region], before: Totals) -> List<Text> {
+  found = archive.survey(root, districts) catch e {
     @troubles.push("while recounting: {e}")
     return []
   }
@@ -141,7 +141,7 @@ pub fn refile(top: Path, districts: [Region]) -> Outcome {
 
   root = io.Folder.open_to_edit(top)
   _lock = root.lock()
-  found = archive.survey(root)
+  found = archive.survey(root, districts)
   before = Totals.of(found.visits)
   filings = filing.plan(found.visits, found.taken, districts)
 
@@ -151,7 +151,7 @@ pub fn refile(top: Path, districts: [Region]) -> Outcome {
   sockets.receive_signals([:int, :term, :hup], signals => {
     outcome.move_visits(root, signals)
     outcome.save_flags(root)
-    place_folders = outcome.recount(root, before)
+    place_folders = outcome.recount(root, districts, before)
     outcome.remove_empty(root, place_folders)
     outcome.stopped_by = outcome.stopped_by else signals.next(wait: 0s)
   })

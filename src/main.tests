@@ -146,6 +146,22 @@ test "a visit that a surveyor files during a run is never lost" with scenarios {
   })
 }
 
+test "a visit that's corrected during a run isn't moved by its old readings" with scenarios {
+  with_tool(() => {
+    for name in ["1", "2", "3"] { add_visit("Multan/Alipur/{name}", "1", [(350, 5)]) }
+    scenarios.set_disk_fault(:slow(1s))
+    process = start_command("root map")
+    scenarios.wait_for(1m, () => has_folder("Vehari/Dera/1"))
+    add_visit("Multan/Alipur/3", "1", [(50, 5)])
+    exit_code = process.wait_for_exit(1m)
+    expect filed() == "Multan/Alipur/3, Vehari/Dera/1, Vehari/Dera/2"
+    expect exit_code == 3
+    expect process.stdout().contains("flagged Multan/Alipur/3: it changed during the run\n")
+    scenarios.set_disk_fault(:ok)
+    expect refile().exit_code == 0
+  })
+}
+
 test "a signal stops the moves, and those that were made are reported" with scenarios {
   with_tool(() => {
     for name in ["1", "2", "3"] { add_visit("D/a/{name}", "1", [(50, 5)]) }

@@ -134,6 +134,13 @@ pub fn refile(top: Path, districts: [Region]) -> Outcome {
     }
   }
 
+  // Surveyors don't take the lock, so that has to hold of a record that has only just been read.
+  claim before move_folder(_, from, to, name, _) {
+    last archive.read_contents(_, path) returned contents
+      and path == from
+      and filing.belongs_in(visits.Visit { place: to, name, contents }, to, districts)
+  }
+
   // A later run looks where it's moved to.
   claim before move_folder(_, _, to, name, _) {
     is_counted(to.district) and is_counted(to.village) and not is_ignored(name)

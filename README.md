@@ -112,6 +112,8 @@ Proved of a run:
   that village too. It flags a visit that has a circle only if there's no such village.
 - Each rename takes a visit that was found into such a village. That every planned move is made, or
   else flagged, is only tested.
+- The last record that's read before a move is that visit's, and puts it in that village. An edit in
+  the moment between the two is only seen by the next run.
 - No visit is moved to a district, a village or a name that a run would ignore, and a run picks out
   every other folder from a listing. Walking the archive's three levels is only tested.
 - A district's area before, lost, gained and after are each the area of just the visits concerned,

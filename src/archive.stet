@@ -74,8 +74,9 @@ fn holds_record(entries: [io.Entry]) -> Bool {
   entries.any(entry => entry.name == record_file and entry.stat.kind is not :folder)
 }
 
-fn read_contents(village: io.Folder, visit: Str) -> Contents {
-  source = village.read("{visit}/{record_file}") catch e { return :unreadable("{e.reason}") }
+// `visit` is the path of the visit's folder, from `above`.
+pub fn read_contents(above: io.Folder, visit: Str) -> Contents {
+  source = above.read("{visit}/{record_file}") catch e { return :unreadable("{e.reason}") }
   :record(visits.parse(source) catch e { return :unreadable("{e}") })
 }
 

@@ -10,6 +10,7 @@ pub type Flag =
   | readings_disagree
   | no_district(Circle, Doubt)
   | no_village(Circle, district: Text, Doubt)
+  | changed
   | not_moved(to: Place, why: Text)
 
 fn position_text(circle: Circle) -> Text {
@@ -33,6 +34,7 @@ pub fn Flag.text(self) -> Text {
     :no_district(circle, doubt) => "{position_text(circle)} {doubt_text(doubt, "district")}"
     :no_village(circle, district, doubt) =>
       "{position_text(circle)} {doubt_text(doubt, "village of {district}")}"
+    :changed => "it changed during the run"
     :not_moved(to, why) => "it belongs in {to.path()}, but wasn't moved: {why}"
   }
 }

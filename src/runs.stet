@@ -6,9 +6,10 @@ import sockets { SignalQueue }
 import unix { SignalKind }
 import ./archive { Skipped }
 import ./filing { Filing }
+import ./flags { Flag }
 import ./layout { flags_file, is_counted, is_ignored }
 import ./places { Place, Region }
-import ./visits { Totals }
+import ./visits { Totals, Visit }
 
 pub data Outcome {
   filings: List<Filing>,
@@ -56,6 +57,14 @@ fn Outcome.move_visits(edit self, root: io.Folder, signals: SignalQueue) {
     any one in old @filings { one.visit.path() == from and one.action == :move(to, name) }
   }
 
+  claim before move_folder(_, from, to, name, _) {
+    last archive.read_contents(_, path) returned contents
+      and path == from
+      and any one in old @filings {
+        one.visit.contents == contents and one.action == :move(to, name)
+      }
+  }
+
   var made = Set<Place>()
   for edit one in @filings {
     :move(to, name) = one.action else continue
@@ -66,6 +75,14 @@ fn Outcome.move_visits(edit self, root: io.Folder, signals: SignalQueue) {
     }
 
     from = one.visit.path()
+    contents = archive.read_contents(root, from)
+    if contents != one.visit.contents {
+      flag: Flag = if contents is :unreadable(why) { :unreadable(why) } else { :changed }
+      @troubles.push("while moving {from}: {flag.text()}")
+      one.action = :flag(flag)
+      continue
+    }
+
     move_folder(root, from, to, name, edit made) catch e {
       @troubles.push("while moving {from}: {e}")
       if not has_moved(root, from, "{to.path()}/{name}") {
@@ -138,7 +155,7 @@ pub fn refile(top: Path, districts: [Region]) -> Outcome {
   claim before move_folder(_, from, to, name, _) {
     last archive.read_contents(_, path) returned contents
       and path == from
-      and filing.belongs_in(visits.Visit { place: to, name, contents }, to, districts)
+      and filing.belongs_in(Visit { place: to, name, contents }, to, districts)
   }
 
   // A later run looks where it's moved to.

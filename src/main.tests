@@ -186,6 +186,22 @@ test "two runs at once act as if one ran after the other" with scenarios {
   })
 }
 
+test "a run that waited for its turn doesn't undo a redrawing" with scenarios {
+  with_tool(() => {
+    redrawn = samples.two_districts(border: 150)
+    write_file("redrawn", redrawn)
+    add_visit("Multan/Basti/v", "1", [(170, 5)])
+    scenarios.set_disk_fault(:slow(1s))
+    first = start_command("root redrawn")
+    scenarios.wait_for(1m, () => has_folder("Vehari"))
+    waiting = start_command("root map")
+    scenarios.wait_for(1m, () => read_file("root/flagged.csv") is not none)
+    write_file("map", redrawn)
+    expect first.wait_for_exit(1m) == 0 and waiting.wait_for_exit(1m) == 0
+    expect filed() == "Vehari/Chak 9/v"
+  })
+}
+
 test "each flag says why" with scenarios {
   with_tool(() => {
     add_visit("D/a/border", "1", [(99, 10)])

@@ -3,6 +3,7 @@ import io
 import json
 import sockets { Signals }
 import system
+import ./archive
 import ./boundaries
 import ./report
 import ./runs { Outcome }
@@ -51,6 +52,10 @@ fn run(options: Options) -> Outcome {
       and io.Folder.remove_folder_if_empty never called
       and io.Folder.save never called
   }
+
+  // Whatever was read before the wait for the lock could be out of date by the end of it.
+  claim before io.read(_, _) { io.Folder.lock returned _ }
+  claim before archive.survey(_, _) { io.Folder.lock returned _ }
 
   districts = boundaries.parse(io.read(options.boundaries.path()))
   top = options.archive.path()

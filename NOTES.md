@@ -46,6 +46,7 @@ None.
 - A flagged visit's area counts for the district that it's filed under.
 - Areas are rounded to 4 places, and may be 0 to 1,000,000 acres. Coordinates are rounded to 7 places.
 - Distances treat the ground nearby as flat, which doesn't hold at the poles or across longitude 180.
+- A run reads the outlines when its turn comes, and not when it starts to wait.
 - A visit's record is read again just before its move. If its area or readings have changed since the
   run began, it stays and is flagged, and the exit code is 3.
 - A run that's killed prints no report, and the next run reports only its own moves.

@@ -47,6 +47,7 @@ table Exit     | code: u8 {
 fn run(options: Options) -> Outcome {
   claim if options.dry_run {
     runs.refile never called
+      and io.Folder.open_to_edit never called
       and io.Folder.make_folders never called
       and io.Folder.rename_new never called
       and io.Folder.remove_folder_if_empty never called
@@ -57,9 +58,11 @@ fn run(options: Options) -> Outcome {
   claim before io.read(_, _) { io.Folder.lock returned _ }
   claim before archive.survey(_, _) { io.Folder.lock returned _ }
 
-  districts = boundaries.parse(io.read(options.boundaries.path()))
   top = options.archive.path()
-  if options.dry_run { runs.preview(top, districts) } else { runs.refile(top, districts) }
+  root = if options.dry_run { io.Folder.open_to_read(top) } else { io.Folder.open_to_edit(top) }
+  _lock = root.lock(shared: options.dry_run)
+  districts = boundaries.parse(io.read(options.boundaries.path()))
+  if options.dry_run { runs.preview(root, districts) } else { runs.refile(root, districts) }
 }
 
 fn finish(outcome: Outcome) -> Exit {

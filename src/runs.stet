@@ -1,5 +1,6 @@
 // One run over an archive. Each move is a single rename that replaces nothing, so wherever a run is
 // cut off, every visit is whole and in exactly one place, and the next run carries on from there.
+// The caller holds the archive's lock.
 import csv
 import io
 import sockets { SignalQueue }
@@ -21,11 +22,9 @@ pub data Outcome {
   stopped_by: SignalKind? = none,
 }
 
-pub fn preview(top: Path, districts: [Region]) -> Outcome {
-  claim never uses files except [files.read, io.Folder.lock]
+pub fn preview(root: io.Folder, districts: [Region]) -> Outcome {
+  claim never uses files except [files.read]
 
-  root = io.Folder.open_to_read(top)
-  _lock = root.lock(shared: true)
   found = archive.survey(root, districts)
   filings = filing.plan(found.visits, found.taken, districts)
   Outcome { filings, skipped: found.skipped, is_dry_run: true }
@@ -141,7 +140,7 @@ fn Outcome.save_flags(edit self, root: io.Folder) {
 }
 
 // This only fails before it has changed anything.
-pub fn refile(top: Path, districts: [Region]) -> Outcome {
+pub fn refile(root: io.Folder, districts: [Region]) -> Outcome {
   proved require places.are_all_counted(districts)
 
   // Only a visit that the survey found is moved, and only to the village that holds its circle.
@@ -163,8 +162,6 @@ pub fn refile(top: Path, districts: [Region]) -> Outcome {
     is_counted(to.district) and is_counted(to.village) and not is_ignored(name)
   }
 
-  root = io.Folder.open_to_edit(top)
-  _lock = root.lock()
   found = archive.survey(root, districts)
   before = Totals.of(found.visits)
   filings = filing.plan(found.visits, found.taken, districts)

@@ -93,6 +93,15 @@ test "nothing is overwritten" with scenarios {
   })
 }
 
+test "a name that's taken is shortened, if a number wouldn't fit after it" with scenarios {
+  with_tool(() => {
+    name = "م".repeat(127)
+    for village in ["D/a", "Multan/Alipur"] { add_visit("{village}/{name}", "1", [(50, 5)]) }
+    expect refile().exit_code == 0
+    expect filed() == "Multan/Alipur/{"م".repeat(126)}~2, Multan/Alipur/{name}"
+  })
+}
+
 test "a move that fails is flagged, and the others go ahead" with scenarios {
   with_tool(() => {
     add_visit("D/a/blocked", "1", [(350, 5)])

@@ -1,3 +1,4 @@
+import system
 import ./boundaries
 import ./samples
 
@@ -49,6 +50,18 @@ test "a name that's taken gets a number" {
   found =
     ["D/a/v", "D/b/v", "Multan/Alipur/v", "Multan/Alipur/v~3"].map(path => visit(path, [(50, 5)]))
   expect destinations(found) == "Multan/Alipur/v~2, Multan/Alipur/v~4, -, -"
+}
+
+test "visits that share a name of any length get ones that differ, fit and lose no more than they must" {
+  letter = each("x", "م", "€", "🌾", system.decode_file_name([0xe9]))
+  width = system.raw_name_bytes(letter).size
+  letters = each(4, 100, each(248..=255)) / width
+  filings = planned(List.filled_by(11, at => visit("D/{at}/{letter.repeat(letters)}", [(50, 5)])))
+  for at, filing in filings {
+    suffix = if at == 0 { "" } else { "~{at + 1}" }
+    expect filing.action is :move(_, name)
+      and name == letter.repeat(min(letters, (255 - suffix.size) / width)) + suffix
+  }
 }
 
 test "two visits with one name can change places" {

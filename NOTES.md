@@ -24,6 +24,7 @@ None.
 - An accuracy of 0 means exact. Any other accuracy crosses a border that the point is on, so only
   then does the rule about shared borders decide a move.
 - A visit whose name is taken in the right village is moved as NAME~2, or the next free number.
+  NAME is shortened if that would be over 255 bytes.
 - Every visible folder in a village is a visit. If its visit.json can't be read, it's flagged, and
   counts as a visit with no area.
 - Hidden names and lost+found are ignored. Links, and a visit.json that's too near the top, are

@@ -1,7 +1,8 @@
 // Decides what to do with each visit. Nothing here touches the disk.
+import system
 import ./flags { Flag }
 import ./geometry { Circle }
-import ./layout { is_ignored }
+import ./layout { is_ignored, max_name_bytes }
 import ./places { Place, Region }
 import ./readings
 import ./visits { Visit }
@@ -63,6 +64,20 @@ fn decide(visit: Visit, districts: [Region]) -> Filing {
   }
 }
 
+// Returns NAME~NUMBER, with as much of the name as fits in a folder's.
+fn numbered(name: Str, number: Int) -> Text {
+  claim if not is_ignored(name) { not is_ignored(result) }
+
+  var stem: Text = name
+  while system.raw_name_bytes("{stem}~{number}").size > max_name_bytes {
+    invariant if not name.starts_with(".") { not stem.starts_with(".") }
+
+    _ = stem.pop()
+  }
+
+  "{stem}~{number}"
+}
+
 // Returns the name, or else the first of NAME~2, NAME~3 and so on that's free in the village.
 fn free_name(taken: Set<Text>, place: Place, name: Str) -> Text {
   claim if not is_ignored(name) { not is_ignored(result) }
@@ -70,7 +85,7 @@ fn free_name(taken: Set<Text>, place: Place, name: Str) -> Text {
   var candidate: Text = name, number = 1
   while taken.has("{place.path()}/{candidate}") {
     number += 1
-    candidate = "{name}~{number}"
+    candidate = numbered(name, number)
   }
 
   candidate

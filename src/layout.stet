@@ -5,7 +5,7 @@
 pub const flags_file = "flagged.csv"
 
 // The longest name that Linux allows a folder.
-const max_name_bytes = 255
+pub const max_name_bytes = 255
 
 // Such folders belong to other programs, or to the file system.
 pub fn is_ignored(name: Str) -> Bool { name.starts_with(".") or name == "lost+found" }

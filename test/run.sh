@@ -47,6 +47,12 @@ expect_exit 1 timeout 20 "$PROGRAM" odd "$example/borders.geojson"
 expect_text out "flagged D/a/pipe: can't read visit.json"
 test -f "odd/Multan/Alipur/$odd/visit.json"
 
+# A record that's too large to parse is refused by its size, and never read into memory.
+mkdir -p huge/D/a/v
+truncate -s 1G huge/D/a/v/visit.json
+expect_exit 1 "$PROGRAM" huge "$example/borders.geojson"
+expect_text out "flagged D/a/v: can't read visit.json: it's too large"
+
 # A link in place of a district doesn't lead a visit out of the archive.
 mkdir -p linked/D/a elsewhere
 ln -s ../elsewhere linked/Multan

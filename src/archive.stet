@@ -1,6 +1,7 @@
 // The tree of visits on disk, which is laid out as DISTRICT/VILLAGE/VISIT. Surveyors fill it, so no
 // link in it is followed.
 import io
+import json
 import ./layout { is_counted, is_ignored }
 import ./places { Place, Region }
 import ./visits { Contents, Visit, record_file }
@@ -76,7 +77,10 @@ fn holds_record(entries: [io.Entry]) -> Bool {
 
 // `visit` is the path of the visit's folder, from `above`.
 pub fn read_contents(above: io.Folder, visit: Str) -> Contents {
-  source = above.read("{visit}/{record_file}") catch e { return :unreadable("{e.reason}") }
+  source = above.read("{visit}/{record_file}", max_bytes: json.max_size) catch e {
+    return :unreadable("{e.reason}")
+  }
+
   :record(visits.parse(source) catch e { return :unreadable("{e}") })
 }
 

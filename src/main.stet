@@ -61,7 +61,7 @@ fn run(options: Options) -> Outcome {
   top = options.archive.path()
   root = if options.dry_run { io.Folder.open_to_read(top) } else { io.Folder.open_to_edit(top) }
   _lock = root.lock(shared: options.dry_run)
-  districts = boundaries.parse(io.read(options.boundaries.path()))
+  districts = boundaries.parse(io.read(options.boundaries.path(), max_bytes: json.max_size))
   if options.dry_run { runs.preview(root, districts) } else { runs.refile(root, districts) }
 }
 

@@ -34,6 +34,33 @@ test "a place may have several pieces, and holes" {
   expect [5, 15, 25, 35, 45].map(x => holds(districts[0], x)) == [true, false, true, false, true]
 }
 
+// A piece of a place, which reaches from one step east to another, as each of its holes does.
+data Piece { shell: (Step, Step), holes: List<(Step, Step)> }
+type Step = Int where 0 <= it <= 12
+
+fn spans(ends: (Step, Step), x: Int) -> Bool { (ends.0 <= x) != (ends.1 <= x) }
+
+test "a place has the land of each piece, less that piece's own holes" (
+  first: Piece,
+  others: List<Piece>,
+) {
+  pieces = [first] + others
+  polygons = pieces.map(piece => {
+    rings = ([piece.shell] + piece.holes).map(((from, to)) => ring(from, to))
+    "[{rings.join(",")}]"
+  })
+
+  districts = parse(collection([
+    feature(`"district":"A"`, "MultiPolygon", "[{polygons.join(",")}]"),
+    village("A", "x", 0, 5),
+  ]))
+  for x in 0..=12 {
+    expect holds(districts[0], x) == pieces.any(
+      piece => spans(piece.shell, x) and piece.holes.count(hole => spans(hole, x)) == 0
+    )
+  }
+}
+
 test "a name has to be one visible folder" {
   name = each("", ".", "..", ".git", "lost+found", "a/b", `a\nb`, `a\u0000`, "x".repeat(256))
   expect refusal([district(name, 0, 5)])

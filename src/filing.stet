@@ -80,6 +80,8 @@ fn numbered(name: Str, number: Int) -> Text {
 
 // Returns the name, or else the first of NAME~2, NAME~3 and so on that's free in the village.
 fn free_name(taken: Set<Text>, place: Place, name: Str) -> Text {
+  claim not taken.has("{place.district}/{place.village}/{result}")
+  claim result == name or taken.has("{place.district}/{place.village}/{name}")
   claim if not is_ignored(name) { not is_ignored(result) }
 
   var candidate: Text = name, number = 1

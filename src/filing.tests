@@ -31,6 +31,10 @@ test "a visit is moved by its good readings" {
   expect filing.discarded == 2
 }
 
+test "an impossible reading counts as a wild one" {
+  expect planned([visit("D/a/v", [(50, 5), (350, -1)])])[0].discarded == 1
+}
+
 test "the right village under the wrong district is still wrong" {
   expect destinations([visit("Vehari/Alipur/v", [(50, 5)])]) == "Multan/Alipur/v"
 }

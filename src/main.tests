@@ -3,6 +3,7 @@ import sim
 import server/scenarios {
   CommandResult, check_concurrent, main_host, read_file, run_command, start_command, write_file,
 }
+import unix { SignalKind }
 import ./samples { record }
 
 // Runs a test's commands on a machine that has the sample map, and an archive with no visits.
@@ -78,6 +79,25 @@ test "a dry run changes nothing" with scenarios {
     add_visit("D/a/v", "1", [(50, 5)])
     expect has_line(refile("--dry-run"), "moved D/a/v -> Multan/Alipur/v")
     expect filed() == "D/a/v" and read_file("root/flagged.csv") is none
+  })
+}
+
+test "a dry run foretells the real one, but for the folders that it removes" (drawn: List<Drawn>)
+    with scenarios {
+  set_time_limit(120s)
+  with_tool(() => {
+    add_visit("stray", "1", [])
+
+    // There are only two names, so that many are taken.
+    for index, one in drawn {
+      add_visit("{one.filed_under.path}/{index % 2}", "{one.acres}", [(one.spot.x, one.fix.metres)])
+    }
+
+    foretold = refile("--dry-run")
+    real = refile()
+    expect foretold.exit_code == real.exit_code
+    expect foretold.stdout.lines()[1..]
+      == real.stdout.lines().filter(line => not line.starts_with("removed"))
   })
 }
 
@@ -177,8 +197,9 @@ test "a signal stops the moves, and those that were made are reported" with scen
     scenarios.set_disk_fault(:slow(1s))
     process = start_command("root map")
     scenarios.wait_for(1m, () => has_folder("Multan/Alipur/1"))
-    process.signal(:term)
-    expect process.wait_for_exit(1m) == 143
+    (signal, exit_code) = each((SignalKind.hup, 129), (:int, 130), (:term, 143))
+    process.signal(signal)
+    expect process.wait_for_exit(1m) == exit_code
     expect process.stdout().contains("moved D/a/1 -> Multan/Alipur/1\n")
     expect process.stdout()
       .contains("D/a/3: it belongs in Multan/Alipur, but wasn't moved: the run was stopped")

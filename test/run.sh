@@ -61,6 +61,10 @@ expect_exit 3 "$PROGRAM" linked "$example/borders.geojson"
 test -f linked/D/a/wheat-01/visit.json
 rmdir elsewhere
 
+# A report that can't be written isn't taken for a run that went well.
+expect_exit 3 sh -c '"$@" > /dev/full' sh "$PROGRAM" visits "$example/redrawn.geojson"
+expect_text err 'the report was lost'
+
 # A run waits for another program that has locked the archive.
 expect_exit 124 flock visits timeout 1 "$PROGRAM" visits "$example/borders.geojson"
 test -d 'visits/Vehari/Basti Nau/cotton-02'

@@ -1,7 +1,32 @@
 # Notes
 
 ## Open questions
-None.
+The readings here are at latitude 30.01 on the example map, where Basti Nau begins at 71.72.
+1. Should a visit be flagged if most of its fine readings are strays? Today four repeats of one bad
+   fix at 71.73 beat ten readings along a walk from 71.705 to 71.714, all of 5 m, and the visit is
+   moved out of Alipur. Two repeats likewise beat the four corners of a 135 m field.
+2. Should a long walk be kept whole? Today, six readings at 71.7222 and then four at steps of 96 m to
+   the west lose the two that are in Alipur, so the visit is moved and not flagged.
+3. Should one fine reading be enough to move a visit that has others? Today one of 3 m at 71.7201
+   beats five of 400 m at 71.716, since that looks like a receiver warming up.
+4. Should outlines be snapped together? Where only one neighbour has a corner on a slanted border,
+   rounding can leave a sliver about 1 cm wide. An exact point in it is flagged as in no village, or
+   in two, which falls short of rule 4. The other cure is for both outlines to have that corner.
+5. Should a run refuse an ARCHIVE in which it finds no readable visit? Today, given the wrong folder,
+   it removes the empty folders in its top two levels, and writes flagged.csv there.
+6. Should it look for visits in hidden folders, and inside other visits? Today neither is counted or
+   reported, and one that's inside another moves with it.
+7. Should a reading written as NaN be discarded alone? It isn't JSON, so today the whole record is
+   unreadable, and the visit is flagged and has no area.
+8. Should a map with a `crs` be refused? Today that's ignored, so outlines in another datum than the
+   receivers' would misplace visits near borders.
+9. Must the archive work on a disk that ignores case? There, a move from "multan" to "Multan", or of
+   "V" to a village that has "v", fails at every run until it's renamed by hand. Nothing is lost.
+10. Should the moves be logged in the archive? Today, if a run is killed or its report is lost,
+    nothing shows the area that it shifted.
+11. Should the line between two touching pieces of one village count as a border? Today it does.
+12. May a visit hold a whole track log? The time grows with the square of its readings, from 0.3 s
+    for 4,000 to 8 s for 16,000.
 
 ## Rules that must always hold
 1. No visit is lost, doubled, overwritten or edited, even if a run is killed or the power fails. The
@@ -24,7 +49,8 @@ None.
 - An accuracy of 0 means exact. Any other accuracy crosses a border that the point is on, so only
   then does the rule about shared borders decide a move.
 - A visit whose name is taken in the right village is moved as NAME~2, or the next free number.
-  NAME is shortened if that would be over 255 bytes.
+  NAME is shortened if that would be over 255 bytes. A visit that was to take the name of one that
+  failed to leave stays too, and is flagged.
 - Every visible folder in a village is a visit. If its visit.json can't be read, it's flagged, and
   counts as a visit with no area.
 - Hidden names and lost+found are ignored. Links, and a visit.json that's too near the top, are
@@ -33,6 +59,7 @@ None.
   the wrong depth. Nothing in it is counted, moved or removed, and the report says so.
 - While ARCHIVE itself holds a visit.json, no folders are removed.
 - Outlines are refused if they give a place a name that's ignored, or name a district flagged.csv.
+  So are names with a control character, or an invisible mark for the direction of text.
 - If a district or village folder can't be listed, or the outlines have any mistake in their format,
   the run changes nothing.
 - Outlines that differ only in the case of their names are refused as duplicates. Folders are matched

@@ -30,10 +30,10 @@ The second run prints:
 
 | Exit code | Meaning |
 |-|-|
-| 0 | Every visit is where it belongs. |
+| 0 | Every visit is where it belongs, or in a dry run, would be after the moves that it lists. |
 | 1 | Something was flagged or skipped, and needs a look. |
 | 2 | The run couldn't start, and changed nothing. |
-| 3 | A change failed, the report was lost, or someone else changed the totals meanwhile. Run it again. |
+| 3 | A change failed, the report was lost, or someone else changed the archive meanwhile. Mend what it reports, and run it again. |
 
 ## The files
 
@@ -120,13 +120,15 @@ Proved of a run:
   and so is each shift between two districts. The losses add up to the gains, and the total after
   equals the total before. This is of the moves that the run recorded: that those match the disk,
   and the printing of the figures, are only tested.
+- The archive's lock is taken before the map or the archive is read. That it's held until the run
+  ends is only tested.
 - The program changes the disk only by making folders, renaming without replacing, removing empty
   folders and saving `flagged.csv`. A dry run does none of these.
 
 Checked on every run but a dry one: the visits are counted again on the disk after the moves, and
 their number and total area are compared with those from before.
 
-Only tested: reading the files, which readings are impossible, the choice of a free name, which
+Only tested: reading the files, which readings are impossible, which names are taken, which
 empty folders are removed, the report's text, locking, signals, and that no visit is lost in a kill,
 a power cut or a disk failure. Whole runs are compared with simple models, on upright borders and on
 slanted ones.

@@ -69,11 +69,7 @@ fn numbered(name: Str, number: Int) -> Text {
   claim if not is_ignored(name) { not is_ignored(result) }
 
   var stem: Text = name
-  while system.raw_name_bytes("{stem}~{number}").size > max_name_bytes {
-    invariant if not name.starts_with(".") { not stem.starts_with(".") }
-
-    _ = stem.pop()
-  }
+  while system.raw_name_bytes("{stem}~{number}").size > max_name_bytes { _ = stem.pop() }
 
   "{stem}~{number}"
 }

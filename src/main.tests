@@ -447,7 +447,13 @@ test "a map is refused, or else the next run counts what was moved by it" with s
   })
 }
 
-// Each visit has its own area, and a photo that repeats it. This lists both for every visit.
+// Each such visit has its own area, and a photo that repeats it.
+fn add_whole_visit(path: Str, acres: Int, x: Int) {
+  add_visit(path, "{acres}", [(x, 5)])
+  write_file("root/{path}/photo", "{acres}")
+}
+
+// Lists the area and the photo of every visit.
 fn whole_visits() -> Text {
   visits = filed().split_text(", ").map(path => {
     area = json.parse(read_file("root/{path}/visit.json") else "").at("area_acres").int()
@@ -467,8 +473,7 @@ test "whatever fails, every visit is whole and in one place, and the next run fi
       ("Multan/Basti/w", 350),
       ("E/a/edge", 100),
     ] {
-      add_visit(path, "{index}", [(x, 5)])
-      write_file("root/{path}/photo", "{index}")
+      add_whole_visit(path, index, x)
     }
 
     finished = "E/a/edge, Multan/Alipur/v, Multan/Alipur/v~2, Vehari/Dera/w"
@@ -488,6 +493,20 @@ test "whatever fails, every visit is whole and in one place, and the next run fi
     expect filed() == finished and not has_folder("D") and not has_folder("Multan/Basti")
     scenarios.power_loss()
     expect whole_visits() == "0=0 1=1 2=2 3=3"
+  })
+}
+
+test "whichever two changes fail, a power cut after the run loses no visit" with scenarios {
+  set_time_limit(120s)
+  failing: List<Int> = [each(0..=20), each(0..=20)]
+  with_tool(() => {
+    add_whole_visit("D/a/v", 1, 50)
+    main_host().edit_disk(disk => disk.failing_changes = failing)
+    result = refile()
+    if failing[0] == 20 { expect result.exit_code == 0 }  // So no change was left out.
+    scenarios.power_loss()
+    expect filed() is "D/a/v" | "Multan/Alipur/v"
+    expect whole_visits() == "1=1"
   })
 }
 

@@ -26,6 +26,12 @@ claim never uses runs.move_folder except [runs.refile]
 
 claim before io.Folder.save(_, path, _, _, _) { path == "flagged.csv" }
 
+// A folder that looks empty may still hold a visit on the disk, if a sync failed or a run was
+// killed.
+claim before io.Folder.remove_folder_if_empty(_, removed, _) {
+  last io.Folder.sync(_, synced) returned _ and synced == removed
+}
+
 // Moves each visit in ARCHIVE under the district and village that its readings fall in.
 data Options {
   archive: cli.File,     // a folder that's laid out as DISTRICT/VILLAGE/VISIT/visit.json

@@ -120,10 +120,11 @@ Proved of a run:
   and so is each shift between two districts. The losses add up to the gains, and the total after
   equals the total before. This is of the moves that the run recorded: that those match the disk,
   and the printing of the figures, are only tested.
+- A folder is only removed after it has just been synced to the disk.
 - The archive's lock is taken before the map or the archive is read. That it's held until the run
   ends is only tested.
 - The program changes the disk only by making folders, renaming without replacing, removing empty
-  folders and saving `flagged.csv`. A dry run does none of these.
+  folders, saving `flagged.csv` and syncing. A dry run does none of these.
 
 Checked on every run but a dry one: the visits are counted again on the disk after the moves, and
 their number and total area are compared with those from before.

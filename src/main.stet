@@ -18,6 +18,7 @@ claim never uses files except [
   io.Folder.rename_new,
   io.Folder.remove_folder_if_empty,
   io.Folder.save,
+  io.Folder.sync,
 ]
 
 // So the claims on these two functions cover every rename.

@@ -106,11 +106,20 @@ fn Outcome.recount(edit self, root: io.Folder, districts: [Region], before: Tota
   found.place_folders
 }
 
+// Whatever left the folder has to have left it on the disk too, or a power cut could lose it with
+// the folder. Most folders aren't empty, so looking first saves their syncs.
+fn remove_if_empty(root: io.Folder, folder: Str) -> Bool {
+  names = root.list_names(folder) catch io.Error { reason: :missing, .. } { return false }
+  if not names.is_empty() { return false }
+  root.sync(folder)
+  root.remove_folder_if_empty(folder)
+}
+
 // This includes folders that were already empty, since a run that was cut off may have left them.
 // The system only removes one that has nothing in it, so a visit that has just arrived is safe.
 fn Outcome.remove_empty(edit self, root: io.Folder, place_folders: [Text]) {
   for folder in place_folders {
-    was_removed = root.remove_folder_if_empty(folder) catch e {
+    was_removed = remove_if_empty(root, folder) catch e {
       @troubles.push("while removing {folder}: {e}")
       continue
     }

@@ -1,39 +1,18 @@
 # Notes
 
 ## Open questions
-The readings here are at latitude 30.01 on the example map, where Basti Nau begins at 71.72.
-1. Should a visit be flagged if most of its fine readings are strays? Today four repeats of one bad
-   fix at 71.73 beat ten readings along a walk from 71.705 to 71.714, all of 5 m, and the visit is
-   moved out of Alipur. Two repeats likewise beat the four corners of a 135 m field.
-2. Should a long walk be kept whole? Today, six readings at 71.7222 and then four at steps of 96 m to
-   the west lose the two that are in Alipur, so the visit is moved and not flagged.
-3. Should one fine reading be enough to move a visit that has others? Today one of 3 m at 71.7201
-   beats five of 400 m at 71.716, since that looks like a receiver warming up.
-4. Should outlines be snapped together? Where only one neighbour has a corner on a slanted border,
-   rounding can leave a sliver about 1 cm wide. An exact point in it is flagged as in no village, or
-   in two, which falls short of rule 4. The other cure is for both outlines to have that corner.
-5. Should a run refuse an ARCHIVE in which it finds no readable visit? Today, given the wrong folder,
+1. Should a run refuse an ARCHIVE in which it finds no readable visit? Today, given the wrong folder,
    it removes the empty folders in its top two levels, and writes flagged.csv there.
-6. Should it look for visits in hidden folders, and inside other visits? Today neither is counted or
-   reported, and one that's inside another moves with it.
-7. Should a reading written as NaN be discarded alone? It isn't JSON, so today the whole record is
-   unreadable, and the visit is flagged and has no area.
-8. Should a map with a `crs` be refused? Today that's ignored, so outlines in another datum than the
+2. Should a map with a `crs` be refused? Today that's ignored, so outlines in another datum than the
    receivers' would misplace visits near borders.
-9. Must the archive work on a disk that ignores case? There, a move from "multan" to "Multan", or of
-   "V" to a village that has "v", fails at every run until it's renamed by hand. Nothing is lost.
-10. Should the moves be logged in the archive? Today, if a run is killed or its report is lost,
-    nothing shows the area that it shifted.
-11. Should the line between two touching pieces of one village count as a border? Today it does.
-12. May a visit hold a whole track log? The time grows with the square of its readings, from 0.3 s
-    for 4,000 to 8 s for 16,000.
 
 ## Rules that must always hold
 1. No visit is lost, doubled, overwritten or edited, even if a run is killed or the power fails. The
    number of visits and their total area are the same after every run.
 2. A visit is only ever moved to the district and village that its position falls in.
 3. A visit whose uncertainty crosses a border stays where it is, and is flagged.
-4. A point exactly on a shared border belongs to one village: never both, and never neither.
+4. A point exactly on a shared border belongs to one village: never both, and never neither. This
+   holds wherever the rounded outlines coincide.
 5. A wild reading doesn't drag a visit away from where its other readings agree that it is. Fine
    readings that agree with each other, and are wrong together, can't be told from right ones.
 6. The only folders that are ever removed are empty district and village folders.
@@ -66,8 +45,7 @@ The readings here are at latitude 30.01 on the example map, where Basti Nau begi
   exactly, so a visit under "multan" is moved to "Multan".
 - A visit in a gap between outlines, or where two overlap, is flagged. So is one near a border that's
   filed far from it: it isn't moved to the right district alone.
-- A circle that only touches a border doesn't cross it. Every line of an outline is a border, even
-  one between two pieces of the same village.
+- A circle that only touches a border doesn't cross it.
 - A village ends at its district's border, even if its own outline goes further.
 - Place folders that were empty before the run are removed too. One with any file in it stays.
 - A dry run doesn't list the folders that would be removed, and can't foresee a move that would fail.
@@ -77,4 +55,3 @@ The readings here are at latitude 30.01 on the example map, where Basti Nau begi
 - A run reads the outlines when its turn comes, and not when it starts to wait.
 - A visit's record is read again just before its move. If its area or readings have changed since the
   run began, it stays and is flagged, and the exit code is 3.
-- A run that's killed prints no report, and the next run reports only its own moves.

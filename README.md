@@ -67,13 +67,34 @@ Each run replaces `ARCHIVE/flagged.csv`, which lists the flagged visits and the 
    Otherwise it stays and is flagged. An exact point on a border belongs to the village east of it,
    or north of it if the border runs due east.
 
-No rule can always tell which readings are right. Fine readings that agree with each other, and are
-wrong together, can still misplace a visit.
-
 A move is one rename that replaces nothing, and is synced to the disk. Runs take turns by an `flock`
 on ARCHIVE. Ctrl-C stops between two moves and reports those that were made. After a kill or a power
 cut, run it again. On a map of 46,656 villages, checking 100,000 visits took 5 s and 250 MB, and
 moving nearly all of them took 50 s.
+
+## Limits
+
+No rule can always tell which readings are right. Each of these can misplace a visit with no flag:
+- Fine readings that agree with each other may be wrong together. A bad fix that's repeated can
+  outvote a walk, or the corners of a large field.
+- A long walk can lose an end, even one that's across a border.
+- One fine reading beats any number of coarse ones whose circles reach it.
+
+The map:
+- Outlines aren't snapped together. Neighbours need the same corners along a slanted border, or
+  rounding may leave a sliver about 1 cm wide, where an exact point is flagged. A point on a shared
+  border belongs to one village wherever the rounded outlines coincide.
+- A village's touching pieces should be joined in the map, or the line between them is a border.
+
+The archive:
+- Hidden folders aren't searched. Whatever is inside a visit is part of it, even another visit.
+- NaN isn't JSON, so one makes the whole record unreadable. The visit is flagged, and has no area.
+- A visit holds several readings. A whole track log is slow, since the time grows with the square of
+  their number, from 0.3 s for 4,000 to 8 s for 16,000.
+- It needs a disk that tells upper case from lower. On any other, a move from "multan" to "Multan"
+  fails at every run, until the folder is renamed by hand.
+- The report is the only record of a run's moves. A run that's killed prints none, and the next one
+  reports only its own.
 
 ## What's proved, and what's tested
 

@@ -399,6 +399,91 @@ test "a run that can't start says why" with scenarios {
   })
 }
 
+// Expects a run to be refused with this message, and not to try any change to the disk.
+fn expect_refusal(arguments: Str, message: Str) {
+  changes = main_host().edit_disk(disk => disk.changes_tried)
+  expect run_command(arguments) == CommandResult { exit_code: 2, stderr: "refile: {message}\n" }
+  expect main_host().edit_disk(disk => disk.changes_tried) == changes
+}
+
+fn not_an_archive(folder: Str, found: Str) -> Text {
+  "{folder}: this doesn't look like an archive, since {found}. Visits belong in DISTRICT/VILLAGE/VISIT"
+}
+
+test "a folder with no visits is refused, and keeps its empty folders and its flagged.csv"
+    with scenarios {
+  with_tool(() => {
+    write_file("mine/Documents/letter.txt", "Dear Sir\n")
+    write_file("mine/flagged.csv", "my own list\n")
+    for path in ["mine/Music", "mine/Pictures/2026", "empty", "mount/lost+found"] {
+      main_host().edit_disk(disk => disk.folders[path] = true)
+    }
+
+    folder = each("mine", "empty", "mount")
+    expect_refusal(
+      "{folder} map {each("", "--dry-run")}",
+      not_an_archive(folder, "no visits were found"),
+    )
+    expect read_file("mine/flagged.csv") == "my own list\n"
+    expect main_host().edit_disk(disk => disk.is_folder("mine/Pictures/2026"))
+  })
+}
+
+test "the folders above and below the archive are refused" with scenarios {
+  with_tool(() => {
+    add_visit("visits/Multan/Alipur/wheat", "2", [(50, 5)])
+    add_visit("visits/Vehari/Chak 9/cotton", "3", [(250, 5)])
+    add_visit("visits/Multan/loose", "4", [(150, 5)])
+    (folder, found) = each(
+      ("root", "visit.json is missing from 2 of the 3 visits found"),
+      ("root/visits/Multan", "no visits were found"),
+    )
+
+    expect_refusal("{folder} map {each("", "--dry-run")}", not_an_archive(folder, found))
+    expect run_command("root/visits map") == CommandResult {
+      exit_code: 1,
+      stdout: """
+        skipped Multan/loose/visit.json: a visit has to be in DISTRICT/VILLAGE/VISIT
+
+        District  Acres before    Lost  Gained  Acres after
+        Multan          2.0000  0.0000  0.0000       2.0000
+        Vehari          3.0000  0.0000  0.0000       3.0000
+        Total           5.0000  0.0000  0.0000       5.0000
+
+        2 visits: 0 moved, 0 flagged, 2 already in place; 0 wild readings discarded
+
+        """,
+    }
+  })
+}
+
+test "a run goes ahead if exactly half of the visits have no visit.json" with scenarios {
+  with_tool(() => {
+    for name in ["a", "b"] {
+      write_file("root/Multan/Alipur/{name}/notes.txt", "to come\n")
+    }
+
+    write_file("root/Multan/Alipur/c/visit.json", `{"readings": []}`)
+    add_visit("Multan/Alipur/d", "2", [(150, 5)])
+    expect refile() == CommandResult {
+      exit_code: 1,
+      stdout: """
+        moved Multan/Alipur/d -> Multan/Basti/d
+        flagged Multan/Alipur/a: can't read visit.json: no such file or folder
+        flagged Multan/Alipur/b: can't read visit.json: no such file or folder
+        flagged Multan/Alipur/c: can't read visit.json: "area_acres": is needed
+
+        District  Acres before    Lost  Gained  Acres after
+        Multan          2.0000  0.0000  0.0000       2.0000
+        Total           2.0000  0.0000  0.0000       2.0000
+
+        4 visits: 1 moved, 3 flagged, 0 already in place; 0 wild readings discarded
+
+        """,
+    }
+  })
+}
+
 test "a map is refused if a visit would be lost in one of its places" with scenarios {
   (district, village, field) = each(
     ("Multan", "lost+found", "features[1].properties.village"),

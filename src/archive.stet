@@ -78,10 +78,10 @@ fn holds_record(entries: [io.Entry]) -> Bool {
 // `visit` is the path of the visit's folder, from `above`.
 pub fn read_contents(above: io.Folder, visit: Str) -> Contents {
   source = above.read("{visit}/{record_file}", max_bytes: json.max_size) catch e {
-    return :unreadable("{e.reason}")
+    return :unreadable(:from_disk(e.reason))
   }
 
-  :record(visits.parse(source) catch e { return :unreadable("{e}") })
+  :record(visits.parse(source) catch e { return :unreadable(:damaged("{e}")) })
 }
 
 fn Survey.add_village(edit self, root: io.Folder, place: Place, districts: [Region]) {

@@ -15,7 +15,7 @@ test "every folder in a village is a visit, even if it can't be read" {
   found = surveyed()
   expect found.visits.map(visit => "{visit.path()} {visit.area()}").join(", ")
     == "D/a/good 2.0000, D/a/torn 0.0000, E/b/bare 0.0000"
-  expect found.visits[2].contents == :unreadable("no such file or folder")
+  expect found.visits[2].contents == :unreadable(:from_disk(:missing))
   expect found.place_folders.join(" ") == "D/a D E/b E"
 }
 

@@ -1,11 +1,11 @@
 // The reasons that a visit is left where it is, and their wording.
 import ./geometry { Circle, Degrees }
 import ./places { Doubt, Place }
-import ./visits { record_file }
+import ./visits { Fault, record_file }
 
 // Why a visit needs a person to look at it.
 pub type Flag =
-  | unreadable(why: Text)
+  | unreadable(why: Fault)
   | no_readings
   | readings_disagree
   | no_district(Circle, Doubt)
@@ -28,7 +28,7 @@ fn doubt_text(doubt: Doubt, regions: Str) -> Text {
 
 pub fn Flag.text(self) -> Text {
   match self {
-    :unreadable(why) => "can't read {record_file}: {why}"
+    :unreadable(why) => "can't read {record_file}: {why.text()}"
     :no_readings => "it has no usable readings"
     :readings_disagree => "its readings disagree"
     :no_district(circle, doubt) => "{position_text(circle)} {doubt_text(doubt, "district")}"

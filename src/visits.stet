@@ -1,5 +1,6 @@
 // A field visit, and the file in its folder that describes it.
 import json { Node }
+import system { FsError }
 import ./places { Place }
 import ./readings { Reading }
 
@@ -14,7 +15,17 @@ pub type FieldArea = Acres where 0 <= it <= 1_000_000
 // `impossible` counts the entries that couldn't be real readings, and aren't in `readings`.
 pub data Record { area: FieldArea, readings: List<Reading>, impossible: Size = 0 }
 
-pub type Contents = record(Record) | unreadable(why: Text)
+pub type Contents = record(Record) | unreadable(Fault)
+
+// Why a visit's record couldn't be read.
+pub type Fault = from_disk(FsError) | damaged(why: Text)
+
+pub fn Fault.text(self) -> Text {
+  match self {
+    :from_disk(reason) => "{reason}"
+    :damaged(why) => why
+  }
+}
 
 pub data Visit { place: Place, name: Text, contents: Contents }
 

@@ -33,6 +33,28 @@ claim before io.Folder.remove_folder_if_empty(_, removed, _) {
   last io.Folder.sync(_, synced) returned _ and synced == removed
 }
 
+// A survey has found visits, and no more of them lack a visit.json than have one.
+spec fn has_seen_an_archive() -> Bool {
+  any archive.survey returned found {
+    found.visits.size > 0
+      and 2 * found.visits.count(visit => visit.contents is :unreadable(:from_disk(:missing)))
+        <= found.visits.size
+  }
+}
+
+// Any other folder is someone else's, and nothing in it is changed.
+claim before io.Folder.make_folders { has_seen_an_archive() }
+claim before io.Folder.rename_new { has_seen_an_archive() }
+claim before io.Folder.remove_folder_if_empty { has_seen_an_archive() }
+claim before io.Folder.save { has_seen_an_archive() }
+
+spec fn has_changed_nothing() -> Bool {
+  io.Folder.make_folders never called
+    and io.Folder.rename_new never called
+    and io.Folder.remove_folder_if_empty never called
+    and io.Folder.save never called
+}
+
 // Moves each visit in ARCHIVE under the district and village that its readings fall in.
 data Options {
   archive: cli.File,     // a folder that's laid out as DISTRICT/VILLAGE/VISIT/visit.json
@@ -53,13 +75,11 @@ table Exit     | code: u8 {
 
 fn run(options: Options) -> Outcome {
   claim if options.dry_run {
-    runs.refile never called
-      and io.Folder.open_to_edit never called
-      and io.Folder.make_folders never called
-      and io.Folder.rename_new never called
-      and io.Folder.remove_folder_if_empty never called
-      and io.Folder.save never called
+    runs.refile never called and io.Folder.open_to_edit never called and has_changed_nothing()
   }
+
+  // A dry run is refused too, and an archive never is once it has been surveyed.
+  claim succeeds == has_seen_an_archive()
 
   // Whatever was read before the wait for the lock could be out of date by the end of it.
   claim before io.read(_, _) { io.Folder.lock returned _ }
@@ -85,6 +105,9 @@ fn finish(outcome: Outcome) -> Exit {
 }
 
 fn main() -> u8 {
+  claim if run failed _ { result == 2 }
+  claim if result == 2 { has_changed_nothing() and io.write_stdout never called }
+
   options = cli.read<Options>("refile") catch e { return cli.report(e) }
   outcome = run(options) catch e {
     return match e {

@@ -1,4 +1,5 @@
 // These tests run the real main on a simulated machine.
+import file_details
 import sim
 import server/scenarios {
   CommandResult, check_concurrent, main_host, read_file, run_command, start_command, write_file,
@@ -482,6 +483,94 @@ test "a run goes ahead if exactly half of the visits have no visit.json" with sc
         """,
     }
   })
+}
+
+// What a folder may hold, and whether that counts as a visit, and as one with no visit.json.
+table Thing        | is_visit: Bool | lacks_record: Bool {
+  sound            | true           | false
+  damaged          | true           | false
+  locked           | true           | false
+  record_is_folder | true           | false
+  record_is_link   | true           | false
+  empty            | true           | true
+  photos_only      | true           | true
+  record_too_deep  | true           | true
+  hidden           | false          | false
+  hidden_and_empty | false          | false
+  too_near_the_top | false          | false
+  link             | false          | false
+  loose_file       | false          | false
+  empty_village    | false          | false
+}
+
+fn add_folder(path: Str) {
+  main_host().edit_disk(disk => disk.folders["root/{path}"] = true)
+}
+
+fn add_broken_link(folder: Str, name: Str) {
+  add_folder(folder)
+  main_host().edit_disk(disk => {
+    with Fs, Disk, FileInfo, FileControl = edit disk {
+      file_details.make_symlink("nowhere", system.any_path("root/{folder}/{name}"))
+    }
+  })
+}
+
+fn Thing.add(self, name: Str) {
+  path = "D/a/{name}"
+  match self {
+    :sound => add_visit(path, "1", [(50, 5)])
+    :damaged => write_file("root/{path}/visit.json", "")
+    :locked => {
+      add_folder(path)
+      main_host().edit_disk(disk => disk.denied.push("root/{path}/visit.json"))
+    }
+    :record_is_folder => add_folder("{path}/visit.json")
+    :record_is_link => add_broken_link(path, "visit.json")
+    :empty => add_folder(path)
+    :photos_only => write_file("root/{path}/1.jpg", "wheat")
+    :record_too_deep => add_visit("{path}/inner", "1", [(50, 5)])
+    :hidden => add_visit("D/a/.{name}", "1", [(50, 5)])
+    :hidden_and_empty => add_folder("lost+found/a/{name}")
+    :too_near_the_top => {
+      add_visit("D/{name}", "1", [(50, 5)])
+      add_folder("D/{name}/photos")
+    }
+    :link => add_broken_link("D/a", name)
+    :loose_file => write_file("root/{path}", "a note")
+    :empty_village => add_folder("D/{name}")
+  }
+}
+
+fn expect_verdict(things: [Thing], options: Str) {
+  visits = things.count(thing => thing.is_visit)
+  lacking = things.count(thing => thing.lacks_record)
+  counted = visits.with_noun("visit", "visits")
+  with_tool(() => {
+    for index, thing in things { thing.add("{index}") }
+    if visits == 0 {
+      expect_refusal("root map {options}", not_an_archive("root", "no visits were found"))
+    } else if lacking > visits - lacking {
+      found = "visit.json is missing from {lacking} of the {counted} found"
+      expect_refusal("root map {options}", not_an_archive("root", found))
+    } else {
+      sound = things.count(thing => thing is :sound)
+      expect refile(options).stdout.contains("\n{counted}: {sound} moved, {visits - sound} flagged")
+    }
+  })
+}
+
+test "a folder is refused just if it has no visit, or most have no visit.json" (
+  things: List<Thing>,
+  is_dry_run: Bool,
+) with scenarios {
+  set_time_limit(120s)
+  expect_verdict(things, if is_dry_run { "--dry-run" } else { "" })
+}
+
+test "each thing tips the balance as it should" with scenarios {
+  others: List<Thing> = each([], [Thing.empty], [Thing.empty, Thing.sound])
+  expect_verdict(others + [each(Thing.all)], "")
 }
 
 test "a map is refused if a visit would be lost in one of its places" with scenarios {

@@ -1,9 +1,7 @@
 # Notes
 
 ## Open questions
-1. Should a run refuse an ARCHIVE in which it finds no readable visit? Today, given the wrong folder,
-   it removes the empty folders in its top two levels, and writes flagged.csv there.
-2. Should a map with a `crs` be refused? Today that's ignored, so outlines in another datum than the
+1. Should a map with a `crs` be refused? Today that's ignored, so outlines in another datum than the
    receivers' would misplace visits near borders.
 
 ## Rules that must always hold
@@ -23,6 +21,7 @@
    that's kept.
 10. A walk whose readings all agree with one of them, and are equally accurate, loses none of them,
     and is flagged if they lie on both sides of a border.
+11. A refused run changes nothing on the disk.
 
 ## Other rules
 - An accuracy of 0 means exact. Any other accuracy crosses a border that the point is on, so only
@@ -32,6 +31,8 @@
   failed to leave stays too, and is flagged.
 - Every visible folder in a village is a visit. If its visit.json can't be read, it's flagged, and
   counts as a visit with no area.
+- A visit.json that's a folder or a link, even a broken one, isn't missing. It can't be opened.
+- A refused run doesn't list what it skipped, even if that's why it found no visit.
 - Hidden names and lost+found are ignored. Links, and a visit.json that's too near the top, are
   reported as skipped and left alone.
 - A district or village folder that holds a visit.json, and isn't on the map, is taken for a visit at

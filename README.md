@@ -32,7 +32,7 @@ The second run prints:
 |-|-|
 | 0 | Every visit is where it belongs, or in a dry run, would be after the moves that it lists. |
 | 1 | Something was flagged or skipped, and needs a look. |
-| 2 | The run couldn't start, and changed nothing. |
+| 2 | The run was refused or couldn't start, and changed nothing. |
 | 3 | A change failed, the report was lost, or someone else changed the archive meanwhile. Mend what it reports, and run it again. |
 
 ## The files
@@ -41,6 +41,11 @@ ARCHIVE is laid out as `DISTRICT/VILLAGE/VISIT/`. A visit's folder may hold anyt
 `visit.json`:
 
     {"area_acres": 4.5, "readings": [{"lat": 30.01, "lon": 71.71, "accuracy_m": 5}]}
+
+A run is refused if it finds no visit, as in an empty folder or on an unmounted disk, or if more than
+half of the visits that it finds have no `visit.json`. One that's damaged or can't be opened isn't
+missing, and its visit is flagged. What's skipped or ignored counts neither way. A dry run is refused
+in the same way.
 
 BOUNDARIES is a GeoJSON collection of Polygons and MultiPolygons, in degrees. A district's feature
 has the property `district`, and a village's has `district` and `village`. These name the folders.
@@ -87,6 +92,7 @@ The map:
 - A village's touching pieces should be joined in the map, or the line between them is a border.
 
 The archive:
+- A wrong folder that's laid out like an archive can't be told from one.
 - Hidden folders aren't searched. Whatever is inside a visit is part of it, even another visit.
 - NaN isn't JSON, so one makes the whole record unreadable. The visit is flagged, and has no area.
 - A visit holds several readings. A whole track log is slow, since the time grows with the square of
@@ -146,6 +152,11 @@ Proved of a run:
   ends is only tested.
 - The program changes the disk only by making folders, renaming without replacing, removing empty
   folders, saving `flagged.csv` and syncing. A dry run does none of these.
+- Once the folder has been surveyed, a run or a dry run goes ahead if, and only if, it found a visit
+  and at most half of those found have no `visit.json`. Nothing is made, moved, removed or saved
+  until then. Telling a missing `visit.json` from one that can't be read is only tested.
+- A run that's refused exits with 2. One that exits with 2 has made, moved, removed and saved
+  nothing, and has printed no report.
 
 Checked on every run but a dry one: the visits are counted again on the disk after the moves, and
 their number and total area are compared with those from before.

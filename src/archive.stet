@@ -2,6 +2,7 @@
 // link in it is followed.
 import io
 import json
+import system
 import ./layout { is_counted, is_ignored }
 import ./places { Place, Region }
 import ./visits { Contents, Visit, record_file }
@@ -23,6 +24,23 @@ pub table Oddity | message: Str {
   link           | "links aren't followed"
   misplaced      | "a visit has to be in DISTRICT/VILLAGE/VISIT"
   not_entered    | "it looks like one visit, so the folders in it aren't counted or moved"
+}
+
+// What was found in a folder that isn't taken for an archive.
+pub type WrongFolder = no_visits | few_records(lacking: Int, found: Int)
+
+WrongFolder is Shown {
+  fn text(self) -> LogLine {
+    why: LogLine = match self {
+      :no_visits => "no visits were found"
+      :few_records(lacking, found) => {
+        counted = system.unquoted_line(found.with_noun("visit", "visits"))
+        "visit.json is missing from {lacking} of the {counted} found"
+      }
+    }
+
+    "this doesn't look like an archive, since {why}. Visits belong in DISTRICT/VILLAGE/VISIT"
+  }
 }
 
 fn join(folder: Str, name: Str) -> Text {
@@ -116,5 +134,15 @@ pub fn survey(root: io.Folder, districts: [Region]) -> Survey {
 
   // If the archive itself is a visit, its folders only look like places, and aren't ours to remove.
   if holds_record(top) { found.place_folders.clear() }
+  found
+}
+
+// Surveys the folder that a run was given, and fails if it doesn't look like an archive. An empty
+// one doesn't, since that's how an unmounted disk looks.
+pub fn checked_survey(root: io.Folder, districts: [Region]) -> Survey {
+  found = survey(root, districts)
+  if found.visits.is_empty() { fail WrongFolder.no_visits }
+  lacking = found.visits.count(visit => visit.lacks_record())
+  if 2 * lacking > found.visits.size { fail WrongFolder.few_records(lacking, found.visits.size) }
   found
 }

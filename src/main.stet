@@ -112,6 +112,8 @@ fn main() -> u8 {
   outcome = run(options) catch e {
     return match e {
       json.Error(why) => io.report(Exit.not_started.code, "refile: {options.boundaries}: {why}")
+      archive.WrongFolder(why) =>
+        io.report(Exit.not_started.code, "refile: {options.archive}: {why}")
       io.Error(why) => io.report(Exit.not_started.code, "refile: {why}")
     }
   }

@@ -19,6 +19,16 @@ fn add_visit(path: Str, acres: Str, readings: [(Int, Int)]) {
 
 fn refile(options: Str = "") -> CommandResult { run_command("root map {options}") }
 
+fn not_an_archive(folder: Str, found: Str) -> Text {
+  "{folder}: this doesn't look like an archive, since {found}. Visits belong in DISTRICT/VILLAGE/VISIT"
+}
+
+fn refusal(message: Str) -> CommandResult {
+  CommandResult { exit_code: 2, stderr: "refile: {message}\n" }
+}
+
+fn no_visits() -> CommandResult { refusal(not_an_archive("root", "no visits were found")) }
+
 fn has_line(result: CommandResult, line: Str) -> Bool { result.stdout.lines().has(line) }
 
 // The paths of the visits in the archive, in order.
@@ -96,6 +106,11 @@ test "a dry run foretells the real one, but for the folders that it removes" (dr
 
     foretold = refile("--dry-run")
     real = refile()
+    if drawn.is_empty() {
+      expect real == no_visits() and foretold == real
+      return
+    }
+
     expect foretold.exit_code == real.exit_code
     expect foretold.stdout.lines()[1..]
       == real.stdout.lines().filter(line => not line.starts_with("removed"))
@@ -403,12 +418,8 @@ test "a run that can't start says why" with scenarios {
 // Expects a run to be refused with this message, and not to try any change to the disk.
 fn expect_refusal(arguments: Str, message: Str) {
   changes = main_host().edit_disk(disk => disk.changes_tried)
-  expect run_command(arguments) == CommandResult { exit_code: 2, stderr: "refile: {message}\n" }
+  expect run_command(arguments) == refusal(message)
   expect main_host().edit_disk(disk => disk.changes_tried) == changes
-}
-
-fn not_an_archive(folder: Str, found: Str) -> Text {
-  "{folder}: this doesn't look like an archive, since {found}. Visits belong in DISTRICT/VILLAGE/VISIT"
 }
 
 test "a folder with no visits is refused, and keeps its empty folders and its flagged.csv"
@@ -729,22 +740,24 @@ test "the recount notices a change in the area alone, or in the number alone" wi
 
 test "a visit at the wrong depth is left whole, and needs a look" with scenarios {
   with_tool(() => {
+    add_visit("Multan/Alipur/v", "1", [(50, 5)])
     add_visit("stray", "1", [(50, 5)])
     main_host().edit_disk(disk => disk.folders["root/stray/photos"] = true)
     result = refile()
     expect result.exit_code == 1
     expect has_line(result, "skipped stray/visit.json: a visit has to be in DISTRICT/VILLAGE/VISIT")
-    expect filed() == "stray" and has_folder("stray/photos")
+    expect filed() == "Multan/Alipur/v, stray" and has_folder("stray/photos")
   })
 }
 
 test "a folder inside a visit at the wrong depth isn't moved out of it" with scenarios {
   with_tool(() => {
+    add_visit("Multan/Alipur/v", "1", [(50, 5)])
     add_visit("Multan/wheat", "2", [(50, 5)])
     add_visit("Multan/wheat/draft", "1", [(350, 5)])
     write_file("root/Multan/wheat/photos/1.jpg", "wheat")
     result = refile()
-    expect filed() == "Multan/wheat, Multan/wheat/draft"
+    expect filed() == "Multan/Alipur/v, Multan/wheat, Multan/wheat/draft"
     expect result.exit_code == 1 and not result.stdout.contains("photos")
     expect has_line(
       result,
@@ -874,6 +887,11 @@ test "a run and a redrawing match a simple model" (drawn: List<Drawn>) with scen
     for border in [200, 170] {
       write_file("map", samples.two_districts(border))
       result = refile()
+      if drawn.is_empty() {
+        expect result == no_visits()
+        continue
+      }
+
       var paths = List<Text>(), flags = 0
       for index, one in drawn {
         if one.home(border) is some(home) { villages[index] = home } else { flags += 1 }
@@ -1007,6 +1025,11 @@ fn expect_model(fields: [Field], countries: [Country]) {
     for country in countries {
       write_file("map", country.map())
       result = refile()
+      if fields.is_empty() {
+        expect result == no_visits()
+        continue
+      }
+
       var paths = List<Text>(), shifts = List<(Village, Village, Int)>()
       for index, field in fields {
         home = field.home(country)

@@ -25,7 +25,7 @@ pub data Outcome {
 pub fn preview(root: io.Folder, districts: [Region]) -> Outcome {
   claim never uses files except [files.read]
 
-  found = archive.survey(root, districts)
+  found = archive.checked_survey(root, districts)
   filings = filing.plan(found.visits, found.taken, districts)
   Outcome { filings, skipped: found.skipped, is_dry_run: true }
 }
@@ -171,7 +171,7 @@ pub fn refile(root: io.Folder, districts: [Region]) -> Outcome {
     is_counted(to.district) and is_counted(to.village) and not is_ignored(name)
   }
 
-  found = archive.survey(root, districts)
+  found = archive.checked_survey(root, districts)
   before = Totals.of(found.visits)
   filings = filing.plan(found.visits, found.taken, districts)
 

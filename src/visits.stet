@@ -39,6 +39,9 @@ pub fn Visit.area(self) -> FieldArea {
   }
 }
 
+// A record that's damaged or can't be opened is still there.
+pub fn Visit.lacks_record(self) -> Bool { @contents is :unreadable(:from_disk(:missing)) }
+
 pub data Totals { visits: Int, area: Acres }
 
 pub fn Totals.of(found: [Visit]) -> Totals {

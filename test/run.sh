@@ -38,6 +38,15 @@ expect_text out 'Multan -> Vehari: 1 visit of 12.0000 acres'
 test ! -e 'visits/Multan/Basti Nau'
 test "$(stat -c %i 'visits/Vehari/Basti Nau/cotton-02')" = "$inode"
 
+# The folder above an archive is refused, and nothing in it is touched.
+mkdir -p above/Music
+cp -r "$example/visits" above
+ls -lR --full-time above > listing
+expect_exit 2 "$PROGRAM" above "$example/borders.geojson"
+expect_text err DISTRICT/VILLAGE/VISIT
+test ! -s out
+ls -lR --full-time above | diff listing -
+
 # A name needn't be UTF-8, and a pipe in place of a visit's file doesn't hang the run.
 odd=$(printf 'caf\351')
 mkdir -p odd/D/a/pipe

@@ -5,7 +5,7 @@ import server/scenarios {
   CommandResult, check_concurrent, main_host, read_file, run_command, start_command, write_file,
 }
 import unix { SignalKind }
-import ./samples { record }
+import ./samples { named_crs, record }
 
 // Runs a test's commands on a machine that has the sample map, and an archive with no visits.
 fn with_tool(scene: fn()) {
@@ -582,6 +582,59 @@ test "a folder is refused just if it has no visit, or most have no visit.json" (
 test "each thing tips the balance as it should" with scenarios {
   others: List<Thing> = each([], [Thing.empty], [Thing.empty, Thing.sound])
   expect_verdict(others + [each(Thing.all)], "")
+}
+
+// The example map, with a crs on the collection, its first feature and its last geometry.
+fn example_map_in(on_collection: Str, on_feature: Str, on_geometry: Str) -> Text {
+  var features = json.parse(example_map).at("features").items().map(feature => feature.json())
+  features[0] = samples.with_crs(features[0], on_feature)
+  edit last = features[features.size - 1]
+  last = last.replace(`"geometry":{`, "\"geometry\":\{\"crs\":{on_geometry},")
+  samples.with_crs(samples.collection(features), on_collection)
+}
+
+// This is 48 m inside Basti Nau.
+const near_the_border = `{"area_acres":2,"readings":[{"lat":30.01,"lon":71.7205,"accuracy_m":5}]}`
+
+test "a map in another datum is refused" with scenarios {
+  (map, field) = each(
+    (example_map_in(named_crs("urn:ogc:def:crs:EPSG::4145"), "null", "null"), "crs"),
+    (
+      example_map_in(named_crs("urn:ogc:def:crs:EPSG::4326"), "null", named_crs("EPSG:4145")),
+      "features[4].geometry.crs",
+    ),
+  )
+
+  with_tool(() => {
+    write_file("map", map)
+    write_file("root/Multan/Alipur/wheat/visit.json", near_the_border)
+    expect_refusal(
+      "root map {each("", "--dry-run")}",
+      "map: \"{field}\": the outlines must be in WGS 84",
+    )
+  })
+}
+
+test "a map may say that it's in WGS 84" with scenarios {
+  map = example_map_in(named_crs("urn:ogc:def:crs:OGC:1.3:CRS84"), "null", named_crs("EPSG:4326"))
+  with_tool(() => {
+    write_file("map", map)
+    write_file("root/Multan/Alipur/wheat/visit.json", near_the_border)
+    expect refile() == CommandResult {
+      exit_code: 0,
+      stdout: """
+        moved Multan/Alipur/wheat -> Multan/Basti Nau/wheat
+        removed Multan/Alipur
+
+        District  Acres before    Lost  Gained  Acres after
+        Multan          2.0000  0.0000  0.0000       2.0000
+        Total           2.0000  0.0000  0.0000       2.0000
+
+        1 visit: 1 moved, 0 flagged, 0 already in place; 0 wild readings discarded
+
+        """,
+    }
+  })
 }
 
 test "a map is refused if a visit would be lost in one of its places" with scenarios {

@@ -46,6 +46,11 @@ pub fn two_districts(border: Int = 200) -> Text {
   ])
 }
 
+pub fn named_crs(name: Str) -> Text { "\{\"type\":\"name\",\"properties\":\{\"name\":\"{name}\"}}" }
+
+// Adds a member called crs to a JSON object.
+pub fn with_crs(object: Str, crs: Str) -> Text { "\{\"crs\":{crs},{object[1..]}" }
+
 // A visit.json, whose readings are each a step east and an accuracy in metres.
 pub fn record(acres: Str, readings: [(Int, Int)], north: Int = 50) -> Text {
   entries = readings.map(

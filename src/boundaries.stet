@@ -6,6 +6,21 @@ import ./geometry { Outline, Point, Polygon, Ring }
 import ./layout { flags_file, is_place_name }
 import ./places { Region }
 
+const wgs84_names: List<Text> = [
+  "urn:ogc:def:crs:OGC:1.3:CRS84",
+  "urn:ogc:def:crs:OGC::CRS84",
+  "urn:ogc:def:crs:EPSG::4326",
+  "EPSG:4326",
+]
+
+// Whether a collection, a feature or a geometry is in the receivers' datum. One with no crs is.
+spec fn is_in_wgs84(object: Node) -> Bool {
+  crs = object.at("crs")
+  if not crs.has_value() { return true }
+  name = crs.at("properties").at("name").as_text() else return false
+  crs.at("type").as_text() == "name" and wgs84_names.has(name)
+}
+
 fn read_name(node: Node) -> Text {
   name = node.text()
   if not is_place_name(name) { fail node.error("can't be a folder's name") }
@@ -48,6 +63,12 @@ fn is_village(feature: Node) -> Bool { feature.at("properties").at("village").ha
 // since they are one folder on some disks.
 pub fn parse(source: [u8]) -> List<Region> {
   claim if succeeds { places.are_all_counted(result) }
+  claim if succeeds {
+    is_in_wgs84(json.parse(source).root())
+      and every feature in json.parse(source).at("features").items().list() {
+        is_in_wgs84(feature) and is_in_wgs84(feature.at("geometry"))
+      }
+  }
 
   document = json.parse(source)
   features = document.at("features").items().list()

@@ -1,4 +1,6 @@
-import ./samples { collection, district, feature, ring, two_districts, village }
+import ./samples {
+  collection, district, feature, named_crs, ring, two_districts, village, with_crs,
+}
 
 fn refusal(features: [Text]) -> Text {
   _ = parse(collection(features)) catch e { return "{e.path} {e.reason}" }
@@ -101,6 +103,75 @@ test "an outline has to be closed rings in degrees" {
   expect refusal([feature(`"district":"A"`, kind, coordinates)]) == "features[0].geometry.{message}"
   expect refusal([feature(`"district":"A"`, each("Polygon", "MultiPolygon"), each("[]", "[[]]"))])
     != "accepted"
+}
+
+// Each value of a crs, and whether it's accepted.
+fn each_crs() -> (Text, Bool) {
+  each(
+    ("null", true),
+    (named_crs("urn:ogc:def:crs:OGC:1.3:CRS84"), true),
+    (named_crs("urn:ogc:def:crs:OGC::CRS84"), true),
+    (named_crs("urn:ogc:def:crs:EPSG::4326"), true),
+    (named_crs("EPSG:4326"), true),
+    (`{"properties":{"name":"EPSG:\u0034326","by":"GIS"},"type":"name","note":1}`, true),
+    (named_crs("urn:ogc:def:crs:EPSG::4145"), false),
+    (named_crs("urn:ogc:def:crs:EPSG:6.6:4326"), false),
+    (named_crs("EPSG:43260"), false),
+    (named_crs("EPSG:432"), false),
+    (named_crs("epsg:4326"), false),
+    (named_crs(" EPSG:4326"), false),
+    (named_crs("WGS 84"), false),
+    (named_crs(""), false),
+    (`{"type":"link","properties":{"name":"EPSG:4326"}}`, false),
+    (`{"type":"Name","properties":{"name":"EPSG:4326"}}`, false),
+    (`{"type":"EPSG","properties":{"code":4326}}`, false),
+    (`{"properties":{"name":"EPSG:4326"}}`, false),
+    (`{"type":"name","name":"EPSG:4326"}`, false),
+    (`{"type":"name","properties":{"name":4326}}`, false),
+    (`{"type":"name","properties":{"name":null}}`, false),
+    (`{"type":"name","properties":"EPSG:4326"}`, false),
+    (`"EPSG:4326"`, false),
+    (`""`, false),
+    ("4326", false),
+    ("false", false),
+    ("[]", false),
+    ("\{}", false),
+  )
+}
+
+test "a crs anywhere refuses the map unless it's WGS 84, and then it changes nothing" {
+  (crs, is_accepted) = each_crs()
+  var features = [district("A", 0, 5), village("A", "x", 0, 2), village("A", "y", 2, 5)]
+  plain = parse(collection(features))
+  var path = "crs", on_collection = crs
+  if each(none, some(0), some(1), some(2)) is some(at) {
+    on_collection = each("null", named_crs("EPSG:4326"))
+    if each(true, false) {
+      features[at] = with_crs(features[at], crs)
+      path = "features[{at}].crs"
+    } else {
+      features[at] = samples.with_geometry_crs(features[at], crs)
+      path = "features[{at}].geometry.crs"
+    }
+  }
+
+  districts = parse(with_crs(collection(features), on_collection)) catch e {
+    expect not is_accepted and "{e.path} {e.reason}" == "{path} the outlines must be in WGS 84"
+    return
+  }
+
+  expect is_accepted and districts == plain
+}
+
+test "a map in metres is refused for its crs, and not for its numbers" {
+  in_metres = feature(`"district":"A"`, "Polygon", "[[[0,0],[512000,0],[1,1],[0,0]]]")
+  expect refusal([in_metres, with_crs(in_metres, named_crs("EPSG:32642"))])
+    == "features[1].crs the outlines must be in WGS 84"
+}
+
+test "a property called crs is just a property" {
+  noted = feature(`"district":"A","crs":"Kalianpur"`, "Polygon", "[{ring(0, 5)}]")
+  expect refusal([noted, village("A", "x", 0, 5)]) == "accepted"
 }
 
 test "a damaged file is read or refused, without a panic" (position: u16, new_byte: u8?) {

@@ -33,6 +33,9 @@ claim before io.Folder.remove_folder_if_empty(_, removed, _) {
   last io.Folder.sync(_, synced) returned _ and synced == removed
 }
 
+// No visit is moved by a map that its reader refused.
+claim before runs.refile(_, districts) { last boundaries.parse returned map and map == districts }
+
 // A survey has found visits, and no more of them lack a visit.json than have one.
 spec fn has_seen_an_archive() -> Bool {
   any archive.survey returned found {

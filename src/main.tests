@@ -589,7 +589,7 @@ fn example_map_in(on_collection: Str, on_feature: Str, on_geometry: Str) -> Text
   var features = json.parse(example_map).at("features").items().map(feature => feature.json())
   features[0] = samples.with_crs(features[0], on_feature)
   edit last = features[features.size - 1]
-  last = last.replace(`"geometry":{`, "\"geometry\":\{\"crs\":{on_geometry},")
+  last = samples.with_geometry_crs(last, on_geometry)
   samples.with_crs(samples.collection(features), on_collection)
 }
 

@@ -51,6 +51,10 @@ pub fn named_crs(name: Str) -> Text { "\{\"type\":\"name\",\"properties\":\{\"na
 // Adds a member called crs to a JSON object.
 pub fn with_crs(object: Str, crs: Str) -> Text { "\{\"crs\":{crs},{object[1..]}" }
 
+pub fn with_geometry_crs(feature: Str, crs: Str) -> Text {
+  feature.replace(`"geometry":{`, "\"geometry\":\{\"crs\":{crs},")
+}
+
 // A visit.json, whose readings are each a step east and an accuracy in metres.
 pub fn record(acres: Str, readings: [(Int, Int)], north: Int = 50) -> Text {
   entries = readings.map(

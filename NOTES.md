@@ -1,8 +1,7 @@
 # Notes
 
 ## Open questions
-1. Should a map with a `crs` be refused? Today that's ignored, so outlines in another datum than the
-   receivers' would misplace visits near borders.
+None.
 
 ## Rules that must always hold
 1. No visit is lost, doubled, overwritten or edited, even if a run is killed or the power fails. The
@@ -22,6 +21,7 @@
 10. A walk whose readings all agree with one of them, and are equally accurate, loses none of them,
     and is flagged if they lie on both sides of a border.
 11. A refused run changes nothing on the disk.
+12. No visit is moved by a map that says it isn't in WGS 84.
 
 ## Other rules
 - An accuracy of 0 means exact. Any other accuracy crosses a border that the point is on, so only
@@ -42,6 +42,8 @@
   So are names with a control character, or an invisible mark for the direction of text.
 - If a district or village folder can't be listed, or the outlines have any mistake in their format,
   the run changes nothing.
+- A `crs` may have other members beside its type and name, which are ignored. So is a `crs` among a
+  feature's properties. A map in another datum is refused for that before any of its outlines is read.
 - Outlines that differ only in the case of their names are refused as duplicates. Folders are matched
   exactly, so a visit under "multan" is moved to "Multan".
 - A visit in a gap between outlines, or where two overlap, is flagged. So is one near a border that's

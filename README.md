@@ -50,7 +50,16 @@ in the same way.
 BOUNDARIES is a GeoJSON collection of Polygons and MultiPolygons, in degrees. A district's feature
 has the property `district`, and a village's has `district` and `village`. These name the folders.
 
-Each run replaces `ARCHIVE/flagged.csv`, which lists the flagged visits and the reasons.
+The outlines must be in WGS 84, as the readings are, and a map with no `crs` is taken to be. Nothing
+is converted, and longitude always comes first. A `crs` on the collection, a feature or a geometry
+refuses the map, unless it's null or has this form:
+
+    "crs": {"type": "name", "properties": {"name": "EPSG:4326"}}
+
+The name has to be exactly `EPSG:4326`, `urn:ogc:def:crs:EPSG::4326`, `urn:ogc:def:crs:OGC::CRS84` or
+`urn:ogc:def:crs:OGC:1.3:CRS84`.
+
+Each run that goes ahead replaces `ARCHIVE/flagged.csv`, which lists the flagged visits and the reasons.
 
 ## How a visit is placed
 
@@ -155,6 +164,8 @@ Proved of a run:
 - Once the folder has been surveyed, a run or a dry run goes ahead if, and only if, it found a visit
   and at most half of those found have no `visit.json`. Nothing is made, moved, removed or saved
   until then. Telling a missing `visit.json` from one that can't be read is only tested.
+- No visit is moved by a map unless its collection, each feature and each geometry pass the check
+  for WGS 84. Which values of `crs` pass it is only tested.
 - A run that's refused exits with 2. One that exits with 2 has made, moved, removed and saved
   nothing, and has printed no report.
 

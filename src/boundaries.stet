@@ -14,11 +14,17 @@ const wgs84_names: List<Text> = [
 ]
 
 // Whether a collection, a feature or a geometry is in the receivers' datum. One with no crs is.
-spec fn is_in_wgs84(object: Node) -> Bool {
+fn is_in_wgs84(object: Node) -> Bool {
   crs = object.at("crs")
   if not crs.has_value() { return true }
   name = crs.at("properties").at("name").as_text() else return false
   crs.at("type").as_text() == "name" and wgs84_names.has(name)
+}
+
+fn check_datum(object: Node) {
+  if not is_in_wgs84(object) {
+    fail object.at("crs").error("the outlines must be in WGS 84")
+  }
 }
 
 fn read_name(node: Node) -> Text {
@@ -71,7 +77,14 @@ pub fn parse(source: [u8]) -> List<Region> {
   }
 
   document = json.parse(source)
+
+  // This comes first, since a map in other units would be refused for its numbers.
+  check_datum(document.root())
   features = document.at("features").items().list()
+  for feature in features {
+    check_datum(feature)
+    check_datum(feature.at("geometry"))
+  }
 
   var districts = List<Region>(), district_at = Map<Text, Size>()
   for feature in features {

@@ -34,8 +34,8 @@ WrongFolder is Shown {
     why: LogLine = match self {
       :no_visits => "no visits were found"
       :few_records(lacking, found) => {
-        counted = system.unquoted_line(found.with_noun("visit", "visits"))
-        "visit.json is missing from {lacking} of the {counted} found"
+        share = "{lacking.with_commas()} of the {found.with_noun("visit", "visits")}"
+        "visit.json is missing from {system.unquoted_line(share)} found"
       }
     }
 

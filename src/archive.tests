@@ -53,3 +53,7 @@ test "a village that can't be listed fails the survey" {
   Fs.denied = ["root/D/a"]
   expect surveyed() fails io.Error { reason: :denied, .. }
 }
+
+test "a refusal writes its two numbers alike" {
+  expect "{WrongFolder.few_records(1500, 2000)}".contains("from 1,500 of the 2,000 visits found")
+}

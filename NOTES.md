@@ -5,7 +5,8 @@ None.
 
 ## Rules that must always hold
 1. No visit is lost, doubled, overwritten or edited, even if a run is killed or the power fails. The
-   number of visits and their total area are the same after every run.
+   number of visits and their total area are the same after every run. The only file that's ever
+   saved in a visit's folder is its ruling.json.
 2. A visit is only ever moved to the district and village that its position falls in.
 3. A visit whose uncertainty crosses a border stays where it is, and is flagged.
 4. A point exactly on a shared border belongs to one village: never both, and never neither. This
@@ -22,6 +23,12 @@ None.
     and is flagged if they lie on both sides of a border.
 11. A refused run changes nothing on the disk.
 12. No visit is moved by a map that says it isn't in WGS 84.
+13. A visit with a ruling is only ever moved to a village with the very outline that was ruled on.
+    While the ruling stands, the visit is kept in or moved to that village, with no flag. Otherwise
+    it stays, and is flagged. This is the one exception to rules 2 to 5, 8 and 10, which place every
+    visit that has no ruling.
+14. A sheet with any mistake refuses the run. Its rulings are all saved before any move, and a killed
+    run leaves none half written.
 
 ## Other rules
 - An accuracy of 0 means exact. Any other accuracy crosses a border that the point is on, so only
@@ -56,5 +63,15 @@ None.
 - Areas are rounded to 4 places, and may be 0 to 1,000,000 acres. Coordinates are rounded to 7 places.
 - Distances treat the ground nearby as flat, which doesn't hold at the poles or across longitude 180.
 - A run reads the outlines when its turn comes, and not when it starts to wait.
-- A visit's record is read again just before its move. If its area or readings have changed since the
-  run began, it stays and is flagged, and the exit code is 3.
+- A visit's record and ruling are read again just before its move. If its area, readings or ruling
+  have changed since the run began, it stays and is flagged, and the exit code is 3.
+- Readings have changed if one is added, removed, edited or put in another order, even an impossible
+  one. How visit.json is laid out, and any other members in it, make no difference.
+- A corner that's repeated straight after itself counts once when outlines are compared. An extra
+  corner along a straight border makes another outline.
+- A ruling for a village whose outline another village also has is saved, and is out of date at once.
+- A sheet is also refused if it isn't CSV in UTF-8, or if its header has one of the six columns twice.
+  A blank line counts as a row, and the cells that a short row lacks are empty. Spaces aren't trimmed.
+- A faulty row is given with its first mistake.
+- Ctrl-C while rulings are being saved stops between two of them. The other rows' visits are flagged,
+  and nothing is moved.

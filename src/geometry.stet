@@ -273,6 +273,8 @@ pub fn Ring.new(corners: [Point]) -> Ring {
   Ring { edges, bounds: Bounds.of_corners(corners) }
 }
 
+pub fn Ring.corners(self) -> List<Point> { @edges.map(edge => edge.from) }
+
 fn Ring.contains(self, point: Point) -> Bool {
   claim result == (@edges.count(edge => edge.is_east_of(point)) % 2 == 1)
 

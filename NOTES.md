@@ -65,8 +65,8 @@ None.
 - A run reads the outlines when its turn comes, and not when it starts to wait.
 - A visit's record and ruling are read again just before its move. If its area, readings or ruling
   have changed since the run began, it stays and is flagged, and the exit code is 3.
-- Readings have changed if one is added, removed, edited or put in another order, even an impossible
-  one. How visit.json is laid out, and any other members in it, make no difference.
+- Readings have changed if one is added, removed or edited, even an impossible one, or if the possible
+  ones are put in another order. How visit.json is laid out, and its other members, make no difference.
 - A corner that's repeated straight after itself counts once when outlines are compared. An extra
   corner along a straight border makes another outline.
 - A ruling for a village whose outline another village also has is saved, and is out of date at once.

@@ -52,7 +52,7 @@ fn decide(visit: Visit, districts: [Region]) -> Filing {
   match visit.contents {
     :unreadable(why) => Filing { visit, action: :flag(:unreadable(why)) }
     :record(record) => {
-      listed = record.impossible + record.readings.size
+      listed = record.impossible.size + record.readings.size
       found = readings.position(record.readings) else {
         flag: Flag = if record.readings.is_empty() { :no_readings } else { :readings_disagree }
         return Filing { visit, action: :flag(flag), discarded: listed }

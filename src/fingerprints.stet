@@ -3,6 +3,7 @@
 import json
 import sha256
 import ./geometry { Outline, Ring }
+import ./readings { Reading }
 
 pub type Fingerprint = [u8; 32]
 
@@ -37,4 +38,9 @@ pub fn of_outline(outline: Outline) -> Fingerprint {
     polygon => (standard_form(polygon.shell), polygon.holes.map(standard_form).sorted())
   )
   sha256.sha256(json.encode(pieces.sorted()))
+}
+
+pub fn of_readings(possible: [Reading], impossible: [Text]) -> Fingerprint {
+  numbers = possible.map(reading => (reading.point.lat, reading.point.lon, reading.accuracy))
+  sha256.sha256(json.encode((numbers, copy impossible)))
 }

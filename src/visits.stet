@@ -1,6 +1,7 @@
 // A field visit, and the file in its folder that describes it.
 import json { Node }
 import system { FsError }
+import ./fingerprints { Fingerprint }
 import ./places { Place }
 import ./readings { Reading }
 
@@ -12,8 +13,11 @@ pub type Acres = Decimal(4)
 // This is far beyond any field, and keeps a total from overflowing.
 pub type FieldArea = Acres where 0 <= it <= 1_000_000
 
-// `impossible` counts the entries that couldn't be real readings, and aren't in `readings`.
-pub data Record { area: FieldArea, readings: List<Reading>, impossible: Size = 0 }
+// `impossible` describes the entries that couldn't be real readings, and aren't in `readings`.
+pub data Record { area: FieldArea, readings: List<Reading>, impossible: List<Text> = [] }
+
+// Correcting the area doesn't change this.
+pub fn Record.fingerprint(self) -> Fingerprint { fingerprints.of_readings(@readings, @impossible) }
 
 pub type Contents = record(Record) | unreadable(Fault)
 
@@ -64,11 +68,27 @@ fn read_reading(node: Node) -> Reading? {
   )
 }
 
+// Says enough of an impossible reading to notice an edit, however the file is laid out.
+fn describe(entry: Node) -> Text {
+  values = ["lat", "lon", "accuracy_m"].map(name => {
+    if entry.at(name).as_float() is some(number) { "{number}" } else { entry.at(name).json() }
+  })
+
+  values.join(" ")
+}
+
 // A receiver that fails may write nulls or nonsense, so a bad reading doesn't spoil the others.
 pub fn parse(source: [u8]) -> Record {
   document = json.parse(source)
   area = read_area(document.at("area_acres"))
-  entries = document.at("readings").opt_list(f: read_reading) else []
-  readings = entries.filter_map(entry => entry)
-  Record { area, readings, impossible: entries.size - readings.size }
+  var record = Record { area, readings: [] }
+  if not document.at("readings").has_value() { return record }
+  for entry in document.at("readings").items() {
+    match read_reading(entry) {
+      some(reading) => record.readings.push(reading)
+      none => record.impossible.push(describe(entry))
+    }
+  }
+
+  record
 }

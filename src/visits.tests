@@ -1,3 +1,5 @@
+import codec
+
 fn refusal(source: Str) -> Text {
   _ = parse(source) catch e { return "{e.path} {e.reason}" }
   "accepted"
@@ -21,7 +23,7 @@ test "a bad reading is counted, and the others are kept" {
     `{"lat":0,"lon":0,"accuracy_m":4}`,
   )
   record = parse(`{"area_acres":1,"readings":[` + bad + `,{"lat":30,"lon":71,"accuracy_m":4}]}`)
-  expect record.readings.size == 1 and record.impossible == 1
+  expect record.readings.size == 1 and record.impossible.size == 1
 }
 
 test "a visit with no readings still has its area" {
@@ -33,4 +35,49 @@ test "the area is required, and has to be in range" {
   expect refusal(`{"area_acres":` + each("-1", "1000001", "1e300") + "}")
     == "area_acres must be 0 to 1,000,000"
   expect refusal(`{"area_acres":` + each("0", "1000000") + "}") == "accepted"
+}
+
+test "the readings have to be a list, if there are any" {
+  expect refusal(`{"area_acres":3,"readings":null}`) == "accepted"
+  expect refusal(`{"area_acres":3,"readings":` + each("7", `{}`) + "}") == "readings must be a list"
+}
+
+const two_readings =
+  `{"area_acres":1,"readings":[{"lat":30,"lon":71.5,"accuracy_m":4.5},{"lat":91.5,"lon":0}]}`
+
+fn keeps_fingerprint(part: Str, replacement: Str) -> Bool {
+  expect two_readings.count(part) == 1
+  parse(two_readings.replace(part, replacement)).fingerprint() == parse(two_readings).fingerprint()
+}
+
+test "a fingerprint changes with any reading, even an impossible one" {
+  (part, replacement) = each(
+    ("30", "30.0000001"),
+    ("71.5", "71.5000001"),
+    ("4.5", "4.501"),
+    ("91.5", "92"),
+    (`"lon":0`, `"lon":"0"`),
+    (`"lon":0`, `"lon":0,"accuracy_m":1`),
+    ("]", ",null]"),
+    ("]", `,{"lat":30,"lon":71.5,"accuracy_m":4.5}]`),
+    (`,{"lat":91.5,"lon":0}`, ""),
+  )
+
+  expect not keeps_fingerprint(part, replacement)
+}
+
+test "a fingerprint ignores the area, other members and the layout" {
+  (part, replacement) = each(
+    (`"area_acres":1`, `"crop":"wheat", "area_acres": 2`),
+    (`"lat":30,"lon":71.5`, `"lon": 71.50, "lat": 3e1, "at": "noon"`),
+    (`"lat":91.5,"lon":0`, `"lon": 0.0, "lat": 91.50, "at": "noon"`),
+  )
+
+  expect keeps_fingerprint(part, replacement)
+}
+
+test "a record's fingerprint is the one that saved rulings have" {
+  // This is the SHA-256 of [[[300000000,715000000,4500]],["91.5 0 null"]].
+  expect codec.hex(parse(two_readings).fingerprint())
+    == "d6d6289c7ba02cbd7a78a37f7b475f45bf79c45bfe5b6285c1fc89432dc68439"
 }

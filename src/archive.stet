@@ -5,7 +5,8 @@ import json
 import system
 import ./layout { is_counted, is_ignored }
 import ./places { Place, Region }
-import ./visits { Contents, Visit, record_file }
+import ./rulings { ruling_file }
+import ./visits { Contents, RulingFile, Visit, record_file }
 
 // Every path in a survey starts below the archive's top.
 pub data Survey {
@@ -93,13 +94,22 @@ fn holds_record(entries: [io.Entry]) -> Bool {
   entries.any(entry => entry.name == record_file and entry.stat.kind is not :folder)
 }
 
+fn read_ruling(above: io.Folder, visit: Str) -> RulingFile {
+  source = above.read("{visit}/{ruling_file}", max_bytes: json.max_size) catch e {
+    return if e.reason is :missing { :absent } else { :unreadable(:from_disk(e.reason)) }
+  }
+
+  :present(Frozen.of(rulings.parse(source) catch e { return :unreadable(:damaged("{e}")) }))
+}
+
 // `visit` is the path of the visit's folder, from `above`.
 pub fn read_contents(above: io.Folder, visit: Str) -> Contents {
   source = above.read("{visit}/{record_file}", max_bytes: json.max_size) catch e {
     return :unreadable(:from_disk(e.reason))
   }
 
-  :record(visits.parse(source) catch e { return :unreadable(:damaged("{e}")) })
+  record = visits.parse(source) catch e { return :unreadable(:damaged("{e}")) }
+  :record(record, read_ruling(above, visit))
 }
 
 fn Survey.add_village(edit self, root: io.Folder, place: Place, districts: [Region]) {

@@ -1,11 +1,11 @@
 // Decides what to do with each visit. Nothing here touches the disk.
 import system
 import ./flags { Flag }
-import ./geometry { Circle }
 import ./layout { is_ignored, max_name_bytes }
 import ./places { Place, Region }
-import ./readings
-import ./visits { Visit }
+import ./readings { Position }
+import ./rulings { Villages }
+import ./visits { Record, Visit }
 
 // A flagged visit stays where it is.
 pub type Action = keep | move(to: Place, name: Text) | flag(Flag)
@@ -19,7 +19,7 @@ pub fn Filing.final_district(self) -> Str {
 
 // The visit has a position, and all of its uncertainty is inside this village and no other.
 pub spec fn belongs_in(visit: Visit, place: Place, districts: [Region]) -> Bool {
-  visit.contents is :record(record)
+  visit.contents is :record(record, :absent)
     and readings.position(record.readings) is some(found)
     and places.is_wholly_in(districts, place, found.circle)
 }
@@ -37,29 +37,42 @@ spec fn stays_visible(filing: Filing) -> Bool {
   if filing.action is :move(_, name) { is_ignored(filing.visit.name) or not is_ignored(name) }
 }
 
-fn action_at(visit: Visit, circle: Circle, districts: [Region]) -> Action {
+fn file_in(visit: Visit, place: Place) -> Action {
+  if place == visit.place { :keep } else { :move(place, visit.name) }
+}
+
+fn action_at(visit: Visit, record: Record, position: Position?, districts: [Region]) -> Action {
+  found = position
+    else return :flag(if record.readings.is_empty() { :no_readings } else { :readings_disagree })
+
+  circle = found.circle
   match places.locate(districts, circle) {
-    :inside(place) => if place == visit.place { :keep } else { :move(place, visit.name) }
+    :inside(place) => file_in(visit, place)
     :no_district(doubt) => :flag(:no_district(circle, doubt))
     :no_village(district, doubt) => :flag(:no_village(circle, district, doubt))
   }
 }
 
-fn decide(visit: Visit, districts: [Region]) -> Filing {
+fn decide(visit: Visit, districts: [Region], villages: Villages) -> Filing {
   claim result.visit == visit and is_right(result, districts)
   claim if result.action is :move(_, name) { name == visit.name }
 
   match visit.contents {
     :unreadable(why) => Filing { visit, action: :flag(:unreadable(why)) }
-    :record(record) => {
-      listed = record.impossible.size + record.readings.size
-      found = readings.position(record.readings) else {
-        flag: Flag = if record.readings.is_empty() { :no_readings } else { :readings_disagree }
-        return Filing { visit, action: :flag(flag), discarded: listed }
+    :record(record, ruling_file) => {
+      position = readings.position(record.readings)
+      action: Action = match ruling_file {
+        :absent => action_at(visit, record, position, districts)
+        :present(ruling) => match ruling.village(record.fingerprint(), villages) {
+          some(place) => file_in(visit, place)
+          none => :flag(:ruling_out_of_date)
+        }
+        :unreadable(why) => :flag(:unreadable_ruling(why))
       }
 
-      action = action_at(visit, found.circle, districts)
-      Filing { visit, action, discarded: listed - found.kept.size }
+      // Wild readings are counted even where a ruling leaves them no say.
+      kept = position?.kept.size else 0
+      Filing { visit, action, discarded: record.impossible.size + record.readings.size - kept }
     }
   }
 }
@@ -99,6 +112,9 @@ pub fn plan(found: [Visit], take taken: Set<Text>, districts: [Region]) -> List<
 
   claim every filing in result { stays_visible(filing) }
 
+  has_rulings = found.any(visit => visit.ruling() is not none)
+  villages: Villages = if has_rulings { rulings.by_outline(districts) } else { Map() }
+
   var filings = List<Filing>()
   for done, visit in found {
     invariant every at in 0..done {
@@ -107,7 +123,7 @@ pub fn plan(found: [Visit], take taken: Set<Text>, districts: [Region]) -> List<
 
     invariant every filing in filings { stays_visible(filing) }
 
-    var filing = decide(visit, districts)
+    var filing = decide(visit, districts, villages)
     if filing.action is :move(to, wanted) {
       name = free_name(taken, to, wanted)
       _ = taken.add("{to.path()}/{name}")

@@ -7,7 +7,7 @@ fn visit(path: Str, taken_at: [(Int, Int)]) -> Visit {
   Visit {
     place: Place { district, village },
     name,
-    contents: :record(visits.parse(samples.record("1", taken_at))),
+    contents: :record(visits.parse(samples.record("1", taken_at)), :absent),
   }
 }
 

@@ -1,6 +1,7 @@
 // The reasons that a visit is left where it is, and their wording.
 import ./geometry { Circle, Degrees }
 import ./places { Doubt, Place }
+import ./rulings { ruling_file }
 import ./visits { Fault, record_file }
 
 // Why a visit needs a person to look at it.
@@ -10,6 +11,8 @@ pub type Flag =
   | readings_disagree
   | no_district(Circle, Doubt)
   | no_village(Circle, district: Text, Doubt)
+  | unreadable_ruling(why: Fault)
+  | ruling_out_of_date
   | changed
   | not_moved(to: Place, why: Text)
 
@@ -34,6 +37,8 @@ pub fn Flag.text(self) -> Text {
     :no_district(circle, doubt) => "{position_text(circle)} {doubt_text(doubt, "district")}"
     :no_village(circle, district, doubt) =>
       "{position_text(circle)} {doubt_text(doubt, "village of {district}")}"
+    :unreadable_ruling(why) => "can't read {ruling_file}: {why.text()}"
+    :ruling_out_of_date => "its ruling is out of date"
     :changed => "it changed during the run"
     :not_moved(to, why) => "it belongs in {to.path()}, but wasn't moved: {why}"
   }

@@ -1126,3 +1126,121 @@ test "every point of a country with slanted borders is filed as the model says" 
 
   expect_model(fields, [country])
 }
+
+// The visit is ruled to be in Basti, or whatever has Basti's outline.
+fn add_ruled_visit(path: Str, readings: [(Int, Int)]) {
+  add_visit(path, "1", readings)
+  write_file("root/{path}/ruling.json", samples.ruling(record("1", readings), 100, 200))
+}
+
+// The report's lines about single visits and folders.
+fn events(result: CommandResult) -> Text {
+  verbs = ["settled ", "moved ", "flagged ", "skipped ", "removed "]
+  result.stdout.lines().filter(line => verbs.any(verb => line.starts_with(verb))).join("\n")
+}
+
+test "a ruling places a visit whatever its readings say, and its wild ones still count"
+    with scenarios {
+  with_tool(() => {
+    add_ruled_visit("D/a/border", [(99, 10)])
+    add_ruled_visit("D/a/empty", [])
+    add_ruled_visit("D/a/v", [(350, 5), (350, 5), (150, 5)])
+    add_ruled_visit("Multan/Basti/v", [(50, 5), (350, 5)])
+    result = refile()
+    expect result.exit_code == 0 and events(result) == """
+      moved D/a/border -> Multan/Basti/border (checked by Asma)
+      moved D/a/empty -> Multan/Basti/empty (checked by Asma)
+      moved D/a/v -> Multan/Basti/v~2 (checked by Asma)
+      removed D/a
+      removed D
+      """
+    expect has_line(
+      refile(),
+      "4 visits: 0 moved, 0 flagged, 4 already in place; 3 wild readings discarded",
+    )
+  })
+}
+
+test "a ruling is out of date unless just one village has its outline, until the map returns"
+    with scenarios {
+  with_twin = samples.collection([
+    samples.district("Multan", 0, 200),
+    samples.village("Multan", "Alipur", 0, 100),
+    samples.village("Multan", "Basti", 100, 200),
+    samples.district("Vehari", 200, 400),
+    samples.village(each("Multan", "Vehari"), "Twin", 100, 200),
+  ])
+
+  only_a_district = samples.collection([
+    samples.district("Multan", 100, 200),
+    samples.village("Multan", "Basti", 100, 150),
+  ])
+
+  with_tool(() => {
+    add_ruled_visit("D/a/v", [(50, 5)])
+    write_file("other", each(samples.two_districts(border: 201), with_twin, only_a_district))
+    result = run_command("root other")
+    expect result.exit_code == 1 and events(result) == "flagged D/a/v: its ruling is out of date"
+    expect refile().exit_code == 0 and filed() == "Multan/Basti/v"
+  })
+}
+
+test "a ruling outlasts a corrected area, but not new readings, and can be withdrawn"
+    with scenarios {
+  with_tool(() => {
+    add_ruled_visit("Multan/Basti/v", [(50, 5)])
+    add_visit("Multan/Basti/v", "2", [(50, 5)])
+    expect events(refile()) == ""
+    add_visit("Multan/Basti/v", "2", [(51, 5)])
+    expect events(refile()) == "flagged Multan/Basti/v: its ruling is out of date"
+    main_host().edit_disk(disk => _ = disk.files.swap_remove("root/Multan/Basti/v/ruling.json"))
+    expect has_line(refile(), "moved Multan/Basti/v -> Multan/Alipur/v")
+  })
+}
+
+test "a ruling that can't be read is flagged, unless the record can't be either" with scenarios {
+  with_tool(() => {
+    for name in ["empty", "folder", "link", "torn"] { add_visit("D/a/{name}", "1", [(50, 5)]) }
+    write_file("root/D/a/empty/ruling.json", `{}`)
+    add_folder("D/a/folder/ruling.json")
+    add_broken_link("D/a/link", "ruling.json")
+    write_file("root/D/a/torn/ruling.json", `{"checked_`)
+    write_file("root/D/a/worse/ruling.json", `{"checked_`)
+    result = refile()
+    expect result.exit_code == 1 and events(result) == """
+      flagged D/a/empty: can't read ruling.json: "checked_by": is needed
+      flagged D/a/folder: can't read ruling.json: it's a folder
+      flagged D/a/link: can't read ruling.json: it's a symbolic link, which isn't followed
+      flagged D/a/torn: can't read ruling.json: must be JSON, but ends too soon
+      flagged D/a/worse: can't read visit.json: no such file or folder
+      """
+  })
+}
+
+test "a visit whose ruling is added, replaced, spoiled or withdrawn during a run stays"
+    with scenarios {
+  file = "root/D/a/3/ruling.json"
+  for_dera = samples.ruling(record("1", [(50, 5)]), 300, 400)
+  (was_ruled, later, flag): (Bool, Text?, Str) = each(
+    (false, some(for_dera), "it changed during the run"),
+    (true, some(for_dera), "it changed during the run"),
+    (true, some(`{}`), `can't read ruling.json: "checked_by": is needed`),
+    (true, none, "it changed during the run"),
+  )
+
+  with_tool(() => {
+    for name in ["1", "2", "3"] { add_visit("D/a/{name}", "1", [(50, 5)]) }
+    if was_ruled { add_ruled_visit("D/a/3", [(50, 5)]) }
+    scenarios.set_disk_fault(:slow(1s))
+    process = start_command("root map")
+    scenarios.wait_for(1m, () => has_folder("Multan/Alipur/1"))
+    match later {
+      some(text) => write_file(file, text)
+      none => main_host().edit_disk(disk => _ = disk.files.swap_remove(file))
+    }
+
+    expect process.wait_for_exit(1m) == 3
+    expect process.stdout().contains("flagged D/a/3: {flag}\n")
+    expect filed() == "D/a/3, Multan/Alipur/1, Multan/Alipur/2"
+  })
+}

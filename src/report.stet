@@ -48,9 +48,14 @@ fn event_lines(outcome: Outcome) -> Text {
   }
 
   for one in filings {
-    if one.action is :move(to, name) {
-      out.add(line("moved {one.visit.path()} -> {to.path()}/{name}"))
+    :move(to, name) = one.action else continue
+    credit = if one.visit.ruling() is some(ruling) {
+      " (checked by {ruling.checked_by})"
+    } else {
+      ""
     }
+
+    out.add(line("moved {one.visit.path()} -> {to.path()}/{name}{credit}"))
   }
 
   for one in filings {

@@ -76,7 +76,12 @@ fn Outcome.move_visits(edit self, root: io.Folder, signals: SignalQueue) {
     from = one.visit.path()
     contents = archive.read_contents(root, from)
     if contents != one.visit.contents {
-      flag: Flag = if contents is :unreadable(why) { :unreadable(why) } else { :changed }
+      flag: Flag = match contents {
+        :unreadable(why) => :unreadable(why)
+        :record(_, :unreadable(why)) => :unreadable_ruling(why)
+        :record(_, _) => :changed
+      }
+
       @troubles.push("while moving {from}: {flag.text()}")
       one.action = :flag(flag)
       continue

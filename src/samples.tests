@@ -1,5 +1,10 @@
 // Sample files for the tests. They are drawn on a grid near Multan, where a step is 11.1 m north or
 // 9.6 m east.
+import json
+import ./boundaries
+import ./fingerprints
+import ./rulings { Ruling }
+import ./visits
 
 fn lon(x: Int) -> Text { (71.0 + F64(x) / 10_000.0).to_fixed(4) }
 fn lat(y: Int) -> Text { (30.0 + F64(y) / 10_000.0).to_fixed(4) }
@@ -61,4 +66,15 @@ pub fn record(acres: Str, readings: [(Int, Int)], north: Int = 50) -> Text {
     ((x, metres)) => "\{\"lat\":{lat(north)},\"lon\":{lon(x)},\"accuracy_m\":{metres}}"
   )
   "\{\"area_acres\":{acres},\"readings\":[{entries.join(",")}]}"
+}
+
+// A ruling.json by Asma, that the visit with this record is in the village from `west` to `east`.
+pub fn ruling(visit_json: Str, west: Int, east: Int) -> Text {
+  map = boundaries.parse(collection([district("Then", 0, 400), village("Then", "x", west, east)]))
+  json.encode(Ruling {
+    checked_by: "Asma",
+    village_then: "Then/x",
+    outline: fingerprints.of_outline(map[0].parts[0].outline),
+    readings: visits.parse(visit_json).fingerprint(),
+  })
 }

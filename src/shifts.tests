@@ -9,7 +9,7 @@ fn Drawn.filing(self) -> Filing {
     visit: Visit {
       place: Place { district: @from.name, village: "old" },
       name: "v",
-      contents: :record(Record { area: @area, readings: [] }),
+      contents: :record(Record { area: @area, readings: [] }, :absent),
     },
     action: if @to is some(to) {
       :move(Place { district: to.name, village: "new" }, "v")

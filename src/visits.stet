@@ -4,6 +4,7 @@ import system { FsError }
 import ./fingerprints { Fingerprint }
 import ./places { Place }
 import ./readings { Reading }
+import ./rulings { Ruling }
 
 pub const record_file = "visit.json"
 
@@ -19,9 +20,12 @@ pub data Record { area: FieldArea, readings: List<Reading>, impossible: List<Tex
 // Correcting the area doesn't change this.
 pub fn Record.fingerprint(self) -> Fingerprint { fingerprints.of_readings(@readings, @impossible) }
 
-pub type Contents = record(Record) | unreadable(Fault)
+pub type Contents = record(Record, RulingFile) | unreadable(Fault)
 
-// Why a visit's record couldn't be read.
+// Most visits have no ruling, so it's kept behind a pointer.
+pub type RulingFile = absent | present(Frozen<Ruling>) | unreadable(Fault)
+
+// Why a visit's record or ruling couldn't be read.
 pub type Fault = from_disk(FsError) | damaged(why: Text)
 
 pub fn Fault.text(self) -> Text {
@@ -38,9 +42,13 @@ pub fn Visit.path(self) -> Text { "{@place.path()}/{@name}" }
 // A visit that can't be read adds nothing to a total.
 pub fn Visit.area(self) -> FieldArea {
   match @contents {
-    :record(record) => record.area
+    :record(record, _) => record.area
     :unreadable(_) => 0
   }
+}
+
+pub fn Visit.ruling(self) -> Frozen<Ruling>? {
+  if @contents is :record(_, :present(ruling)) { ruling } else { none }
 }
 
 // A record that's damaged or can't be opened is still there.

@@ -24,6 +24,11 @@ pub fn is_on_map(districts: [Region], path: Str) -> Bool {
   district.parts.any(village => village.name == name)
 }
 
+pub fn village_at(districts: [Region], place: Place) -> read Region? {
+  district = try districts.first_where(region => region.name == place.district)
+  district.parts.first_where(village => village.name == place.village)
+}
+
 // Why a position can't be given to one of some regions. The lists hold the regions' names.
 pub type Doubt = crosses(List<Text>) | outside | overlap(List<Text>)
 

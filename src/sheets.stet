@@ -14,6 +14,23 @@ const columns: List<Text> = [
   "district", "village", "visit", "right_district", "right_village", "checked_by",
 ]
 
+pub fn Row.path(self) -> Text { "{@filed_under.path()}/{@visit}" }
+
+pub fn Row.mistake(self, why: Str) -> Mistake { Mistake { row: @number, why } }
+
+pub fn Row.empty_column(self) -> Text? {
+  Row { filed_under, visit, right, checked_by, .. } = self
+  cells: [Str; 6] = [
+    filed_under.district,
+    filed_under.village,
+    visit,
+    right.district,
+    right.village,
+    checked_by,
+  ]
+  columns[try cells.find("")]
+}
+
 // Returns where each of the six columns is.
 fn find_columns(header: [Text]) -> List<Size> {
   missing = columns.filter(name => not header.has(name))

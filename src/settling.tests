@@ -1,0 +1,93 @@
+import ./boundaries
+import ./samples
+import ./sheets
+import ./visits
+
+fn visit(name: Str, taken_at: [(Int, Int)]) -> Visit {
+  record = visits.parse(samples.record("1", taken_at))
+  Visit { place: Place { district: "D", village: "a" }, name, contents: :record(record, :absent) }
+}
+
+fn checked(rows: Str, found: [Visit], map: Str = samples.two_districts()) -> List<Settlement> {
+  sheet = sheets.parse("district,village,visit,right_district,right_village,checked_by\n{rows}")
+  check(sheet, found, boundaries.parse(map))
+}
+
+fn mistakes(rows: Str, found: [Visit], map: Str = samples.two_districts()) -> Text {
+  _ = checked(rows, found, map) catch RefusedSheet(refusal) {
+    return refusal.mistakes.map(mistake => "{mistake.row}: {mistake.why}").join("\n")
+  }
+
+  ""
+}
+
+test "each row is settled, in the sheet's order" {
+  found = [visit("v", [(50, 5)]), visit("w", []), visit("x", [])]
+  settlements = checked("D,a,x,Vehari,Dera,Bilal\nD,a,v,Multan,Alipur,Asma", found)
+  expect settlements.map(one => "{one.at} {one.path} {one.place.path()} {one.ruling.checked_by}")
+    == ["2 D/a/x Vehari/Dera Bilal", "0 D/a/v Multan/Alipur Asma"]
+}
+
+test "every faulty row is given" {
+  found = ["v", "w", "x", "y", "z"].map(name => visit(name, [(50, 5)]))
+    + [Visit { ..visit("torn", []), contents: :unreadable(:damaged("it's torn")) }]
+  rows = """
+    D,a,v,Multan,Alipur,Asma
+    D,a,w,Multan,Alipur,
+    D,a,V,Multan,Alipur,Asma
+    D,a,v,Multan,Alipur,Asma
+    D,a,torn,Multan,Alipur,Asma
+    D,a,x,Vehari,Alipur,Asma
+    D,a,y,Multan,alipur,Asma
+    D,a,z,Vehari,Dera,Asma
+    D,a,w,Multan,Alipur,Asma
+    D,a,"v
+    """
+  expect mistakes(rows, found) == """
+    3: checked_by is empty
+    4: D/a/V wasn't found
+    5: D/a/v is already ruled on in row 2
+    6: D/a/torn: can't read visit.json: it's torn
+    7: Vehari/Alipur isn't on the map
+    8: Multan/alipur isn't on the map
+    9: Vehari/Dera is out of reach of every reading of D/a/z
+    10: D/a/w is already ruled on in row 3
+    11: a quote isn't closed
+    """
+}
+
+test "none of the six cells may be empty" {
+  var cells: List<Text> = ["D", "a", "v", "Multan", "Alipur", "Asma"]
+  at = each(0..6)
+  cells[at] = ""
+  column = ["district", "village", "visit", "right_district", "right_village", "checked_by"][at]
+  expect mistakes(cells.join(","), [visit("v", [])]) == "2: {column} is empty"
+}
+
+fn reaches_basti(taken_at: [(Int, Int)], map: Str = samples.two_districts()) -> Bool {
+  mistakes("D,a,v,Multan,Basti,Asma", [visit("v", taken_at)], map).is_empty()
+}
+
+test "a reading reaches 100 m beyond its own accuracy" {
+  // Basti begins 192.6 m to the east.
+  expect reaches_basti([(80, 93)]) and not reaches_basti([(80, 92)])
+  expect not reaches_basti([(80, 92), (0, 500)])
+}
+
+test "a wild reading reaches a village, and an impossible one makes no difference" {
+  expect reaches_basti([(350, 5), (350, 5), (150, 5)])
+  expect reaches_basti([(350, 5), (350, 5), (350, 2000)])
+  expect not reaches_basti([(350, 5), (150, -1)])
+  expect reaches_basti([(350, -1)]) and reaches_basti([])
+}
+
+test "the middle of a wide hole is out of reach" {
+  hole = samples.ring_through([(120, 20), (180, 20), (180, 80), (120, 80)])
+  names = `"district":"Multan","village":"Basti"`
+  map = samples.collection([
+    samples.district("Multan", 0, 200),
+    samples.feature(names, "Polygon", "[{samples.ring(100, 200)},{hole}]"),
+  ])
+
+  expect not reaches_basti([(150, 5)], map) and reaches_basti([(125, 5)], map)
+}

@@ -68,6 +68,7 @@ fn decide(visit: Visit, districts: [Region], villages: Villages) -> Filing {
           none => :flag(:ruling_out_of_date)
         }
         :unreadable(why) => :flag(:unreadable_ruling(why))
+        :unsaved(why) => :flag(:ruling_not_saved(why))
       }
 
       // Wild readings are counted even where a ruling leaves them no say.

@@ -13,6 +13,7 @@ pub type Flag =
   | no_village(Circle, district: Text, Doubt)
   | unreadable_ruling(why: Fault)
   | ruling_out_of_date
+  | ruling_not_saved(why: Text)
   | changed
   | not_moved(to: Place, why: Text)
 
@@ -39,6 +40,7 @@ pub fn Flag.text(self) -> Text {
       "{position_text(circle)} {doubt_text(doubt, "village of {district}")}"
     :unreadable_ruling(why) => "can't read {ruling_file}: {why.text()}"
     :ruling_out_of_date => "its ruling is out of date"
+    :ruling_not_saved(why) => "its ruling wasn't saved: {why}"
     :changed => "it changed during the run"
     :not_moved(to, why) => "it belongs in {to.path()}, but wasn't moved: {why}"
   }

@@ -7,6 +7,8 @@ import ./archive
 import ./boundaries
 import ./report
 import ./runs { Outcome }
+import ./settling
+import ./sheets { Sheet }
 
 // These are the only ways in which the program changes the disk. None can replace or remove a
 // visit.
@@ -34,7 +36,9 @@ claim before io.Folder.remove_folder_if_empty(_, removed, _) {
 }
 
 // No visit is moved by a map that its reader refused.
-claim before runs.refile(_, districts) { last boundaries.parse returned map and map == districts }
+claim before runs.refile(_, districts, _) {
+  last boundaries.parse returned map and map == districts
+}
 
 // A survey has found visits, and no more of them lack a visit.json than have one.
 spec fn has_seen_an_archive() -> Bool {
@@ -62,11 +66,15 @@ spec fn has_changed_nothing() -> Bool {
 data Options {
   archive: cli.File,     // a folder that's laid out as DISTRICT/VILLAGE/VISIT/visit.json
   boundaries: cli.File,  // the districts' and villages' outlines, as GeoJSON
+  settle: cli.File?,     // first save the rulings in this CSV sheet, on where visits belong
   dry_run: Bool,         // show what would happen, and change nothing
 }
 
 Options is cli.Cli {
-  archive as "ARCHIVE", boundaries as "BOUNDARIES", dry_run as "-n --dry-run"
+  archive as "ARCHIVE",
+  boundaries as "BOUNDARIES",
+  settle as "--settle SHEET",
+  dry_run as "-n --dry-run"
 }
 
 table Exit     | code: u8 {
@@ -92,7 +100,26 @@ fn run(options: Options) -> Outcome {
   root = if options.dry_run { io.Folder.open_to_read(top) } else { io.Folder.open_to_edit(top) }
   _lock = root.lock(shared: options.dry_run)
   districts = boundaries.parse(io.read(options.boundaries.path(), max_bytes: json.max_size))
-  if options.dry_run { runs.preview(root, districts) } else { runs.refile(root, districts) }
+  sheet = if options.settle is some(file) {
+    sheets.parse(io.read_text(file.path()))
+  } else {
+    Sheet {}
+  }
+
+  if options.dry_run {
+    runs.preview(root, districts, sheet)
+  } else {
+    runs.refile(root, districts, sheet)
+  }
+}
+
+fn refuse_sheet(refusal: settling.RefusedSheet) -> Exit {
+  for mistake in refusal.mistakes {
+    Log.line("refile: row {mistake.row}: {system.unquoted_line(mistake.why)}")
+  }
+
+  Log.line("refile: the sheet was refused, and nothing has changed")
+  :not_started
 }
 
 fn finish(outcome: Outcome) -> Exit {
@@ -117,6 +144,7 @@ fn main() -> u8 {
       json.Error(why) => io.report(Exit.not_started.code, "refile: {options.boundaries}: {why}")
       archive.WrongFolder(why) =>
         io.report(Exit.not_started.code, "refile: {options.archive}: {why}")
+      settling.RefusedSheet(refusal) => refuse_sheet(refusal).code
       io.Error(why) => io.report(Exit.not_started.code, "refile: {why}")
     }
   }

@@ -47,6 +47,10 @@ fn event_lines(outcome: Outcome) -> Text {
     ""
   }
 
+  for one in outcome.settled {
+    out.add(line("settled {one.path} in {one.place.path()}, checked by {one.ruling.checked_by}"))
+  }
+
   for one in filings {
     :move(to, name) = one.action else continue
     credit = if one.visit.ruling() is some(ruling) {

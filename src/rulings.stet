@@ -18,6 +18,8 @@ pub Ruling is Json { is_saved = true }
 
 pub fn parse(source: [u8]) -> Ruling { json.decode_saved<Ruling>(source) }
 
+pub fn Ruling.file_text(self) -> Text { "{json.pretty(json.encode(self))}\n" }
+
 pub data Village { place: Place, outline: Fingerprint }
 
 // A map's villages, by their outlines.

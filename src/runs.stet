@@ -1,6 +1,6 @@
 // One run over an archive. Each move is a single rename that replaces nothing, so wherever a run is
 // cut off, every visit is whole and in exactly one place, and the next run carries on from there.
-// The caller holds the archive's lock.
+// A ruling is saved whole or not at all. The caller holds the archive's lock.
 import csv
 import io
 import sockets { SignalQueue }
@@ -10,24 +10,59 @@ import ./filing { Filing }
 import ./flags { Flag }
 import ./layout { flags_file, is_counted, is_ignored }
 import ./places { Place, Region }
+import ./rulings { ruling_file }
+import ./settling { Settlement }
+import ./sheets { Sheet }
 import ./visits { Totals, Visit }
 
 pub data Outcome {
   filings: List<Filing>,
   skipped: List<Skipped>,
   is_dry_run: Bool = false,
+  settled: List<Settlement> = [],
   removed: List<Text> = [],
   // What went wrong once the run had begun to make changes.
   troubles: List<Text> = [],
   stopped_by: SignalKind? = none,
 }
 
-pub fn preview(root: io.Folder, districts: [Region]) -> Outcome {
+pub fn preview(root: io.Folder, districts: [Region], sheet: Sheet) -> Outcome {
   claim never uses files except [files.read]
 
-  found = archive.checked_survey(root, districts)
+  var found = archive.checked_survey(root, districts)
+  settled = settling.check(sheet, found.visits, districts)
+  settling.apply(settled, edit found.visits)
   filings = filing.plan(found.visits, found.taken, districts)
-  Outcome { filings, skipped: found.skipped, is_dry_run: true }
+  Outcome { filings, skipped: found.skipped, is_dry_run: true, settled }
+}
+
+fn save_ruling(root: io.Folder, settlement: Settlement) {
+  root.save("{settlement.path}/{ruling_file}", settlement.ruling.file_text())
+}
+
+// Marks each visit whose ruling isn't saved.
+fn Outcome.save_rulings(
+  edit self,
+  root: io.Folder,
+  settlements: [Settlement],
+  edit found: [Visit],
+  signals: SignalQueue,
+) {
+  for one in settlements {
+    @stopped_by = @stopped_by else signals.next(wait: 0s)
+    if @stopped_by is not none {
+      found[one.at].set_ruling(:unsaved("the run was stopped"))
+      continue
+    }
+
+    save_ruling(root, one) catch e {
+      @troubles.push("while settling {one.path}: {e}")
+      found[one.at].set_ruling(:unsaved("{e.reason}"))
+      continue
+    }
+
+    @settled.push(one)
+  }
 }
 
 // `made` has the villages that this run has already made sure of, since that costs a sync.
@@ -154,7 +189,7 @@ fn Outcome.save_flags(edit self, root: io.Folder) {
 }
 
 // This only fails before it has changed anything.
-pub fn refile(root: io.Folder, districts: [Region]) -> Outcome {
+pub fn refile(root: io.Folder, districts: [Region], sheet: Sheet) -> Outcome {
   proved require places.are_all_counted(districts)
 
   // Only a visit that the survey found is moved, and only to the village that holds its circle.
@@ -176,14 +211,23 @@ pub fn refile(root: io.Folder, districts: [Region]) -> Outcome {
     is_counted(to.district) and is_counted(to.village) and not is_ignored(name)
   }
 
-  found = archive.checked_survey(root, districts)
+  var found = archive.checked_survey(root, districts)
+  settlements = settling.check(sheet, found.visits, districts)
+  settling.apply(settlements, edit found.visits)
   before = Totals.of(found.visits)
-  filings = filing.plan(found.visits, found.taken, districts)
+  filings = filing.plan(found.visits, copy found.taken, districts)
 
   var outcome = Outcome { filings, skipped: found.skipped }
 
-  // From here on a signal only stops the moves, so that those already made are still reported.
+  // From here on a signal only stops the saves and moves, so that those made are still reported.
   sockets.receive_signals([:int, :term, :hup], signals => {
+    outcome.save_rulings(root, settlements, edit found.visits, signals)
+
+    // A visit whose ruling wasn't saved stays after all, and keeps its name from the others.
+    if outcome.settled.size < settlements.size {
+      outcome.filings = filing.plan(found.visits, copy found.taken, districts)
+    }
+
     outcome.move_visits(root, signals)
     outcome.save_flags(root)
     place_folders = outcome.recount(root, districts, before)

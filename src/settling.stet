@@ -78,3 +78,8 @@ pub fn check(sheet: Sheet, found: [Visit], districts: [Region]) -> List<Settleme
   if not mistakes.is_empty() { fail RefusedSheet { mistakes } }
   settlements
 }
+
+// Gives the visits the rulings that they will have once these are saved.
+pub fn apply(settlements: [Settlement], edit found: [Visit]) {
+  for one in settlements { found[one.at].set_ruling(:present(one.ruling)) }
+}

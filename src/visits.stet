@@ -22,8 +22,9 @@ pub fn Record.fingerprint(self) -> Fingerprint { fingerprints.of_readings(@readi
 
 pub type Contents = record(Record, RulingFile) | unreadable(Fault)
 
-// Most visits have no ruling, so it's kept behind a pointer.
-pub type RulingFile = absent | present(Frozen<Ruling>) | unreadable(Fault)
+// Most visits have no ruling, so it's kept behind a pointer. An unsaved one was on this run's
+// sheet.
+pub type RulingFile = absent | present(Frozen<Ruling>) | unreadable(Fault) | unsaved(why: Text)
 
 // Why a visit's record or ruling couldn't be read.
 pub type Fault = from_disk(FsError) | damaged(why: Text)
@@ -49,6 +50,11 @@ pub fn Visit.area(self) -> FieldArea {
 
 pub fn Visit.ruling(self) -> Frozen<Ruling>? {
   if @contents is :record(_, :present(ruling)) { ruling } else { none }
+}
+
+// A visit whose record can't be read has no use for a ruling.
+pub fn Visit.set_ruling(edit self, take ruling: RulingFile) {
+  if edit @contents is :record(_, current) { current = ruling }
 }
 
 // A record that's damaged or can't be opened is still there.

@@ -5,6 +5,7 @@ import server/scenarios {
   CommandResult, check_concurrent, main_host, read_file, run_command, start_command, write_file,
 }
 import unix { SignalKind }
+import ./rulings
 import ./samples { named_crs, record }
 
 // Runs a test's commands on a machine that has the sample map, and an archive with no visits.
@@ -1485,5 +1486,125 @@ test "rulings are saved, follow a renamed village, lapse, stand again and can be
 
         """,
     }
+  })
+}
+
+// Each of these visits has a reading in Alipur, and sheet.csv rules that it's in Basti.
+fn add_visits_to_settle(paths: [Str]) {
+  for index, path in paths { add_whole_visit(path, index, 95) }
+  rows = paths.map(path => "{path.replace("/", ",")},Multan,Basti,Bilal\n")
+  write_file("sheet.csv", sheet_header + rows.join(""))
+}
+
+fn ruling_of(path: Str) -> Text? { read_file("root/{path}/ruling.json") }
+
+test "a new ruling replaces even a damaged one, and nothing else in the visit is touched"
+    with scenarios {
+  with_tool(() => {
+    add_visits_to_settle(["Multan/Basti/v"])
+    write_file("root/Multan/Basti/v/ruling.json", "torn")
+    expect refile("--settle sheet.csv").exit_code == 0
+    files = main_host().edit_disk(disk => disk.files.keys())
+    expect files.filter_map(path => path.strip_prefix("root/Multan/Basti/v/")).sorted().join(" ")
+      == "photo ruling.json visit.json"
+    expect whole_visits() == "0=0"
+    expect read_file("root/Multan/Basti/v/visit.json") == record("0", [(95, 5)])
+    expect refile().exit_code == 0 and filed() == "Multan/Basti/v"
+  })
+}
+
+test "flagged.csv can be filled in, whatever the visit is called" with scenarios {
+  name = each("=v,1", "'=v", "-a", "'a", "007", "x\ny", "ملتان")
+  with_tool(() => {
+    add_visit("@D/+a/{name}", "1", [(99, 10)])
+    expect refile().exit_code == 1
+    (header, some(row)) =
+      (read_file("root/flagged.csv") else "").cut_text("\r\n") else panic("a visit was flagged")
+    write_file(
+      "sheet.csv",
+      "{header},right_district,right_village,checked_by\r\n{row.trim_end()},Multan,Basti,\"A\nB\"",
+    )
+    result = refile("--settle sheet.csv")
+    expect result.exit_code == 0 and filed() == "Multan/Basti/{name}"
+    expect result.stdout.count("checked by A\u{fffd}B") == 2
+  })
+}
+
+test "a visit whose ruling can't be saved stays and keeps its name, and the others go ahead"
+    with scenarios {
+  with_tool(() => {
+    add_visits_to_settle(["Multan/Alipur/v", "D/a/w"])
+    add_folder("Multan/Alipur/v/ruling.json")
+    add_visit("Vehari/Dera/v", "1", [(50, 5)])
+    result = refile("--settle sheet.csv")
+    expect result.exit_code == 3 and events(result) == """
+      settled D/a/w in Multan/Basti, checked by Bilal
+      moved D/a/w -> Multan/Basti/w (checked by Bilal)
+      moved Vehari/Dera/v -> Multan/Alipur/v~2
+      flagged Multan/Alipur/v: its ruling wasn't saved: it's a folder
+      removed D/a
+      removed D
+      removed Vehari/Dera
+      removed Vehari
+      """
+  })
+}
+
+test "if a new ruling can't be saved, neither the old one nor the readings move the visit"
+    with scenarios {
+  with_tool(() => {
+    add_visits_to_settle(["D/a/v"])
+    earlier = each(none, some(samples.ruling(record("0", [(95, 5)]), 300, 400)))
+    if earlier is some(text) { write_file("root/D/a/v/ruling.json", text) }
+    main_host().edit_disk(disk => disk.failing_changes = [0])
+    result = refile("--settle sheet.csv")
+    expect result.exit_code == 3 and filed() == "D/a/v" and ruling_of("D/a/v") == earlier
+    expect events(result).starts_with("flagged D/a/v: its ruling wasn't saved: ")
+  })
+}
+
+test "a signal stops the saves, and those that were made are reported" with scenarios {
+  with_tool(() => {
+    add_visits_to_settle(["D/a/1", "D/a/2"])
+    scenarios.set_disk_fault(:slow(1s))
+    process = start_command("--settle sheet.csv root map")
+    scenarios.wait_for(1m, () => ruling_of("D/a/1") is not none)
+    process.signal(:int)
+    expect process.wait_for_exit(1m) == 130
+    expect process.stdout().starts_with("""
+      settled D/a/1 in Multan/Basti, checked by Bilal
+      flagged D/a/1: it belongs in Multan/Basti, but wasn't moved: the run was stopped
+      flagged D/a/2: its ruling wasn't saved: the run was stopped
+      """)
+    expect filed() == "D/a/1, D/a/2" and ruling_of("D/a/2") is none
+  })
+}
+
+test "whatever fails, each ruling is whole, and a visit has only moved by its new one"
+    with scenarios {
+  set_time_limit(120s)
+  with_tool(() => {
+    add_visits_to_settle(["D/a/v", "D/a/w"])
+    earlier = samples.ruling(record("1", [(95, 5)]), 300, 400)
+    write_file("root/D/a/w/ruling.json", earlier)
+    result = simulate(() => refile("--settle sheet.csv"))
+    scenarios.power_loss()
+    expect whole_visits() == "0=0 1=1"
+    for name, before in Map.of_pairs([("v", none), ("w", some(earlier))]) {
+      has_moved = has_folder("Multan/Basti/{name}")
+      expect has_folder("D/a/{name}") != has_moved
+      now = ruling_of(if has_moved { "Multan/Basti/{name}" } else { "D/a/{name}" })
+      is_new = now is some(text) and rulings.parse(text).checked_by == "Bilal"
+      expect is_new or now == before
+      if has_moved or result.stdout.contains("settled D/a/{name}") { expect is_new }
+    }
+  })
+}
+
+test "two sheets at once act as if one was used after the other" with scenarios {
+  with_tool(() => {
+    add_visits_to_settle(["Multan/Alipur/v"])
+    write_file("other.csv", sheet_header + "Multan,Alipur,v,Multan,Alipur,Asma\n")
+    check_concurrent("--settle sheet.csv root map", each("--settle other.csv root map", "root map"))
   })
 }

@@ -1608,3 +1608,129 @@ test "two sheets at once act as if one was used after the other" with scenarios 
     check_concurrent("--settle sheet.csv root map", each("--settle other.csv root map", "root map"))
   })
 }
+
+// What may happen to one of two visits, or to the map, before a run.
+type Step =
+  | settle(Which, Village)
+  | withdraw(Which)
+  | measure_again(Which, Spot)
+  | redraw(Redrawing)
+
+type Which = Int where 0 <= it <= 1
+
+// Each gives the west and east edges of Alipur, Basti, Chak 9 and Dera. In a swap, Basti and Chak 9
+// have each other's outlines.
+table Redrawing | edges: [(Int, Int); 4] {
+  original      | [(0, 100), (100, 200), (200, 300), (300, 400)]
+  shifted       | [(0, 100), (100, 170), (170, 300), (300, 400)]
+  swapped       | [(0, 100), (200, 300), (100, 200), (300, 400)]
+  twinned       | [(0, 100), (100, 200), (300, 400), (300, 400)]
+}
+
+// The districts cover the same land, so that only a ruling moves a visit.
+fn Redrawing.map(self) -> Text {
+  var features = ["Multan", "Vehari"].map(name => samples.district(name, 0, 400))
+  for at, village in country_villages {
+    (west, east) = @edges[at]
+    features.push(samples.village(village.district(), village.path.cut('/').1 else "", west, east))
+  }
+
+  samples.collection(features)
+}
+
+// A visit as the ticket describes it. Its ruling has the reading and the edges that were ruled on.
+data Followed { village: Village = :abolished, spot: Spot, ruling: (Spot, (Int, Int))? = none }
+
+// Returns none if the sheet has to be refused. Every reading is good to 200 m.
+fn Followed.ruled_in(self, village: Village, map: Redrawing) -> Followed? {
+  (west, east) = map.edges[try country_villages.find(village)]
+  if F64(max(west - @spot.x, @spot.x - east)) * 9.63 > 300.0 { return none }
+  Followed { ..self, ruling: (@spot, (west, east)) }
+}
+
+fn Followed.home(self, map: Redrawing) -> Village? {
+  (spot, edges) = try @ruling
+  if spot != @spot or map.edges.count(other => other == edges) != 1 { return none }
+  country_villages[try map.edges.find(edges)]
+}
+
+type Steps = List<Step> where it.size <= 12
+
+fn expect_rulings_model(spots: [Spot; 2], steps: [Step]) {
+  with_tool(() => {
+    var followed = spots.map(spot => Followed { spot }), map = Redrawing.original
+    for at, one in followed {
+      add_visit("{one.village.path}/{at}", "1", [(one.spot.x, 200)])
+    }
+
+    for step in steps {
+      var options = "", is_refused = false
+      match step {
+        :settle(at, village) => {
+          row = "{followed[at].village.path}/{at}/{village.path}/Asma"
+          write_file("sheet.csv", sheet_header + row.replace("/", ","))
+          options = "--settle sheet.csv"
+          match followed[at].ruled_in(village, map) {
+            some(ruled) => followed[at] = ruled
+            none => is_refused = true
+          }
+        }
+        :withdraw(at) => {
+          file = "root/{followed[at].village.path}/{at}/ruling.json"
+          main_host().edit_disk(disk => _ = disk.files.swap_remove(file))
+          followed[at].ruling = none
+        }
+        :measure_again(at, spot) => {
+          add_visit("{followed[at].village.path}/{at}", "2", [(spot.x, 200)])
+          followed[at].spot = spot
+        }
+        :redraw(redrawn) => map = redrawn
+      }
+
+      write_file("map", map.map())
+      foretold = refile("{options} --dry-run")
+      result = refile(options)
+      expect foretold.exit_code == result.exit_code
+      if is_refused {
+        expect result.exit_code == 2 and result.stderr.contains("row 2")
+        continue
+      }
+
+      // A dry run's first line is followed by a blank one, if it has nothing else to list.
+      gap = if events(result).is_empty() { "\n" } else { "" }
+      expect foretold.stdout.lines()[1..]
+        == (gap + result.stdout).lines().filter(line => not line.starts_with("removed"))
+
+      var paths = List<Text>()
+      for at in 0..2 {
+        home = followed[at].home(map)
+        followed[at].village = home else followed[at].village
+        paths.push("{followed[at].village.path}/{at}")
+        expect has_line(result, "flagged {paths[at]}: its ruling is out of date")
+          == (followed[at].ruling is not none and home is none)
+      }
+
+      expect filed() == paths.sorted().join(", ")
+      expect result.exit_code == if followed.all(one => one.home(map) is not none) { 0 } else { 1 }
+    }
+  })
+}
+
+test "rulings, redrawings and new readings match a simple model" (spots: [Spot; 2], steps: Steps)
+    with scenarios {
+  set_time_limit(120s)
+  expect_rulings_model(spots, steps)
+}
+
+test "each ruling meets each redrawing as the model says" with scenarios {
+  set_time_limit(120s)
+  expect_rulings_model(
+    [:ceded, :east],
+    [
+      :redraw(each(Redrawing.all)),
+      :settle(0, each(Village.basti, :chak)),
+      :settle(1, :dera),
+      :redraw(each(Redrawing.all)),
+    ],
+  )
+}

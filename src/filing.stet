@@ -1,7 +1,7 @@
 // Decides what to do with each visit. Nothing here touches the disk.
 import system
 import ./flags { Flag }
-import ./layout { is_ignored, max_name_bytes }
+import ./layout { is_counted, is_ignored, max_name_bytes }
 import ./places { Place, Region }
 import ./readings { Position }
 import ./rulings { Villages }
@@ -17,11 +17,25 @@ pub fn Filing.final_district(self) -> Str {
   if @action is :move(to, _) { to.district } else { @visit.place.district }
 }
 
-// The visit has a position, and all of its uncertainty is inside this village and no other.
+// The visit has a ruling that stands for this village. Or it has no ruling at all, and has a
+// position, all of whose uncertainty is inside this village and no other.
 pub spec fn belongs_in(visit: Visit, place: Place, districts: [Region]) -> Bool {
-  visit.contents is :record(record, :absent)
-    and readings.position(record.readings) is some(found)
-    and places.is_wholly_in(districts, place, found.circle)
+  match visit.contents {
+    :record(record, :present(ruling)) => ruling.stands_for(place, record.fingerprint(), districts)
+    :record(record, :absent) => readings.position(record.readings) is some(found)
+      and places.is_wholly_in(districts, place, found.circle)
+    else => false
+  }
+}
+
+// A survey looks in any village that a visit can belong in.
+pub proof fn home_is_counted(visit: Visit, place: Place, districts: [Region]) {
+  require places.are_all_counted(districts) and belongs_in(visit, place, districts)
+  claim is_counted(place.district) and is_counted(place.village)
+
+  if visit.contents is :record(record, :present(ruling)) {
+    rulings.only_the_ruled_outline(ruling, place, record.fingerprint(), districts)
+  }
 }
 
 spec fn is_right(filing: Filing, districts: [Region]) -> Bool {
@@ -54,6 +68,7 @@ fn action_at(visit: Visit, record: Record, position: Position?, districts: [Regi
 }
 
 fn decide(visit: Visit, districts: [Region], villages: Villages) -> Filing {
+  proved require if visit.ruling() is not none { rulings.is_index_of(villages, districts) }
   claim result.visit == visit and is_right(result, districts)
   claim if result.action is :move(_, name) { name == visit.name }
 

@@ -27,7 +27,13 @@ claim never uses files except [
 claim never uses io.Folder.rename_new except [runs.move_folder]
 claim never uses runs.move_folder except [runs.refile]
 
-claim before io.Folder.save(_, path, _, _, _) { path == "flagged.csv" }
+// Besides the flags, it only saves the rulings of a sheet that was accepted, and none after a move.
+claim before io.Folder.save(_, path, _, _, _) {
+  path == "flagged.csv"
+    or (io.Folder.rename_new never called
+      and last settling.check returned settlements
+      and any one in settlements { path == "{one.path}/ruling.json" })
+}
 
 // A folder that looks empty may still hold a visit on the disk, if a sync failed or a run was
 // killed.
@@ -89,8 +95,9 @@ fn run(options: Options) -> Outcome {
     runs.refile never called and io.Folder.open_to_edit never called and has_changed_nothing()
   }
 
-  // A dry run is refused too, and an archive never is once it has been surveyed.
-  claim succeeds == has_seen_an_archive()
+  // A dry run is refused too, and once an archive has been surveyed, only a sheet can refuse it.
+  claim if options.settle is none { succeeds == has_seen_an_archive() }
+  claim succeeds == (has_seen_an_archive() and settling.check never failed)
 
   // Whatever was read before the wait for the lock could be out of date by the end of it.
   claim before io.read(_, _) { io.Folder.lock returned _ }

@@ -37,6 +37,9 @@ pub fn preview(root: io.Folder, districts: [Region], sheet: Sheet) -> Outcome {
 }
 
 fn save_ruling(root: io.Folder, settlement: Settlement) {
+  claim before io.Folder.save(_, _, _, _, is_durable) { is_durable }
+  claim if succeeds { io.Folder.save returned _ }
+
   root.save("{settlement.path}/{ruling_file}", settlement.ruling.file_text())
 }
 
@@ -48,7 +51,15 @@ fn Outcome.save_rulings(
   edit found: [Visit],
   signals: SignalQueue,
 ) {
-  for one in settlements {
+  claim @filings == old @filings
+  claim if @settled.size == old @settled.size + settlements.size { found == old found }
+  claim every at in 0..found.size { settling.is_amended(found[at], (old found)[at], at, []) }
+
+  for done, one in settlements {
+    invariant @settled.size <= old @settled.size + done
+    invariant if @settled.size == old @settled.size + done { found == old found }
+    invariant every at in 0..found.size { settling.is_amended(found[at], (old found)[at], at, []) }
+
     @stopped_by = @stopped_by else signals.next(wait: 0s)
     if @stopped_by is not none {
       found[one.at].set_ruling(:unsaved("the run was stopped"))
@@ -192,11 +203,16 @@ fn Outcome.save_flags(edit self, root: io.Folder) {
 pub fn refile(root: io.Folder, districts: [Region], sheet: Sheet) -> Outcome {
   proved require places.are_all_counted(districts)
 
-  // Only a visit that the survey found is moved, and only to the village that holds its circle.
+  // Only a visit that the survey found is moved. It goes where its row on the sheet says, or else
+  // where it belongs by its ruling or its circle.
   claim before move_folder(_, from, to, _, _) {
-    last archive.survey returned found and any visit in found.visits {
-      visit.path() == from and filing.belongs_in(visit, to, districts)
-    }
+    last archive.survey returned found
+      and last settling.check returned settlements
+      and any at, visit in found.visits {
+        visit.path() == from
+          and (filing.belongs_in(visit, to, districts)
+            or any one in settlements { one.at == at and one.place == to })
+      }
   }
 
   // Surveyors don't take the lock, so that has to hold of a record that has only just been read.
@@ -212,6 +228,7 @@ pub fn refile(root: io.Folder, districts: [Region], sheet: Sheet) -> Outcome {
   }
 
   var found = archive.checked_survey(root, districts)
+  spec surveyed = found.visits
   settlements = settling.check(sheet, found.visits, districts)
   settling.apply(settlements, edit found.visits)
   before = Totals.of(found.visits)
@@ -226,6 +243,33 @@ pub fn refile(root: io.Folder, districts: [Region], sheet: Sheet) -> Outcome {
     // A visit whose ruling wasn't saved stays after all, and keeps its name from the others.
     if outcome.settled.size < settlements.size {
       outcome.filings = filing.plan(found.visits, copy found.taken, districts)
+    }
+
+    prove every at in 0..surveyed.size {
+      settling.is_amended(outcome.filings[at].visit, surveyed[at], at, settlements)
+    }
+
+    prove every one in outcome.filings {
+      if one.action is :move(to, _) { is_counted(to.district) and is_counted(to.village) }
+    } by {
+      if one.action is :move(to, _) { filing.home_is_counted(one.visit, to, districts) }
+    }
+
+    prove every at, planned in outcome.filings {
+      if planned.action is :move(to, _) {
+        planned.visit == surveyed[at] or any one in settlements { one.at == at and one.place == to }
+      }
+    } by {
+      if planned.action is :move(to, _) {
+        settling.new_ruling_follows_its_row(
+          planned.visit,
+          surveyed[at],
+          at,
+          to,
+          settlements,
+          districts,
+        )
+      }
     }
 
     outcome.move_visits(root, signals)

@@ -1,5 +1,6 @@
 // Checks a sheet against the archive and the map, and turns its rows into rulings. Nothing here
 // touches the disk.
+import ./filing
 import ./fingerprints
 import ./flags { Flag }
 import ./geometry { Circle, Outline }
@@ -25,7 +26,33 @@ fn is_in_reach(village: Outline, readings: [Reading]) -> Bool {
   })
 }
 
+// The row is complete, and names a readable visit that was found and a village within its reach.
+// The ruling is on that visit's readings and that village's outline.
+pub spec fn is_made_from(one: Settlement, row: Row, found: [Visit], districts: [Region]) -> Bool {
+  row.empty_column() is none
+    and one.at < found.size
+    and one.path == found[one.at].path()
+    and one.path == row.path()
+    and one.place == row.right
+    and one.ruling.checked_by == row.checked_by
+    and found[one.at].contents is :record(record, _)
+    and one.ruling.readings == record.fingerprint()
+    and places.village_at(districts, row.right) is some(village)
+    and one.ruling.outline == fingerprints.of_outline(village.outline)
+    and is_in_reach(village.outline, record.readings)
+}
+
+spec fn is_index_of(index: Map<Text, Size>, found: [Visit]) -> Bool {
+  every path, at in index { at < found.size and found[at].path() == path }
+}
+
 fn settle(row: Row, found: [Visit], index: Map<Text, Size>, districts: [Region]) -> Settlement {
+  proved require is_index_of(index, found)
+  claim if succeeds { is_made_from(result, row, found, districts) }
+  claim if succeeds {
+    rulings.has_outline(districts, result.place, result.ruling.outline)
+  }
+
   if row.empty_column() is some(column) { fail row.mistake("{column} is empty") }
 
   path = row.path()
@@ -54,6 +81,27 @@ fn settle(row: Row, found: [Visit], index: Map<Text, Size>, districts: [Region])
 
 // Returns a settlement for each row, in order, or fails with the first mistake in each faulty one.
 pub fn check(sheet: Sheet, found: [Visit], districts: [Region]) -> List<Settlement> {
+  claim if succeeds {
+    sheet.damage is none
+      and result.size == sheet.rows.size
+      and every at in 0..result.size { is_made_from(result[at], sheet.rows[at], found, districts) }
+  }
+
+  claim if succeeds {
+    every one in result {
+      rulings.has_outline(districts, one.place, one.ruling.outline)
+    }
+  }
+
+  // No visit is ruled on twice.
+  claim if succeeds {
+    every j in 0..result.size {
+      every i in 0..j { result[i].path != result[j].path }
+    }
+  }
+
+  claim if sheet.rows.is_empty() and sheet.damage is none { succeeds }
+
   if sheet.rows.is_empty() and sheet.damage is none { return [] }
 
   var index = Map<Text, Size>()
@@ -61,16 +109,16 @@ pub fn check(sheet: Sheet, found: [Visit], districts: [Region]) -> List<Settleme
 
   var settlements = List<Settlement>(), mistakes = List<Mistake>(), first_row = Map<Text, Int>()
   for row in sheet.rows {
-    first = copy first_row.get_or_insert(row.path(), row.number)
+    earlier = first_row.get(row.path())
+    if earlier is none { first_row[row.path()] = row.number }
     settlement = settle(row, found, index, districts) catch mistake {
       mistakes.push(mistake)
       continue
     }
 
-    if first == row.number {
-      settlements.push(settlement)
-    } else {
-      mistakes.push(row.mistake("{row.path()} is already ruled on in row {first}"))
+    match earlier {
+      none => settlements.push(settlement)
+      some(first) => mistakes.push(row.mistake("{row.path()} is already ruled on in row {first}"))
     }
   }
 
@@ -79,7 +127,48 @@ pub fn check(sheet: Sheet, found: [Visit], districts: [Region]) -> List<Settleme
   settlements
 }
 
+// The visit at this index is as it was found, but for a ruling from the sheet, saved or not.
+pub spec fn is_amended(now: Visit, found: Visit, at: Int, settlements: [Settlement]) -> Bool {
+  now.place == found.place
+    and now.name == found.name
+    and (now == found
+      or now.contents is :record(_, :unsaved(_))
+      or (now.contents is :record(_, :present(ruling))
+        and any one in settlements { one.at == at and one.ruling == ruling }))
+}
+
 // Gives the visits the rulings that they will have once these are saved.
 pub fn apply(settlements: [Settlement], edit found: [Visit]) {
-  for one in settlements { found[one.at].set_ruling(:present(one.ruling)) }
+  claim every at in 0..found.size { is_amended(found[at], (old found)[at], at, settlements) }
+
+  for one in settlements {
+    invariant every at in 0..found.size { is_amended(found[at], (old found)[at], at, settlements) }
+
+    found[one.at].set_ruling(:present(one.ruling))
+  }
+}
+
+// On the map that it was checked against, a new ruling stands for no village but its row's.
+pub proof fn new_ruling_follows_its_row(
+  now: Visit,
+  found: Visit,
+  at: Int,
+  place: Place,
+  settlements: [Settlement],
+  districts: [Region],
+) {
+  require every one in settlements {
+    rulings.has_outline(districts, one.place, one.ruling.outline)
+  }
+
+  require is_amended(now, found, at, settlements) and filing.belongs_in(now, place, districts)
+  claim now == found or any one in settlements { one.at == at and one.place == place }
+
+  if now.contents is :record(record, :present(ruling)) {
+    prove every one in settlements {
+      if one.ruling == ruling { one.place == place }
+    } by {
+      rulings.no_other_has_the_outline(ruling, place, one.place, record.fingerprint(), districts)
+    }
+  }
 }

@@ -33,6 +33,7 @@ pub proof fn home_is_counted(visit: Visit, place: Place, districts: [Region]) {
   require places.are_all_counted(districts) and belongs_in(visit, place, districts)
   claim is_counted(place.district) and is_counted(place.village)
 
+  // A ruling's village is on the map, as a circle's is.
   if visit.contents is :record(record, :present(ruling)) {
     rulings.only_the_ruled_outline(ruling, place, record.fingerprint(), districts)
   }

@@ -141,11 +141,7 @@ pub spec fn is_amended(now: Visit, found: Visit, at: Int, settlements: [Settleme
 pub fn apply(settlements: [Settlement], edit found: [Visit]) {
   claim every at in 0..found.size { is_amended(found[at], (old found)[at], at, settlements) }
 
-  for one in settlements {
-    invariant every at in 0..found.size { is_amended(found[at], (old found)[at], at, settlements) }
-
-    found[one.at].set_ruling(:present(one.ruling))
-  }
+  for one in settlements { found[one.at].set_ruling(:present(one.ruling)) }
 }
 
 // On the map that it was checked against, a new ruling stands for no village but its row's.

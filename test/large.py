@@ -1,7 +1,8 @@
 #!/usr/bin/env python3
 """Files an archive under a map as large as Pakistan's, redraws the map, and checks every visit.
 
-The first run is killed partway, and the second is interrupted. To try another number of visits,
+The first run is killed partway, and the second is interrupted. At the end a fifth of the visits are
+settled, by a run that's killed as it saves and one that finishes. To try another number of visits,
 pass it as the argument.
 """
 import glob
@@ -62,11 +63,12 @@ def add_visit(name, x, y, is_on_border):
         json.dump({"area_acres": 2.5, "readings": readings}, file)
 
 
-def run_and_check(district_side):
+def run_and_check(district_side, options=()):
     started = time.time()
-    result = subprocess.run(COMMAND, capture_output=True, text=True)
+    result = subprocess.run([*COMMAND, *options], capture_output=True, text=True)
     print(f"{time.time() - started:.1f} s: {result.stdout.splitlines()[-1]}")
-    assert (result.returncode, result.stderr) == (1, ""), result.stderr
+    has_flags = any(flagged for _, _, _, flagged in visits)
+    assert (result.returncode, result.stderr) == (int(has_flags), ""), result.stderr
     expected = {
         "visits/{}/{}/{}".format(*(("Old", f"V{name % 50}") if flagged else place(x, y, district_side)), name)
         for name, x, y, flagged in visits
@@ -89,6 +91,31 @@ def stop_partway(how):
     return process.returncode, output
 
 
+def write_sheet(district_side):
+    """Rules on every fifth visit, which takes in the flagged ones. Returns the first one's path."""
+    paths = {int(os.path.basename(path)): path for path in glob.glob("visits/*/*/*")}
+    with open("sheet.csv", "w") as file:
+        file.write("district,village,visit,right_district,right_village,checked_by\n")
+        for name, x, y, _ in visits[::5]:
+            cells = [*paths[name].split("/")[1:], *place(x, y, district_side), "Asma"]
+            file.write(",".join(cells) + "\n")
+    return paths[0]
+
+
+def kill_while_saving(first_visit):
+    before = set(glob.glob("visits/*/*/*"))
+    process = subprocess.Popen([*COMMAND, "--settle", "sheet.csv"], stdout=subprocess.DEVNULL)
+    while process.poll() is None and not os.path.exists(f"{first_visit}/ruling.json"):
+        time.sleep(0.001)
+    process.kill()
+    assert process.wait() == -signal.SIGKILL
+    saved = glob.glob("visits/*/*/*/ruling.json")
+    assert 0 < len(saved) < len(visits[::5]) and set(glob.glob("visits/*/*/*")) == before
+    for path in saved:
+        with open(path) as file:
+            assert json.load(file)["checked_by"] == "Asma"
+
+
 random.seed(1)
 visits = [(n, random.randrange(SIDE), random.randrange(SIDE), n % 100 == 0) for n in range(VISITS)]
 for visit in visits:
@@ -102,4 +129,10 @@ run_and_check(district_side=18)
 
 draw_map(district_side=24)
 run_and_check(district_side=24)
+run_and_check(district_side=24)
+
+kill_while_saving(write_sheet(district_side=24))
+visits = [(name, x, y, False) for name, x, y, _ in visits]
+run_and_check(district_side=24, options=["--settle", "sheet.csv"])
+assert not glob.glob("visits/*/*/*/.*")
 run_and_check(district_side=24)

@@ -38,6 +38,21 @@ expect_text out 'Multan -> Vehari: 1 visit of 12.0000 acres'
 test ! -e 'visits/Multan/Basti Nau'
 test "$(stat -c %i 'visits/Vehari/Basti Nau/cotton-02')" = "$inode"
 
+# README.md goes on to settle the flagged visit, which then follows its village.
+cp -r visits settled
+expect_exit 0 "$PROGRAM" --settle "$example/sheet.csv" settled "$example/redrawn.geojson"
+expect_text out 'settled Multan/Alipur/mango-03 in Vehari/Basti Nau, checked by Asma'
+expect_exit 0 "$PROGRAM" settled "$example/borders.geojson"
+expect_text out 'mango-03 -> Multan/Basti Nau/mango-03 (checked by Asma)'
+expect_exit 2 "$PROGRAM" --settle "$example/sheet.csv" settled "$example/redrawn.geojson"
+expect_text err "row 2: Multan/Alipur/mango-03 wasn't found"
+
+# A link in place of a ruling doesn't lead a save to another file.
+cp -r visits planted
+ln -s visit.json planted/Multan/Alipur/mango-03/ruling.json
+expect_exit 3 "$PROGRAM" --settle "$example/sheet.csv" planted "$example/redrawn.geojson"
+cmp visits/Multan/Alipur/mango-03/visit.json planted/Multan/Alipur/mango-03/visit.json
+
 # The folder above an archive is refused, and nothing in it is touched.
 mkdir -p above/Music
 cp -r "$example/visits" above

@@ -72,6 +72,8 @@ None.
 - A ruling for a village whose outline another village also has is saved, and is out of date at once.
 - A sheet is also refused if it isn't CSV in UTF-8, or if its header has one of the six columns twice.
   A blank line counts as a row, and the cells that a short row lacks are empty. Spaces aren't trimmed.
-- A faulty row is given with its first mistake.
+- A faulty row is given with its first mistake. Of two rows for one visit, the later is the faulty one.
+- A ruling.json that's a folder or a link can't be read or replaced. One whose save failed only as it
+  was synced is flagged as not saved, but later runs go by it if it's there.
 - Ctrl-C while rulings are being saved stops between two of them. The other rows' visits are flagged,
   and nothing is moved.

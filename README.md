@@ -3,8 +3,9 @@
 Moves field visit folders under the district and village that their coordinates fall in. It discards
 wild readings, flags the visits that it can't be sure of, removes emptied place folders, and shows
 how the surveyed area shifted between districts. When borders are redrawn, run it with the new ones.
+A person can settle where a visit belongs, and later runs respect that.
 
-    refile [--dry-run] ARCHIVE BOUNDARIES
+    refile [--dry-run] [--settle SHEET] ARCHIVE BOUNDARIES
 
 ## Try it
 
@@ -61,7 +62,56 @@ The name has to be exactly `EPSG:4326`, `urn:ogc:def:crs:EPSG::4326`, `urn:ogc:d
 
 Each run that goes ahead replaces `ARCHIVE/flagged.csv`, which lists the flagged visits and the reasons.
 
+## Settling where a visit belongs
+
+1. Copy `ARCHIVE/flagged.csv` to somewhere else, since each run replaces it, and open the copy in Excel.
+2. Add the columns `right_district`, `right_village` and `checked_by`, and fill them in for each visit
+   that you've checked. A row with all three empty is ignored, as are other columns. To rule on a visit
+   that isn't flagged, add a row whose `district`, `village` and `visit` say where it is now.
+3. Save it as "CSV UTF-8". Names have to match exactly, so check that Excel hasn't turned one like 007
+   or 3-4 into a number or a date. Leave any apostrophes that flagged.csv added.
+4. Try it with `--dry-run`, and then run it.
+
+`example/sheet.csv` settles the visit that was flagged above:
+
+    district,village,visit,reason,right_district,right_village,checked_by
+    Multan,Alipur,mango-03,"30.0050000, 71.7199000 (within 15 m) may be …",Vehari,Basti Nau,Asma
+
+    tmp/refile --settle example/sheet.csv tmp/visits example/redrawn.geojson
+
+That saves every ruling, and then runs as usual. Its report begins:
+
+    settled Multan/Alipur/mango-03 in Vehari/Basti Nau, checked by Asma
+    moved Multan/Alipur/mango-03 -> Vehari/Basti Nau/mango-03 (checked by Asma)
+
+**A sheet is for one use, since visits move.** Used again, a row may find no visit, or another one that
+has taken the name. Later runs need no sheet. If a run is cut off before it has moved anything, use the
+sheet again. Once it has moved a visit, it's past the saving, so run it without.
+
+Any mistake refuses the run, and the message gives each faulty row by its number, the header being row 1:
+- a missing column, or an empty cell among the six;
+- a visit that isn't found, is ruled on twice, or has no readable `visit.json`;
+- a right village that isn't on the map;
+- a village out of reach: the visit has possible readings, and none of them, wild or not, is inside the
+  village's outline or within its own accuracy plus 100 m of it.
+
+A ruling is saved as `ruling.json` in the visit's folder, and replaces any earlier one. Delete that file
+to withdraw it. If it can't be saved, the visit stays and is flagged, and the exit code is 3. Put that
+row on a new sheet.
+
+A ruling stands while the visit's readings are unchanged, and exactly one village on the map has the
+outline that the ruled village had. The visit is then kept in or moved to that village with no flag,
+whatever its readings say, even if the village is renamed or given to another district. Correcting the
+area leaves it standing. Outlines are the same if their rings have the same corners, wherever each
+starts, whichever way round it goes, and in whatever order pieces and holes are listed.
+
+Otherwise the visit stays and is flagged "its ruling is out of date". Rule on it again, or withdraw the
+ruling. The file is left alone, so it stands again if the earlier map returns. A visit whose
+`ruling.json` can't be read stays and is flagged too.
+
 ## How a visit is placed
+
+These steps place a visit that has no ruling.
 
 1. Impossible readings are discarded: incomplete, off the globe, at 0, 0, or of negative accuracy.
 2. A reading is fine if its accuracy is 100 m or better, and otherwise coarse. If two or more are
@@ -84,7 +134,7 @@ Each run that goes ahead replaces `ARCHIVE/flagged.csv`, which lists the flagged
 A move is one rename that replaces nothing, and is synced to the disk. Runs take turns by an `flock`
 on ARCHIVE. Ctrl-C stops between two moves and reports those that were made. After a kill or a power
 cut, run it again. On a map of 46,656 villages, checking 100,000 visits took 5 s and 250 MB, and
-moving nearly all of them took 50 s.
+moving nearly all of them took 50 s. Settling and moving all of them took 4 minutes and 310 MB.
 
 ## Limits
 
@@ -108,6 +158,8 @@ The archive:
   their number, from 0.3 s for 4,000 to 8 s for 16,000.
 - It needs a disk that tells upper case from lower. On any other, a move from "multan" to "Multan"
   fails at every run, until the folder is renamed by hand.
+- A run that's killed as it saves a ruling may leave a hidden draft in that visit's folder. It's never
+  read, and the next ruling on that visit removes it.
 - The report is the only record of a run's moves. A run that's killed prints none, and the next one
   reports only its own.
 
@@ -141,15 +193,28 @@ Proved of the outlines:
   inside. An exact point is never cut.
 - These treat the ground as flat. How a degree of longitude shrinks with latitude is only tested.
 
+Proved of rulings, which know an outline and readings by their SHA-256 fingerprints:
+- A visit with a ruling is only kept in or moved to the one village on the map whose outline has the
+  ruling's fingerprint, and only if its readings have theirs. The plan flags it just if that isn't so,
+  or if its `visit.json` or its ruling couldn't be read or saved. That fingerprints match just when the
+  outlines or the readings are the same is only tested.
+- A sheet is only accepted if each row that was read is complete, names a visit that was found, is
+  readable and is on no other row, and names a village on the map that passes the check for reach. The
+  row's ruling is on that village's outline and that visit's readings, and in that run it moves the
+  visit nowhere else. Reading the CSV, how far a reading reaches, that a sound sheet is accepted and
+  that every faulty row is listed are only tested.
+- A `ruling.json` is only saved for a visit on a sheet that was accepted, and never after a move. What
+  the file holds, that a kill leaves it whole, and that a visit stays if it isn't saved are only tested.
+
 Proved of a run:
-- The plan has each visit that was found exactly once. It keeps or moves a visit only if the centre
-  of its circle is in that district and village alone, and no border of a district, or of that
-  district's villages, cuts the circle. Every point that's over 2 mm inside the circle is then in
-  that village too. It flags a visit that has a circle only if there's no such village.
-- Each rename takes a visit that was found into such a village. That every planned move is made, or
-  else flagged, is only tested.
-- The last record that's read before a move is that visit's, and puts it in that village. An edit in
-  the moment between the two is only seen by the next run.
+- The plan has each visit that was found exactly once. It keeps or moves one that has no ruling only
+  if the centre of its circle is in that district and village alone, and no border of a district, or
+  of that district's villages, cuts the circle. Every point that's over 2 mm inside the circle is then
+  in that village too. It flags a visit that has a circle and no ruling only if there's no such village.
+- Each rename takes a visit that was found into such a village, or that of its ruling. That every
+  planned move is made, or else flagged, is only tested.
+- The last record and ruling that are read before a move are that visit's, and put it in that village.
+  An edit in the moment between the two is only seen by the next run.
 - No visit is moved to a district, a village or a name that a run would ignore, and a run picks out
   every other folder from a listing. Walking the archive's three levels is only tested.
 - A district's area before, lost, gained and after are each the area of just the visits concerned,
@@ -160,10 +225,10 @@ Proved of a run:
 - The archive's lock is taken before the map or the archive is read. That it's held until the run
   ends is only tested.
 - The program changes the disk only by making folders, renaming without replacing, removing empty
-  folders, saving `flagged.csv` and syncing. A dry run does none of these.
-- Once the folder has been surveyed, a run or a dry run goes ahead if, and only if, it found a visit
-  and at most half of those found have no `visit.json`. Nothing is made, moved, removed or saved
-  until then. Telling a missing `visit.json` from one that can't be read is only tested.
+  folders, saving `flagged.csv` and rulings, and syncing. A dry run does none of these.
+- Once the folder has been surveyed, a run or a dry run goes ahead if, and only if, it found a visit,
+  at most half of those found have no `visit.json`, and its sheet, if any, isn't refused. Nothing is
+  made, moved, removed or saved in a run that doesn't. Telling a missing `visit.json` from one that can't be read is only tested.
 - No visit is moved by a map unless its collection, each feature and each geometry pass the check
   for WGS 84. Which values of `crs` pass it is only tested.
 - A run that's refused exits with 2. One that exits with 2 has made, moved, removed and saved
@@ -174,5 +239,5 @@ their number and total area are compared with those from before.
 
 Only tested: reading the files, which readings are impossible, which names are taken, which
 empty folders are removed, the report's text, locking, signals, and that no visit is lost in a kill,
-a power cut or a disk failure. Whole runs are compared with simple models, on upright borders and on
-slanted ones.
+a power cut or a disk failure. Whole runs are compared with simple models, on upright borders, on
+slanted ones and with rulings.

@@ -245,6 +245,7 @@ pub fn refile(root: io.Folder, districts: [Region], sheet: Sheet) -> Outcome {
       outcome.filings = filing.plan(found.visits, copy found.taken, districts)
     }
 
+    // Either plan moves a visit to a village on the map, by what was found or by its new ruling.
     prove every at in 0..surveyed.size {
       settling.is_amended(outcome.filings[at].visit, surveyed[at], at, settlements)
     }

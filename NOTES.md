@@ -1,7 +1,9 @@
 # Notes
 
 ## Open questions
-None.
+- Should flagged.csv put an apostrophe before names like 007 or 3-4? Excel saves them as 7 or a date.
+  Such a row is usually refused, but if the village also has a visit called 7, that one is ruled on.
+  For now flagged.csv is written as before, and README.md warns of it.
 
 ## Rules that must always hold
 1. No visit is lost, doubled, overwritten or edited, even if a run is killed or the power fails. The

@@ -88,7 +88,8 @@ That saves every ruling, and then runs as usual. Its report begins:
 has taken the name. Later runs need no sheet. If a run is cut off before it has moved anything, use the
 sheet again. Once it has moved a visit, it's past the saving, so run it without.
 
-Any mistake refuses the run, and the message gives each faulty row by its number, the header being row 1:
+Any mistake refuses the run, and the message gives each faulty row by its number, the header being
+row 1:
 - a missing column, or an empty cell among the six;
 - a visit that isn't found, is ruled on twice, or has no readable `visit.json`;
 - a right village that isn't on the map;
@@ -228,7 +229,8 @@ Proved of a run:
   folders, saving `flagged.csv` and rulings, and syncing. A dry run does none of these.
 - Once the folder has been surveyed, a run or a dry run goes ahead if, and only if, it found a visit,
   at most half of those found have no `visit.json`, and its sheet, if any, isn't refused. Nothing is
-  made, moved, removed or saved in a run that doesn't. Telling a missing `visit.json` from one that can't be read is only tested.
+  made, moved, removed or saved in a run that doesn't. Telling a missing `visit.json` from one that
+  can't be read is only tested.
 - No visit is moved by a map unless its collection, each feature and each geometry pass the check
   for WGS 84. Which values of `crs` pass it is only tested.
 - A run that's refused exits with 2. One that exits with 2 has made, moved, removed and saved

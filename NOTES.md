@@ -1,9 +1,8 @@
 # Notes
 
 ## Open questions
-- Should flagged.csv put an apostrophe before names like 007 or 3-4? Excel saves them as 7 or a date.
-  Such a row is usually refused, but if the village also has a visit called 7, that one is ruled on.
-  For now flagged.csv is written as before, and README.md warns of it.
+- What if two villages of one district would have the same folder, as Chak 12/WB and Chak 12-WB would?
+  Their visits would be mixed, against rule 2. For now that map is refused, and one has to be renamed.
 
 ## Rules that must always hold
 1. No visit is lost, doubled, overwritten or edited, even if a run is killed or the power fails. The
@@ -31,6 +30,8 @@
     visit that has no ruling.
 14. A sheet with any mistake refuses the run. Its rulings are all saved before any move, and a killed
     run leaves none half written.
+15. A slash in a village's name never makes another level of folders. Its folder has a hyphen in place
+    of each, and no two villages share a folder.
 
 ## Other rules
 - An accuracy of 0 means exact. Any other accuracy crosses a border that the point is on, so only
@@ -49,12 +50,14 @@
 - While ARCHIVE itself holds a visit.json, no folders are removed.
 - Outlines are refused if they give a place a name that's ignored, or name a district flagged.csv.
   So are names with a control character, or an invisible mark for the direction of text.
+- A slash may be anywhere in a village's name. Its folder's name has to pass those rules, so /a is
+  filed in -a, and ../a refuses the map.
 - If a district or village folder can't be listed, or the outlines have any mistake in their format,
   the run changes nothing.
 - A `crs` may have other members beside its type and name, which are ignored. So is a `crs` among a
   feature's properties. A map in another datum is refused for that before any of its outlines is read.
-- Outlines that differ only in the case of their names are refused as duplicates. Folders are matched
-  exactly, so a visit under "multan" is moved to "Multan".
+- Outlines that differ only in the case of their folders' names are refused as duplicates. Folders are
+  matched exactly, so a visit under "multan" is moved to "Multan".
 - A visit in a gap between outlines, or where two overlap, is flagged. So is one near a border that's
   filed far from it: it isn't moved to the right district alone.
 - A circle that only touches a border doesn't cross it.
@@ -74,6 +77,8 @@
 - A ruling for a village whose outline another village also has is saved, and is out of date at once.
 - A sheet is also refused if it isn't CSV in UTF-8, or if its header has one of the six columns twice.
   A blank line counts as a row, and the cells that a short row lacks are empty. Spaces aren't trimmed.
+- However a sheet spells a right village, ruling.json and the mistake "out of reach" give its folder.
+  One that isn't on the map is given as the sheet has it.
 - A faulty row is given with its first mistake. Of two rows for one visit, the later is the faulty one.
 - A ruling.json that's a folder or a link can't be read or replaced. One whose save failed only as it
   was synced is flagged as not saved, but later runs go by it if it's there.

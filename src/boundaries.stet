@@ -3,7 +3,7 @@
 import json { Node }
 import unicode
 import ./geometry { Outline, Point, Polygon, Ring }
-import ./layout { flags_file, is_place_name }
+import ./layout { flags_file, is_place_name, village_folder }
 import ./places { Region }
 
 const wgs84_names: List<Text> = [
@@ -25,12 +25,6 @@ fn check_datum(object: Node) {
   if not is_in_wgs84(object) {
     fail object.at("crs").error("the outlines must be in WGS 84")
   }
-}
-
-fn read_name(node: Node) -> Text {
-  name = node.text()
-  if not is_place_name(name) { fail node.error("can't be a folder's name") }
-  name
 }
 
 fn read_corner(node: Node) -> Point {
@@ -59,14 +53,15 @@ fn read_outline(geometry: Node) -> Outline {
   }
 }
 
-fn read_region(feature: Node, name: Node) -> Region {
-  Region { name: read_name(name), outline: read_outline(feature.at("geometry")) }
+fn read_region(feature: Node, name: Node, folder: Str) -> Region {
+  if not is_place_name(folder) { fail name.error("can't be a folder's name") }
+  Region { name: name.text(), folder, outline: read_outline(feature.at("geometry")) }
 }
 
 fn is_village(feature: Node) -> Bool { feature.at("properties").at("village").has_value() }
 
-// Returns the districts, each with its villages. Names that differ only in case count as the same,
-// since they are one folder on some disks.
+// Returns the districts, each with its villages. No two may share a folder. Names that differ only
+// in case count as the same, since they are one folder on some disks.
 pub fn parse(source: [u8]) -> List<Region> {
   claim if succeeds { places.are_all_counted(result) }
   claim if succeeds {
@@ -90,7 +85,7 @@ pub fn parse(source: [u8]) -> List<Region> {
   for feature in features {
     if is_village(feature) { continue }
     name = feature.at("properties").at("district")
-    district = read_region(feature, name)
+    district = read_region(feature, name, folder: name.text())
     if district.name == flags_file { fail name.error("is the name of the list of flags") }
     key = unicode.name_key(district.name)
     if district_at.has(key) { fail name.error("already has an outline") }
@@ -98,21 +93,29 @@ pub fn parse(source: [u8]) -> List<Region> {
     districts.push(district)
   }
 
-  var seen = Set<(Size, Text)>()
-  for feature in features {
+  // The feature that has each folder, in each district.
+  var owners = Map<(Size, Text), Size>()
+  for index, feature in features {
     if not is_village(feature) { continue }
     (district, name) =
       (feature.at("properties").at("district"), feature.at("properties").at("village"))
     at = district_at.get(unicode.name_key(district.text()))
       else fail district.error("has no outline")
-    village = read_region(feature, name)
-    if not seen.add((at, unicode.name_key(village.name))) {
-      fail name.error("already has an outline")
+    village = read_region(feature, name, folder: village_folder(name.text()))
+    key = (at, unicode.name_key(village.folder))
+    if owners.get(key) is some(owner) {
+      owner_name = features[owner].at("properties").at("village").text()
+      if unicode.name_key(owner_name) == unicode.name_key(village.name) {
+        fail name.error("already has an outline")
+      }
+
+      fail name.error("would share a folder with features[{owner}], which already has an outline")
     }
 
+    owners[key] = index
     districts[at].parts.push(village)
   }
 
-  if seen.is_empty() { fail document.at("features").error("must include a village") }
+  if owners.is_empty() { fail document.at("features").error("must include a village") }
   districts
 }

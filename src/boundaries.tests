@@ -64,11 +64,53 @@ test "a place has the land of each piece, less that piece's own holes" (
 }
 
 test "a name has to be one visible folder" {
-  name = each("", ".", "..", ".git", "lost+found", "a/b", `a\nb`, `a\u0000`, "x".repeat(256))
+  name = each("", ".", "..", ".git", "lost+found", `a\nb`, `a\u0000`, "x".repeat(256))
   expect refusal([district(name, 0, 5)])
     == "features[0].properties.district can't be a folder's name"
   expect refusal([district("A", 0, 5), village("A", name, 0, 5)])
     == "features[1].properties.village can't be a folder's name"
+}
+
+test "a district's name can't have a slash" {
+  expect refusal([district("a/b", 0, 5), village("a/b", "x", 0, 5)])
+    == "features[0].properties.district can't be a folder's name"
+  expect refusal([district("a-b", 0, 5), village("a/b", "x", 0, 5)])
+    == "features[1].properties.district has no outline"
+}
+
+test "a village's folder has a hyphen in place of each slash" {
+  (name, folder): (Text, Text) = each(
+    ("a/b", "a-b"),
+    ("Chak 90/9/L", "Chak 90-9-L"),
+    ("Chak 90-9/L", "Chak 90-9-L"),
+    ("/", "-"),
+    ("/a // b/", "-a -- b-"),
+    ("a/../.b", "a-..-.b"),
+    ("lost+found/a", "lost+found-a"),
+    ("چک ۱۲/ب", "چک ۱۲-ب"),
+    ("/".repeat(255), "-".repeat(255)),
+  )
+
+  read = parse(samples.one_village("A", name))[0].parts[0]
+  expect read.name == name and read.folder == folder
+}
+
+test "a slash doesn't excuse a name that's hidden, unsafe or too long" {
+  name = each("./a", "../a", `a/\nb`, "/".repeat(256))
+  expect refusal([district("A", 0, 5), village("A", name, 0, 5)])
+    == "features[1].properties.village can't be a folder's name"
+}
+
+test "two villages can't share a folder" {
+  (first, second) = each(("a/b", "a-b"), ("a-b", "a/b"), ("a/b-c", "a-b/c"), ("a/b", "A-B"))
+  expect refusal([district("A", 0, 5), village("A", first, 0, 2), village("A", second, 2, 5)])
+    == "features[2].properties.village would share a folder with features[1], which already has an outline"
+  expect refusal([
+    district("A", 0, 2),
+    district("B", 2, 5),
+    village("A", first, 0, 2),
+    village("B", second, 2, 5),
+  ]) == "accepted"
 }
 
 test "a district can't take the place of the list of flags" {
@@ -84,6 +126,8 @@ test "each place has exactly one outline" {
   expect refusal([district("A", 0, 5), district("a", 5, 9)])
     == "features[1].properties.district already has an outline"
   expect refusal([district("A", 0, 5), village("A", "x", 0, 2), village("A", "X", 2, 5)])
+    == "features[2].properties.village already has an outline"
+  expect refusal([district("A", 0, 5), village("A", "x/y", 0, 2), village("A", "X/Y", 2, 5)])
     == "features[2].properties.village already has an outline"
   expect refusal([village("A", "x", 0, 5)]) == "features[0].properties.district has no outline"
   expect refusal([district("A", 0, 5)]) == "features must include a village"

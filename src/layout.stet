@@ -15,7 +15,10 @@ pub spec fn is_counted(name: Str) -> Bool {
   name.size > 0 and not name.has('/') and not is_ignored(name)
 }
 
-// Whether a district or a village may have this name.
+// Canal colony villages have official names such as Chak 90/9/L.
+pub fn village_folder(name: Str) -> Text { name.replace("/", "-") }
+
+// Whether a district's or a village's folder may have this name.
 pub fn is_place_name(name: Str) -> Bool {
   claim if result { is_counted(name) }
 

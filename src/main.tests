@@ -667,13 +667,18 @@ test "a map is refused, or else the next run counts what was moved by it" with s
     "-",
     "~2",
     `a\\b`,
+    "a/b",
+    "/",
+    "a/..",
+    "../a",
     "flagged.csv",
     "visit.json",
     "ملتان",
     "x".repeat(255),
   )
   (district, village) = each((name, "Alipur"), ("Multan", name))
-  is_refused = name is "lost+found" | ".a" or district == "flagged.csv"
+  is_refused =
+    name is "lost+found" | ".a" | "../a" or district == "flagged.csv" or district.has('/')
   with_tool(() => {
     add_visit("D/a/v", "1", [(50, 5)])
     write_file("map", samples.one_village(district, village))
@@ -1733,4 +1738,128 @@ test "each ruling meets each redrawing as the model says" with scenarios {
       :redraw(each(Redrawing.all)),
     ],
   )
+}
+
+// Alipur is in Multan. East of it, in Vehari, are two canal colony villages and then Luddan.
+fn canal_map(
+  west: Str = "Chak 12/WB",
+  east: Str = "Chak 90/9/L",
+  district: Str = "Vehari",
+  overlap: Int = 0,
+) -> Text {
+  var features = List<Text>()
+  for (names, from, to) in [
+    (`"district":"Multan"`, 7000, 7200),
+    (`"district":"Multan","village":"Alipur"`, 7000, 7200),
+    ("\"district\":\"{district}\"", 7200, 7800),
+    ("\"district\":\"{district}\",\"village\":\"{west}\"", 7200, 7400 + overlap),
+    ("\"district\":\"{district}\",\"village\":\"{east}\"", 7400, 7600),
+    ("\"district\":\"{district}\",\"village\":\"Luddan\"", 7600, 7800),
+  ] {
+    ring = samples.ring_through([(from, 0), (to, 0), (to, 200), (from, 200)])
+    features.push(samples.feature(names, "Polygon", "[{ring}]"))
+  }
+
+  samples.collection(features)
+}
+
+// Two of these visits are misfiled, and two are on the border of the canal colony villages.
+fn with_canal_visits(scene: fn()) {
+  with_tool(() => {
+    write_file("map", canal_map())
+    add_example_visit("Multan/Alipur/wheat-01", "4.5", [(30.01, 71.73, 5)])
+    add_example_visit("Vehari/Luddan/rice-02", "3", [(30.01, 71.75, 5)])
+    add_example_visit("Vehari/Chak 12-WB/cane-03", "2", [(30.01, 71.7399, 15)])
+    add_example_visit("Vehari/Chak 90-9-L/maize-04", "1", [(30.01, 71.7401, 15)])
+    add_example_visit("Vehari/Chak 12-WB/cotton-05", "6", [(30.01, 71.725, 5)])
+    scene()
+  })
+}
+
+test "paths give a village's folder, and a border gives its name on the map" with scenarios {
+  reason = "(within 15 m) may be on either side of the border of Chak 12/WB and Chak 90/9/L"
+  visits = """
+    moved Multan/Alipur/wheat-01 -> Vehari/Chak 12-WB/wheat-01
+    moved Vehari/Luddan/rice-02 -> Vehari/Chak 90-9-L/rice-02
+    flagged Vehari/Chak 12-WB/cane-03: 30.0100000, 71.7399000 {reason}
+    flagged Vehari/Chak 90-9-L/maize-04: 30.0100000, 71.7401000 {reason}
+
+    """
+  removals = "removed Multan/Alipur\nremoved Multan\nremoved Vehari/Luddan\n"
+  totals = """
+
+    Multan -> Vehari: 1 visit of 4.5000 acres
+
+    District  Acres before    Lost  Gained  Acres after
+    Multan          4.5000  4.5000  0.0000       0.0000
+    Vehari         12.0000  0.0000  4.5000      16.5000
+    Total          16.5000  4.5000  4.5000      16.5000
+
+    5 visits: 2 moved, 2 flagged, 1 already in place; 0 wild readings discarded
+
+    """
+  with_canal_visits(() => {
+    expect refile("--dry-run") == CommandResult {
+      exit_code: 1,
+      stdout: "This is a dry run, so nothing has really changed.\n{visits}{totals}",
+    }
+
+    expect refile() == CommandResult { exit_code: 1, stdout: "{visits}{removals}{totals}" }
+    expect filed().split_text(", ").list() == [
+      "Vehari/Chak 12-WB/cane-03",
+      "Vehari/Chak 12-WB/cotton-05",
+      "Vehari/Chak 12-WB/wheat-01",
+      "Vehari/Chak 90-9-L/maize-04",
+      "Vehari/Chak 90-9-L/rice-02",
+    ]
+    expect (read_file("root/flagged.csv") else "").lines()[1..] == [
+      "Vehari,Chak 12-WB,cane-03,\"30.0100000, 71.7399000 {reason}\"",
+      "Vehari,Chak 90-9-L,maize-04,\"30.0100000, 71.7401000 {reason}\"",
+    ]
+  })
+}
+
+test "a slash in a district, or two villages with one folder, refuses the map" with scenarios {
+  (map, message) = each(
+    (
+      canal_map(district: "Vehari/Mailsi"),
+      `"features[2].properties.district": can't be a folder's name`,
+    ),
+    (
+      canal_map(east: "Chak 12-WB"),
+      `"features[4].properties.village": would share a folder with features[3], which already has an outline`,
+    ),
+  )
+
+  with_canal_visits(() => {
+    write_file("map", map)
+    expect_refusal("root map {each("", "--dry-run")}", "map: {message}")
+  })
+}
+
+test "a folder with the hyphens is on the map, and an overlap gives the map's names"
+    with scenarios {
+  with_tool(() => {
+    write_file("map", canal_map(overlap: 50))
+    add_example_visit("Vehari/Chak 12-WB", "9", [(30.01, 71.73, 5)])
+    add_example_visit("Vehari/Chak 12-WB/wheat-01", "4.5", [(30.01, 71.73, 5)])
+    add_example_visit("Vehari/Chak 12-WB/gram-06", "2", [(30.01, 71.7425, 5)])
+    add_example_visit("Vehari/Chak 12 WB/wheat-01", "10", [(30.01, 71.735, 5)])
+    expect refile() == CommandResult {
+      exit_code: 1,
+      stdout: """
+        moved Vehari/Chak 12 WB/wheat-01 -> Vehari/Chak 12-WB/wheat-01~2
+        flagged Vehari/Chak 12-WB/gram-06: 30.0100000, 71.7425000 (within 5 m) is in both Chak 12/WB and Chak 90/9/L, whose outlines overlap
+        skipped Vehari/Chak 12-WB/visit.json: a visit has to be in DISTRICT/VILLAGE/VISIT
+        removed Vehari/Chak 12 WB
+
+        District  Acres before    Lost  Gained  Acres after
+        Vehari         16.5000  0.0000  0.0000      16.5000
+        Total          16.5000  0.0000  0.0000      16.5000
+
+        3 visits: 1 moved, 1 flagged, 1 already in place; 0 wild readings discarded
+
+        """,
+    }
+  })
 }

@@ -2,31 +2,33 @@
 import ./geometry { Circle, Outline, Point }
 import ./layout { is_counted }
 
+// The names of a village's folder, and of the district's folder that it's in.
 pub data Place { district: Text, village: Text }
 
 pub fn Place.path(self) -> Text { "{@district}/{@village}" }
 
-// A district, whose parts are its villages, or a village, which has none.
-pub data Region { name: Text, outline: Outline, parts: List<Region> = [] }
+// A district, whose parts are its villages, or a village, which has none. `name` is spelled as the
+// map has it, and may have slashes, so paths are made from `folder`.
+pub data Region { name: Text, folder: Text, outline: Outline, parts: List<Region> = [] }
 
 // A survey would look in the folder of each district and village.
 pub spec fn are_all_counted(districts: [Region]) -> Bool {
   every district in districts {
-    is_counted(district.name) and every village in district.parts { is_counted(village.name) }
+    is_counted(district.folder) and every village in district.parts { is_counted(village.folder) }
   }
 }
 
 // Whether the path, from the archive's top, is that of one of these districts or their villages.
 pub fn is_on_map(districts: [Region], path: Str) -> Bool {
   (first, rest) = path.cut('/')
-  district = districts.first_where(region => region.name == first) else return false
+  district = districts.first_where(region => region.folder == first) else return false
   name = rest else return true
-  district.parts.any(village => village.name == name)
+  district.parts.any(village => village.folder == name)
 }
 
 pub fn village_at(districts: [Region], place: Place) -> read Region? {
-  district = try districts.first_where(region => region.name == place.district)
-  district.parts.first_where(village => village.name == place.village)
+  district = try districts.first_where(region => region.folder == place.district)
+  district.parts.first_where(village => village.folder == place.village)
 }
 
 // Why a position can't be given to one of some regions. The lists hold the regions' names.
@@ -44,10 +46,10 @@ spec fn holds_alone(regions: [Region], at: Int, circle: Circle) -> Bool {
 
 pub spec fn is_wholly_in(districts: [Region], place: Place, circle: Circle) -> Bool {
   any d in 0..districts.size {
-    districts[d].name == place.district
+    districts[d].folder == place.district
       and holds_alone(districts, d, circle)
       and any v in 0..districts[d].parts.size {
-        districts[d].parts[v].name == place.village and holds_alone(districts[d].parts, v, circle)
+        districts[d].parts[v].folder == place.village and holds_alone(districts[d].parts, v, circle)
       }
   }
 }
@@ -84,7 +86,7 @@ pub fn locate(districts: [Region], circle: Circle) -> Location {
     return :no_village(district.name, doubt)
   }
 
-  :inside(Place { district: district.name, village: district.parts[village_at].name })
+  :inside(Place { district: district.folder, village: district.parts[village_at].folder })
 }
 
 // A visit isn't given to a village if, for all that its circle says, it may have been somewhere

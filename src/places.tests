@@ -8,7 +8,7 @@ fn at(x: Int, y: Int) -> Point {
 // A region that reaches from `west` to `east`, and from 0 to 100 north.
 fn strip(name: Str, west: Int, east: Int, parts: [Region] = []) -> Region {
   shell = Ring([at(west, 0), at(east, 0), at(east, 100), at(west, 100)])
-  Region { name, outline: Outline { polygons: [Polygon { shell }] }, parts }
+  Region { name, folder: name, outline: Outline { polygons: [Polygon { shell }] }, parts }
 }
 
 fn two_districts() -> List<Region> {

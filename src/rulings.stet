@@ -27,7 +27,7 @@ pub type Villages = Map<Fingerprint, List<Village>>
 
 spec fn every_village(districts: [Region]) -> [Village] {
   districts.flat_map(district => district.parts.map(village => Village {
-    place: Place { district: district.name, village: village.name },
+    place: Place { district: district.folder, village: village.folder },
     outline: fingerprints.of_outline(village.outline),
   }))
 }
@@ -42,11 +42,11 @@ pub spec fn is_index_of(villages: Villages, districts: [Region]) -> Bool {
   }
 }
 
-// The map has a village of this name, in this district, with this outline.
+// The map has a village in this folder, with this outline.
 pub spec fn has_outline(districts: [Region], place: Place, outline: Fingerprint) -> Bool {
   any district in districts {
-    district.name == place.district and any village in district.parts {
-      village.name == place.village and fingerprints.of_outline(village.outline) == outline
+    district.folder == place.district and any village in district.parts {
+      village.folder == place.village and fingerprints.of_outline(village.outline) == outline
     }
   }
 }
@@ -91,7 +91,7 @@ pub fn by_outline(districts: [Region]) -> Villages {
   claim is_index_of(result, districts)
 
   villages = districts.flat_map(district => district.parts.map(village => Village {
-    place: Place { district: district.name, village: village.name },
+    place: Place { district: district.folder, village: village.folder },
     outline: fingerprints.of_outline(village.outline),
   }))
 

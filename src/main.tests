@@ -1863,3 +1863,57 @@ test "a folder with the hyphens is on the map, and an overlap gives the map's na
     }
   })
 }
+
+test "a sheet may spell a right village either way, and its rulings outlast a respelling"
+    with scenarios {
+  totals = """
+    District  Acres before    Lost  Gained  Acres after
+    Vehari         16.5000  0.0000  0.0000      16.5000
+    Total          16.5000  0.0000  0.0000      16.5000
+
+    """
+  with_canal_visits(() => {
+    expect refile().exit_code == 1
+    write_file(
+      "mixed.csv",
+      sheet_header + """
+        Vehari,Chak 90-9-L,maize-04,Vehari,Chak 12/WB,Asma
+        Vehari,Chak 12-WB,cane-03,Vehari,Chak 90-9/L,Asma
+        """,
+    )
+    expect_refusal(
+      "--settle mixed.csv root map",
+      """
+        row 3: Vehari/Chak 90-9/L isn't on the map
+        refile: the sheet was refused, and nothing has changed
+        """,
+    )
+
+    write_file(
+      "sheet.csv",
+      sheet_header + """
+        Vehari,Chak 12-WB,cane-03,Vehari,Chak 90/9/L,Asma
+        Vehari,Chak 90-9-L,maize-04,Vehari,Chak 12-WB,Asma
+        """,
+    )
+    expect refile("--settle sheet.csv") == CommandResult {
+      exit_code: 0,
+      stdout: """
+        settled Vehari/Chak 12-WB/cane-03 in Vehari/Chak 90-9-L, checked by Asma
+        settled Vehari/Chak 90-9-L/maize-04 in Vehari/Chak 12-WB, checked by Asma
+        moved Vehari/Chak 12-WB/cane-03 -> Vehari/Chak 90-9-L/cane-03 (checked by Asma)
+        moved Vehari/Chak 90-9-L/maize-04 -> Vehari/Chak 12-WB/maize-04 (checked by Asma)
+
+        {totals}
+        5 visits: 2 moved, 0 flagged, 3 already in place; 0 wild readings discarded
+
+        """,
+    }
+
+    write_file("map", canal_map(west: "Chak 12-WB", east: "Chak 90/9-L"))
+    expect refile() == CommandResult {
+      exit_code: 0,
+      stdout: "{totals}\n5 visits: 0 moved, 0 flagged, 5 already in place; 0 wild readings discarded\n",
+    }
+  })
+}

@@ -26,9 +26,10 @@ pub fn is_on_map(districts: [Region], path: Str) -> Bool {
   district.parts.any(village => village.folder == name)
 }
 
-pub fn village_at(districts: [Region], place: Place) -> read Region? {
-  district = try districts.first_where(region => region.folder == place.district)
-  district.parts.first_where(village => village.folder == place.village)
+// The village may be spelled as the map has it, or as its folder does.
+pub fn find_village(districts: [Region], district: Str, village: Str) -> read Region? {
+  within = try districts.first_where(region => region.folder == district)
+  within.parts.first_where(region => region.name == village or region.folder == village)
 }
 
 // Why a position can't be given to one of some regions. The lists hold the regions' names.

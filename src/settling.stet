@@ -33,11 +33,11 @@ pub spec fn is_made_from(one: Settlement, row: Row, found: [Visit], districts: [
     and one.at < found.size
     and one.path == found[one.at].path()
     and one.path == row.path()
-    and one.place == row.right
     and one.ruling.checked_by == row.checked_by
     and found[one.at].contents is :record(record, _)
     and one.ruling.readings == record.fingerprint()
-    and places.village_at(districts, row.right) is some(village)
+    and places.find_village(districts, row.right_district, row.right_village) is some(village)
+    and one.place == Place { district: row.right_district, village: village.folder }
     and one.ruling.outline == fingerprints.of_outline(village.outline)
     and is_in_reach(village.outline, record.readings)
 }
@@ -62,21 +62,21 @@ fn settle(row: Row, found: [Visit], index: Map<Text, Size>, districts: [Region])
     :unreadable(why) => fail row.mistake("{path}: {Flag.unreadable(why).text()}")
   }
 
-  right = row.right.path()
-  village =
-    places.village_at(districts, row.right) else fail row.mistake("{right} isn't on the map")
+  village = places.find_village(districts, row.right_district, row.right_village)
+    else fail row.mistake("{row.right_district}/{row.right_village} isn't on the map")
+  place = Place { district: row.right_district, village: village.folder }
   if not is_in_reach(village.outline, record.readings) {
-    fail row.mistake("{right} is out of reach of every reading of {path}")
+    fail row.mistake("{place.path()} is out of reach of every reading of {path}")
   }
 
   ruling = Ruling {
     checked_by: row.checked_by,
-    village_then: right,
+    village_then: place.path(),
     outline: fingerprints.of_outline(village.outline),
     readings: record.fingerprint(),
   }
 
-  Settlement { at, path, place: row.right, ruling: Frozen.of(ruling) }
+  Settlement { at, path, place, ruling: Frozen.of(ruling) }
 }
 
 // Returns a settlement for each row, in order, or fails with the first mistake in each faulty one.

@@ -64,6 +64,37 @@ test "none of the six cells may be empty" {
   expect mistakes(cells.join(","), [visit("v", [])]) == "2: {column} is empty"
 }
 
+test "a right village is spelled as the map has it or as its folder does, and in no other way" {
+  map = samples.one_village("Vehari", "Chak 90/9/L")
+  found = [visit("v", [(50, 5)]), visit("far", [(350, 5)])]
+  for right in ["Chak 90/9/L", "Chak 90-9-L"] {
+    settled = checked("D,a,v,Vehari,{right},Asma", found, map)[0]
+    expect settled.place == Place { district: "Vehari", village: "Chak 90-9-L" }
+    expect settled.ruling.village_then == "Vehari/Chak 90-9-L"
+    expect mistakes("D,a,far,Vehari,{right},Asma", found, map)
+      == "2: Vehari/Chak 90-9-L is out of reach of every reading of D/a/far"
+  }
+
+  for right in ["Chak 90-9/L", "Chak 90/9-L", "Chak 90 9 L", "chak 90/9/l", "Chak 90"] {
+    expect mistakes("D,a,v,Vehari,{right},Asma", found, map) == "2: Vehari/{right} isn't on the map"
+  }
+
+  expect mistakes("D,a,v,Vehari/Chak 90,9/L,Asma", found, map)
+    == "2: Vehari/Chak 90/9/L isn't on the map"
+}
+
+test "a hyphen on the map can't be written as a slash" {
+  expect mistakes("D,a,v,A,b/c,Asma", [visit("v", [])], samples.one_village("A", "b-c"))
+    == "2: A/b/c isn't on the map"
+}
+
+test "a visit is only found by its folder's name" {
+  found = [Visit { ..visit("v", []), place: Place { district: "A", village: "b-c" } }]
+  map = samples.one_village("A", "b/c")
+  expect mistakes("A,b-c,v,A,b/c,Asma", found, map) == ""
+  expect mistakes("A,b/c,v,A,b/c,Asma", found, map) == "2: A/b/c/v wasn't found"
+}
+
 fn reaches_basti(taken_at: [(Int, Int)], map: Str = samples.two_districts()) -> Bool {
   mistakes("D,a,v,Multan,Basti,Asma", [visit("v", taken_at)], map).is_empty()
 }

@@ -2,8 +2,16 @@
 import csv
 import ./places { Place }
 
-// `number` is the one that a spreadsheet shows beside the row.
-pub data Row { number: Int, filed_under: Place, visit: Text, right: Place, checked_by: Text }
+// `number` is the one that a spreadsheet shows beside the row. `right_village` may be spelled as
+// the map has it, so it needn't be a folder's name.
+pub data Row {
+  number: Int,
+  filed_under: Place,
+  visit: Text,
+  right_district: Text,
+  right_village: Text,
+  checked_by: Text,
+}
 
 pub data Mistake { row: Int, why: Text }
 
@@ -19,13 +27,13 @@ pub fn Row.path(self) -> Text { "{@filed_under.path()}/{@visit}" }
 pub fn Row.mistake(self, why: Str) -> Mistake { Mistake { row: @number, why } }
 
 pub fn Row.empty_column(self) -> Text? {
-  Row { filed_under, visit, right, checked_by, .. } = self
+  Row { filed_under, visit, right_district, right_village, checked_by, .. } = self
   cells: [Str; 6] = [
     filed_under.district,
     filed_under.village,
     visit,
-    right.district,
-    right.village,
+    right_district,
+    right_village,
     checked_by,
   ]
   columns[try cells.find("")]
@@ -58,7 +66,8 @@ fn read_row(number: Int, cells: [Text], positions: [Size]) -> Row? {
     number,
     filed_under: read_place(district, village),
     visit: csv.unescape_formula(visit),
-    right: read_place(right_district, right_village),
+    right_district: csv.unescape_formula(right_district),
+    right_village: csv.unescape_formula(right_village),
     checked_by,
   }
 }

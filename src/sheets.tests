@@ -5,7 +5,8 @@ fn row(number: Int, checked_by: Str = "Asma") -> Row {
     number,
     filed_under: Place { district: "D", village: "a" },
     visit: "v",
-    right: Place { district: "E", village: "b" },
+    right_district: "E",
+    right_village: "b",
     checked_by,
   }
 }
@@ -66,8 +67,16 @@ test "any name that flagged.csv lists is read back as it was" (first: Piece, res
   writer.write_row(columns)
   writer.write_row(List.filled(5, name) + ["Asma"])
   place = Place { district: name, village: name }
-  expect parse(writer.take_text()).rows
-    == [Row { number: 2, filed_under: place, visit: name, right: place, checked_by: "Asma" }]
+  expect parse(writer.take_text()).rows == [
+    Row {
+      number: 2,
+      filed_under: place,
+      visit: name,
+      right_district: place.district,
+      right_village: place.village,
+      checked_by: "Asma",
+    },
+  ]
 }
 
 test "an apostrophe that flagged.csv wouldn't add is part of the name" {

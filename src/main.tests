@@ -1917,3 +1917,62 @@ test "a sheet may spell a right village either way, and its rulings outlast a re
     }
   })
 }
+
+// One character of a village's name, and what stands for it in the folder's.
+table Letter | on_map: Str | in_folder: Str {
+  small      | "a"         | "a"
+  capital    | "A"         | "A"
+  dot        | "."         | "."
+  hyphen     | "-"         | "-"
+  slash      | "/"         | "-"
+}
+
+type Name = List<Letter> where 1 <= it.size <= 3
+
+fn map_name(name: Name) -> Text { name.map(letter => letter.on_map).join("") }
+fn folder_name(name: Name) -> Text { name.map(letter => letter.in_folder).join("") }
+
+// Files a visit in each of two villages, and then rules the western one into `typed`, as a sheet
+// spells it.
+fn expect_names_model(west: Name, east: Name, typed: Name) {
+  (west_folder, east_folder) = (folder_name(west), folder_name(east))
+  with_tool(() => {
+    write_file("map", samples.collection([
+      samples.district("V", 0, 200),
+      samples.village("V", map_name(west), 0, 100),
+      samples.village("V", map_name(east), 100, 200),
+    ]))
+    add_visit("D/old/w", "1", [(95, 5)])
+    add_visit("D/old/e", "1", [(150, 5)])
+    result = refile()
+    is_shared = west_folder.lower_ascii() == east_folder.lower_ascii()
+    if is_shared or west[0] is :dot or east[0] is :dot {
+      expect result.exit_code == 2 and filed() == "D/old/e, D/old/w"
+      return
+    }
+
+    expect result.exit_code == 0
+    expect filed() == ["V/{west_folder}/w", "V/{east_folder}/e"].sorted().join(", ")
+
+    write_file("sheet.csv", "{sheet_header}V,{west_folder},w,V,{map_name(typed)},Asma")
+    ruled =
+      [west, east].first_where(name => [map_name(name), folder_name(name)].has(map_name(typed)))
+    expect refile("--settle sheet.csv").exit_code == if ruled is none { 2 } else { 0 }
+    expect filed()
+      == ["V/{folder_name(ruled else west)}/w", "V/{east_folder}/e"].sorted().join(", ")
+  })
+}
+
+test "villages' names match a simple model" (west: Name, east: Name, typed: Name) with scenarios {
+  set_time_limit(120s)
+  expect_names_model(west, east, typed)
+}
+
+test "each mix of slashes and hyphens is treated as the model says" with scenarios {
+  set_time_limit(120s)
+  expect_names_model(
+    west: [each(Letter.slash, :hyphen), each(Letter.slash, :hyphen, :small)],
+    east: [each(Letter.slash, :hyphen), each(Letter.slash, :hyphen)],
+    typed: [each(Letter.slash, :hyphen), each(Letter.slash, :hyphen)],
+  )
+}

@@ -41,11 +41,16 @@ def place(x, y, district_side):
     return f"D{x // district_side}-{y // district_side}", f"V{x}-{y}"
 
 
+def map_name(x, y):
+    """The villages in every other row have a slash in their names."""
+    return f"V{x}/{y}" if y % 2 else f"V{x}-{y}"
+
+
 def draw_map(district_side):
     features = []
     for x in range(SIDE):
         for y in range(SIDE):
-            district, village = place(x, y, district_side)
+            district, village = place(x, y, district_side)[0], map_name(x, y)
             features.append(square({"district": district, "village": village}, x, y, 1, CORNERS))
             if x % district_side == y % district_side == 0:
                 features.append(square({"district": district}, x, y, district_side, 1000))
@@ -97,7 +102,9 @@ def write_sheet(district_side):
     with open("sheet.csv", "w") as file:
         file.write("district,village,visit,right_district,right_village,checked_by\n")
         for name, x, y, _ in visits[::5]:
-            cells = [*paths[name].split("/")[1:], *place(x, y, district_side), "Asma"]
+            district, folder = place(x, y, district_side)
+            village = map_name(x, y) if name % 2 else folder
+            cells = [*paths[name].split("/")[1:], district, village, "Asma"]
             file.write(",".join(cells) + "\n")
     return paths[0]
 

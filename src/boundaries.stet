@@ -63,7 +63,16 @@ fn is_village(feature: Node) -> Bool { feature.at("properties").at("village").ha
 // Returns the districts, each with its villages. No two may share a folder. Names that differ only
 // in case count as the same, since they are one folder on some disks.
 pub fn parse(source: [u8]) -> List<Region> {
-  claim if succeeds { places.are_all_counted(result) }
+  claim if succeeds {
+    places.are_all_counted(result) and places.are_folders_named_right(result)
+  }
+
+  // Two places' visits are never mixed in one folder.
+  claim if succeeds {
+    places.have_own_folders(result)
+      and every district in result { places.have_own_folders(district.parts) }
+  }
+
   claim if succeeds {
     is_in_wgs84(json.parse(source).root())
       and every feature in json.parse(source).at("features").items().list() {
@@ -83,6 +92,11 @@ pub fn parse(source: [u8]) -> List<Region> {
 
   var districts = List<Region>(), district_at = Map<Text, Size>()
   for feature in features {
+    invariant places.have_own_folders(districts)
+    invariant every district in districts {
+      district.parts.is_empty() and district_at.has(unicode.name_key(district.folder))
+    }
+
     if is_village(feature) { continue }
     name = feature.at("properties").at("district")
     district = read_region(feature, name, folder: name.text())
@@ -96,6 +110,12 @@ pub fn parse(source: [u8]) -> List<Region> {
   // The feature that has each folder, in each district.
   var owners = Map<(Size, Text), Size>()
   for index, feature in features {
+    invariant places.have_own_folders(districts)
+    invariant every district in districts { places.have_own_folders(district.parts) }
+    invariant every at, district in districts {
+      every village in district.parts { owners.has((at, unicode.name_key(village.folder))) }
+    }
+
     if not is_village(feature) { continue }
     (district, name) =
       (feature.at("properties").at("district"), feature.at("properties").at("village"))

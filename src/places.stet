@@ -18,6 +18,20 @@ pub spec fn are_all_counted(districts: [Region]) -> Bool {
   }
 }
 
+// A district's folder has its name, and a village's has a hyphen in place of each slash.
+pub spec fn are_folders_named_right(districts: [Region]) -> Bool {
+  every district in districts {
+    district.folder == district.name
+      and every village in district.parts { village.folder == village.name.replace("/", "-") }
+  }
+}
+
+pub spec fn have_own_folders(regions: [Region]) -> Bool {
+  every j in 0..regions.size {
+    every i in 0..j { regions[i].folder != regions[j].folder }
+  }
+}
+
 // Whether the path, from the archive's top, is that of one of these districts or their villages.
 pub fn is_on_map(districts: [Region], path: Str) -> Bool {
   (first, rest) = path.cut('/')

@@ -37,6 +37,7 @@ pub spec fn is_made_from(one: Settlement, row: Row, found: [Visit], districts: [
     and found[one.at].contents is :record(record, _)
     and one.ruling.readings == record.fingerprint()
     and places.find_village(districts, row.right_district, row.right_village) is some(village)
+    and (row.right_village == village.name or row.right_village == village.folder)
     and one.place == Place { district: row.right_district, village: village.folder }
     and one.ruling.outline == fingerprints.of_outline(village.outline)
     and is_in_reach(village.outline, record.readings)

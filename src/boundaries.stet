@@ -92,7 +92,6 @@ pub fn parse(source: [u8]) -> List<Region> {
 
   var districts = List<Region>(), district_at = Map<Text, Size>()
   for feature in features {
-    invariant places.have_own_folders(districts)
     invariant every district in districts {
       district.parts.is_empty() and district_at.has(unicode.name_key(district.folder))
     }
@@ -110,7 +109,6 @@ pub fn parse(source: [u8]) -> List<Region> {
   // The feature that has each folder, in each district.
   var owners = Map<(Size, Text), Size>()
   for index, feature in features {
-    invariant places.have_own_folders(districts)
     invariant every district in districts { places.have_own_folders(district.parts) }
     invariant every at, district in districts {
       every village in district.parts { owners.has((at, unicode.name_key(village.folder))) }

@@ -109,7 +109,13 @@ pub fn check(sheet: Sheet, found: [Visit], districts: [Region]) -> List<Settleme
   for at, visit in found { index[visit.path()] = at }
 
   var settlements = List<Settlement>(), mistakes = List<Mistake>(), first_row = Map<Text, Int>()
-  for row in sheet.rows {
+  for done, row in sheet.rows {
+    invariant if mistakes.is_empty() {
+      settlements.size == done and every at in 0..done {
+        is_made_from(settlements[at], sheet.rows[at], found, districts)
+      }
+    }
+
     earlier = first_row.get(row.path())
     if earlier is none { first_row[row.path()] = row.number }
     settlement = settle(row, found, index, districts) catch mistake {

@@ -51,6 +51,13 @@ in the same way.
 BOUNDARIES is a GeoJSON collection of Polygons and MultiPolygons, in degrees. A district's feature
 has the property `district`, and a village's has `district` and `village`. These name the folders.
 
+A village's name may have slashes, and its folder has a hyphen in place of each. So Chak 12/WB is filed
+in `Vehari/Chak 12-WB`, and Chak 90/9/L in `Vehari/Chak 90-9-L`. A folder that already has that name is
+that village's. Every path in the report, and the `village` column of `flagged.csv`, gives the folder's
+name. Where a flag's reason lists villages, it spells them as the map does. The map is refused if a
+district's name has a slash, or if two villages of one district would share a folder, as Chak 12/WB and
+Chak 12-WB would.
+
 The outlines must be in WGS 84, as the readings are, and a map with no `crs` is taken to be. Nothing
 is converted, and longitude always comes first. A `crs` on the collection, a feature or a geometry
 refuses the map, unless it's null or has this form:
@@ -68,6 +75,8 @@ Each run that goes ahead replaces `ARCHIVE/flagged.csv`, which lists the flagged
 2. Add the columns `right_district`, `right_village` and `checked_by`, and fill them in for each visit
    that you've checked. A row with all three empty is ignored, as are other columns. To rule on a visit
    that isn't flagged, add a row whose `district`, `village` and `visit` say where it is now.
+   `village` is the folder's name. `right_village` may be spelled as the map has it, Chak 90/9/L, or as
+   its folder does, Chak 90-9-L, but in no other way.
 3. Save it as "CSV UTF-8". Names have to match exactly, so check that Excel hasn't turned one like 007
    or 3-4 into a number or a date. Leave any apostrophes that flagged.csv added.
 4. Try it with `--dry-run`, and then run it.
@@ -193,6 +202,9 @@ Proved of the outlines:
 - A border cuts a circle only if some spot on it is inside, and always does if one is over 1 mm
   inside. An exact point is never cut.
 - These treat the ground as flat. How a degree of longitude shrinks with latitude is only tested.
+- A district's folder has its name on the map, and a village's has a hyphen in place of each slash. A
+  map is only accepted if no two districts, and no two villages of one district, have the same folder.
+  That a name with slashes is accepted, and how the report and `flagged.csv` spell it, are only tested.
 
 Proved of rulings, which know an outline and readings by their SHA-256 fingerprints:
 - A visit with a ruling is only kept in or moved to the one village on the map whose outline has the
@@ -200,10 +212,10 @@ Proved of rulings, which know an outline and readings by their SHA-256 fingerpri
   or if its `visit.json` or its ruling couldn't be read or saved. That fingerprints match just when the
   outlines or the readings are the same is only tested.
 - A sheet is only accepted if each row that was read is complete, names a visit that was found, is
-  readable and is on no other row, and names a village on the map that passes the check for reach. The
-  row's ruling is on that village's outline and that visit's readings, and in that run it moves the
-  visit nowhere else. Reading the CSV, how far a reading reaches, that a sound sheet is accepted and
-  that every faulty row is listed are only tested.
+  readable and is on no other row, and names a village, as the map or its folder spells it, that passes
+  the check for reach. The row's ruling is on that village's outline and that visit's readings, and in
+  that run it moves the visit nowhere else. Reading the CSV, how far a reading reaches, that a sound
+  sheet is accepted and that every faulty row is listed are only tested.
 - A `ruling.json` is only saved for a visit on a sheet that was accepted, and never after a move. What
   the file holds, that a kill leaves it whole, and that a visit stays if it isn't saved are only tested.
 
@@ -214,6 +226,8 @@ Proved of a run:
   in that village too. It flags a visit that has a circle and no ruling only if there's no such village.
 - Each rename takes a visit that was found into such a village, or that of its ruling. That every
   planned move is made, or else flagged, is only tested.
+- No visit is moved to a district or a village whose folder's name has a slash, so a slash on the map
+  never makes another level of folders.
 - The last record and ruling that are read before a move are that visit's, and put it in that village.
   An edit in the moment between the two is only seen by the next run.
 - No visit is moved to a district, a village or a name that a run would ignore, and a run picks out
@@ -242,4 +256,4 @@ their number and total area are compared with those from before.
 Only tested: reading the files, which readings are impossible, which names are taken, which
 empty folders are removed, the report's text, locking, signals, and that no visit is lost in a kill,
 a power cut or a disk failure. Whole runs are compared with simple models, on upright borders, on
-slanted ones and with rulings.
+slanted ones, with rulings and with slashes in names.

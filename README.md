@@ -175,10 +175,14 @@ The archive:
 
 ## What's proved, and what's tested
 
+The proofs start from what was read. Reading the map, the sheet, each `visit.json` and each
+`ruling.json` is only tested, and so is walking the archive to find them. The proofs also treat the
+ground as flat. A visit's *circle* is its position with its uncertainty, from step 6.
+
 Proved of the readings:
-- Wild readings lose. Say that most of the readings that are compared agree with each other, and
+- Wild readings lose. Say that most of the readings left after step 2 agree with each other, and
   the rest agree with none of those. Then the visit gets the circle that the majority alone would
-  give it. If its only fine reading is among the rest, it gets none.
+  give it. If its only fine reading is among the rest, it gets no circle.
 - Strays are discarded exactly as steps 2 to 4 say. The readings that never lost all agree with each
   other, and each kept reading agrees with one of them.
 - Once a visit has two fine readings, coarse ones make no difference to its circle, or to whether it
@@ -189,8 +193,8 @@ Proved of the readings:
   That it's then flagged if it crosses a border is only tested.
 - The circle is just as step 6 says, and no larger. One reading, however often it's repeated, gives
   its own circle.
-- A distance is at least the way north or south, and at most that plus the way east or west at the
-  equator, to within 2 mm and a hundredth of a percent. Its exact value is only tested.
+- These rules rest on the distance between two points, which is only proved to be within loose bounds.
+  Its exact value is only tested, as is how a degree of longitude shrinks with latitude.
 
 Proved of the outlines:
 - A rectangle has just its inside and its west and south borders. A triangle has all of its inside,
@@ -201,50 +205,49 @@ Proved of the outlines:
   and putting its pieces together, are only tested.
 - A border cuts a circle only if some spot on it is inside, and always does if one is over 1 mm
   inside. An exact point is never cut.
-- These treat the ground as flat. How a degree of longitude shrinks with latitude is only tested.
-- A district's folder has its name on the map, and a village's has a hyphen in place of each slash. A
-  map is only accepted if no two districts, and no two villages of one district, have the same folder.
-  That a name with slashes is accepted, and how the report and `flagged.csv` spell it, are only tested.
+- A district's folder has its name on the map, and a village's has a hyphen in place of each slash.
+  No two districts, and no two villages of one district, are given the same folder. That a clash
+  refuses the map, and that a name with slashes is accepted, are only tested.
 
-Proved of rulings, which know an outline and readings by their SHA-256 fingerprints:
-- A visit with a ruling is only kept in or moved to the one village on the map whose outline has the
-  ruling's fingerprint, and only if its readings have theirs. The plan flags it just if that isn't so,
-  or if its `visit.json` or its ruling couldn't be read or saved. That fingerprints match just when the
-  outlines or the readings are the same is only tested.
-- A sheet is only accepted if each row that was read is complete, names a visit that was found, is
-  readable and is on no other row, and names a village, as the map or its folder spells it, that passes
-  the check for reach. The row's ruling is on that village's outline and that visit's readings, and in
-  that run it moves the visit nowhere else. Reading the CSV, how far a reading reaches, that a sound
-  sheet is accepted and that every faulty row is listed are only tested.
+Proved of rulings:
+- A visit with a ruling is only kept in or moved to the one village that has the ruled outline, and
+  only while its readings match those that were ruled on. Otherwise it's flagged. Outlines and readings
+  are matched by their SHA-256 fingerprints. That any change gives a new fingerprint, and that nothing
+  else does, is only tested.
+- A sheet is only accepted if each row names a readable visit that's on no other row, and a village
+  that's spelled as the map or its folder has it. Each row has also passed the checks for empty cells
+  and for reach. What those two checks catch, that a sound sheet is accepted, and that every faulty row
+  is listed are only tested.
+- A row's ruling is on its village's outline and its visit's readings. In that run, the visit can only
+  be moved to the row's village, or to where it would have gone without the sheet. That every row's
+  ruling is in fact saved and followed is only tested.
 - A `ruling.json` is only saved for a visit on a sheet that was accepted, and never after a move. What
   the file holds, that a kill leaves it whole, and that a visit stays if it isn't saved are only tested.
 
 Proved of a run:
-- The plan has each visit that was found exactly once. It keeps or moves one that has no ruling only
-  if the centre of its circle is in that district and village alone, and no border of a district, or
-  of that district's villages, cuts the circle. Every point that's over 2 mm inside the circle is then
-  in that village too. It flags a visit that has a circle and no ruling only if there's no such village.
+- A run plans to keep, move or flag each visit that it found, exactly once.
+- In that plan, a visit with a circle and no ruling goes to the village that holds its whole circle,
+  and is flagged if there's none. The centre has to be in that district and village alone, and no border
+  of a district, or of that district's villages, may cut the circle. Every point that's over 2 mm inside
+  the circle is then in that village too.
 - Each rename takes a visit that was found into such a village, or that of its ruling. That every
   planned move is made, or else flagged, is only tested.
 - No visit is moved to a district or a village whose folder's name has a slash, so a slash on the map
-  never makes another level of folders.
-- The last record and ruling that are read before a move are that visit's, and put it in that village.
-  An edit in the moment between the two is only seen by the next run.
-- No visit is moved to a district, a village or a name that a run would ignore, and a run picks out
-  every other folder from a listing. Walking the archive's three levels is only tested.
+  never puts a visit a level deeper. That no other folders are made is only tested.
+- Just before each move, the visit's `visit.json` and ruling are read again, and still put it in that
+  village. An edit in the moment between that reading and the move is only seen by the next run.
+- No visit is moved to a district, a village or a name that a run would ignore, such as a hidden one.
 - A district's area before, lost, gained and after are each the area of just the visits concerned,
   and so is each shift between two districts. The losses add up to the gains, and the total after
-  equals the total before. This is of the moves that the run recorded: that those match the disk,
-  and the printing of the figures, are only tested.
+  equals the total before. The figures come from the moves that the run recorded. That those match
+  the disk is only tested.
 - A folder is only removed after it has just been synced to the disk.
-- The archive's lock is taken before the map or the archive is read. That it's held until the run
-  ends is only tested.
+- The archive's lock is taken before the map or the archive is read. That it keeps other runs out
+  until this one ends is only tested.
 - The program changes the disk only by making folders, renaming without replacing, removing empty
   folders, saving `flagged.csv` and rulings, and syncing. A dry run does none of these.
-- Once the folder has been surveyed, a run or a dry run goes ahead if, and only if, it found a visit,
-  at most half of those found have no `visit.json`, and its sheet, if any, isn't refused. Nothing is
-  made, moved, removed or saved in a run that doesn't. Telling a missing `visit.json` from one that
-  can't be read is only tested.
+- Once it has read its files and walked the archive, a run or a dry run is refused in just three cases:
+  it found no visit, more than half of the visits have no `visit.json`, or its sheet is refused.
 - No visit is moved by a map unless its collection, each feature and each geometry pass the check
   for WGS 84. Which values of `crs` pass it is only tested.
 - A run that's refused exits with 2. One that exits with 2 has made, moved, removed and saved
@@ -253,7 +256,7 @@ Proved of a run:
 Checked on every run but a dry one: the visits are counted again on the disk after the moves, and
 their number and total area are compared with those from before.
 
-Only tested: reading the files, which readings are impossible, which names are taken, which
-empty folders are removed, the report's text, locking, signals, and that no visit is lost in a kill,
-a power cut or a disk failure. Whole runs are compared with simple models, on upright borders, on
-slanted ones, with rulings and with slashes in names.
+Also only tested: which readings are impossible, which names are taken, which empty folders are
+removed, what the report and `flagged.csv` say, exit codes 0, 1 and 3, signals, and that no visit is
+lost in a kill, a power cut or a disk failure. Whole runs are compared with simple models, on upright
+borders, on slanted ones, with rulings and with slashes in names.

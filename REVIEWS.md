@@ -63,3 +63,75 @@ The archive and the map:
 13. **Should a run keep a record of its moves?** A killed run moved three visits, and no report lists them.
 14. **Can two villages of one district have the same name?** That refuses the whole map, as does a
     right-to-left mark in an Urdu name. NOTES.md already asks about two names with one folder.
+
+## 2027-01-09, a second review, of bc21815
+One bug that can misplace a visit, and two trivial ones. No visit was lost or doubled, and nothing
+panicked. The code is the same as in the first review, so its bug and its questions are still open.
+
+### What was tried, on the built program
+- 1,227 runs in which system calls failed or were interrupted, at each point in turn: a full disk, disk
+  errors, a read-only disk, a move between disks, kills and Ctrl-C. Every visit stayed whole, each report
+  matched the disk, and the next run finished the job.
+- Denied permissions at each level of the archive, a limit on file size, closed output, and a folder, a
+  pipe or a link in place of flagged.csv. No power was cut, but a trace shows each change synced in turn.
+- The 31 given cases, and 300 random archives and sheets on maps with no slashes. The program from before
+  the last ticket gave the same answers on all 300.
+- The command line, odd district folders, extreme numbers, invalid outlines, and sheets with stray
+  quotes or a million empty rows.
+- A dry run of 100,000 visits scattered among 160 districts took 2 s. One that settled 5,000 visits in a
+  village of 5,000 corners took 1 s, and one that numbered 3,000 visits of one name took under 1 s.
+
+### Bugs
+Each uses `example/borders.geojson`, and readings at latitude 30.01 that are accurate to 5 m.
+
+1. **Given two sheets, a run ignores the first without a word, and can move a visit against it.**
+   - Input: `Multan/Alipur/x` has a reading at longitude 71.7203, and `Multan/Alipur/y` has one at 71.72.
+     `asma.csv` rules that `x` is in Multan/Alipur, and `bilal.csv` rules the same of `y`. Run
+     `refile --settle asma.csv --settle bilal.csv ARCHIVE BOUNDARIES`.
+   - Right: either both rulings are saved, or the run is refused, since the usage shows one sheet. A
+     checker's rulings shouldn't be dropped by a run whose exit code says that all is well.
+   - Seen: only `y` is settled, and "moved Multan/Alipur/x -> Multan/Basti Nau/x", with exit code 0 and no
+     warning. `asma.csv` is then refused, since "Multan/Alipur/x wasn't found". The first sheet needn't
+     even exist.
+2. **Trivial: some maps with a mistake in their format are used.**
+   - Input: change the collection's `type` to `"Banana"`. Or give a village's Polygon a second ring that
+     lies wholly outside its first, as when two pieces are exported as a Polygon and not a MultiPolygon.
+   - Right: the run is refused. NOTES.md says that it changes nothing if "the outlines have any mistake
+     in their format", and in GeoJSON a later ring has to be a hole in the first.
+   - Seen: both runs moved visits, though none wrongly. A visit in the second ring was flagged "outside
+     every village of Multan", with nothing to say that the map was at fault.
+3. **Trivial: a ruling lapses when impossible readings are only put in another order.**
+   - Input: settle a visit that has a reading at longitude 71.72, one with a null `lat` and `lon`, and
+     one at 0, 0. Swap the last two, and run again.
+   - Right: the ruling stands. NOTES.md counts a new order as a change only for "the possible ones".
+   - Seen: "its ruling is out of date", with exit code 1. That also happens when an impossible reading's
+     `"lat": {"d": 30, "m": 1}` is laid out as `{"m": 1, "d": 30}`.
+
+### For the owner to decide
+Each of these was seen, and they're numbered on from the first review's.
+
+15. **Should a visit that's uploaded again be noticed?** A visit was moved, and the same one was put back
+    at its old path, as a laptop's sync would do. It was filed as `x~2`, and the next time as `x~3`, with
+    exit code 0. One 4-acre field then counted three times.
+16. **Should a visit be flagged if most of its readings couldn't be used?** Three had their coordinates
+    as text, such as `"30.01"`, and three had no accuracy. All six were in Alipur. A seventh, 4 km away,
+    moved the visit to Vehari, with exit code 0.
+17. **Should a reading with no accuracy still limit a sheet's reach?** A visit with three such readings
+    was settled in a village 300 km from them.
+18. **Should a correction that wasn't saved be remembered?** A new ruling failed on a full disk, with exit
+    code 3. The next run went by the old, wrong ruling, with exit code 0 and no flag.
+19. **Should a filled-in flagged.csv be overwritten?** Rulings that were typed into it, and not into a
+    copy, were lost at the next run, with no warning. README.md does say to copy it.
+20. **Should a new folder take its parent's permissions?** In an archive that a group could write to, the
+    new district and village folders were writable only by whoever ran the program, by the usual umask.
+    Other surveyors couldn't then file visits there.
+21. **Should the folders that Windows and file servers add be ignored?** A deleted visit in
+    `$RECYCLE.BIN/S-1-5-21/` was moved back among the live ones, as in question 10. An `@eaDir` in a
+    village was counted and flagged as a visit. An unreadable `System Volume Information` refused the run.
+22. **Should spaces around a name be kept?** A map with `"Alipur "` moved Alipur's visit to a new folder
+    whose name ends in a space, and removed the old one. One space is also accepted as a village's name,
+    and as `checked_by`.
+23. **Should one NaN take a visit's area out of the totals?** A 40-acre visit with three good readings and
+    one NaN was flagged, and its district's area was 40 acres short. README.md names this limit.
+24. **Can a visit hold a day's track log?** Eight hours at one reading a second took 26 s, and every run
+    would pay that again for each such visit. README.md names this limit too.

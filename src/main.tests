@@ -1976,3 +1976,93 @@ test "each mix of slashes and hyphens is treated as the model says" with scenari
     typed: [each(Letter.slash, :hyphen), each(Letter.slash, :hyphen)],
   )
 }
+
+test "a visit that's uploaded again after its move is flagged, and isn't filed twice"
+    with scenarios {
+  with_tool(() => {
+    add_visit("Multan/Alipur/x", "4", [(250, 5)])
+    expect refile().exit_code == 0
+    add_visit("Multan/Alipur/x", "4", [(250, 5)])
+    result = refile()
+    expect filed() == "Multan/Alipur/x, Vehari/Chak 9/x"
+    expect result.exit_code == 1 and events(result) == """
+      flagged Multan/Alipur/x: it looks like a copy of Vehari/Chak 9/x
+      flagged Vehari/Chak 9/x: it looks like a copy of Multan/Alipur/x
+      """
+    expect (read_file("root/flagged.csv") else "").lines()[1..] == [
+      "Multan,Alipur,x,it looks like a copy of Vehari/Chak 9/x",
+      "Vehari,Chak 9,x,it looks like a copy of Multan/Alipur/x",
+    ]
+
+    main_host().edit_disk(disk => {
+      _ = disk.files.swap_remove("root/Multan/Alipur/x/visit.json")
+      _ = disk.folders.swap_remove("root/Multan/Alipur/x")
+    })
+
+    expect refile().exit_code == 0 and filed() == "Vehari/Chak 9/x"
+  })
+}
+
+test "copies share a name, an area and some possible readings, and all of them count"
+    with scenarios {
+  with_tool(() => {
+    write_file("map", example_map)
+    cane: List<(F64, F64, Int)> = [(30.01, 71.75, 5), (30.01, 71.7501, 5)]
+    add_example_visit("Multan/Alipur/cane-01", "4", cane + [(0.0, 0.0, 5)])
+    for path in ["Vehari/Chak 9/cane-01", "Vehari/Chak 9/cane-01~2", "Multan/Alipur/cane-02"] {
+      add_example_visit(path, "4", cane)
+    }
+
+    add_example_visit("Multan/Alipur/rice-03", "3", [(30.01, 71.73, 5)])
+    add_example_visit("Multan/Basti Nau/rice-03", "3.5", [(30.01, 71.73, 5)])
+    add_example_visit("Multan/Alipur/empty-04", "1", [])
+    add_example_visit("Multan/Basti Nau/empty-04", "1", [])
+    expect refile() == CommandResult {
+      exit_code: 1,
+      stdout: """
+        moved Multan/Alipur/cane-02 -> Vehari/Chak 9/cane-02
+        moved Multan/Alipur/rice-03 -> Multan/Basti Nau/rice-03~2
+        flagged Multan/Alipur/cane-01: it looks like a copy of Vehari/Chak 9/cane-01
+        flagged Multan/Alipur/empty-04: it has no usable readings
+        flagged Multan/Basti Nau/empty-04: it has no usable readings
+        flagged Vehari/Chak 9/cane-01: it looks like a copy of Multan/Alipur/cane-01
+        flagged Vehari/Chak 9/cane-01~2: it looks like a copy of Multan/Alipur/cane-01
+
+        Multan -> Vehari: 1 visit of 4.0000 acres
+
+        District  Acres before    Lost  Gained  Acres after
+        Multan         16.5000  4.0000  0.0000      12.5000
+        Vehari          8.0000  0.0000  4.0000      12.0000
+        Total          24.5000  4.0000  4.0000      24.5000
+
+        8 visits: 2 moved, 5 flagged, 1 already in place; 1 wild reading discarded
+
+        """,
+    }
+  })
+}
+
+test "settling one copy leaves the other flagged" with scenarios {
+  with_tool(() => {
+    write_file("map", example_map)
+    for village in ["Alipur", "Basti Nau"] {
+      add_example_visit("Multan/{village}/mango-03", "2", [(30.01, 71.72, 5)])
+    }
+
+    write_file("sheet.csv", sheet_header + "Multan,Basti Nau,mango-03,Multan,Basti Nau,Asma\n")
+    expect refile("--settle sheet.csv") == CommandResult {
+      exit_code: 1,
+      stdout: """
+        settled Multan/Basti Nau/mango-03 in Multan/Basti Nau, checked by Asma
+        flagged Multan/Alipur/mango-03: it looks like a copy of Multan/Basti Nau/mango-03
+
+        District  Acres before    Lost  Gained  Acres after
+        Multan          4.0000  0.0000  0.0000       4.0000
+        Total           4.0000  0.0000  0.0000       4.0000
+
+        2 visits: 0 moved, 1 flagged, 1 already in place; 0 wild readings discarded
+
+        """,
+    }
+  })
+}

@@ -1,5 +1,6 @@
 // Decides what to do with each visit. Nothing here touches the disk.
 import system
+import ./copies
 import ./flags { Flag }
 import ./layout { is_counted, is_ignored, max_name_bytes }
 import ./places { Place, Region }
@@ -128,6 +129,13 @@ pub fn plan(found: [Visit], take taken: Set<Text>, districts: [Region]) -> List<
   }
 
   claim every filing in result { stays_visible(filing) }
+
+  // No field counts twice without a person having been told, or having ruled on it.
+  claim every at in 0..found.size {
+    if copies.is_copy(found, at) and found[at].contents is :record(_, :absent) {
+      result[at].action is :flag(_)
+    }
+  }
 
   has_rulings = found.any(visit => visit.ruling() is not none)
   villages: Villages = if has_rulings { rulings.by_outline(districts) } else { Map() }

@@ -2066,3 +2066,119 @@ test "settling one copy leaves the other flagged" with scenarios {
     }
   })
 }
+
+// A visit's name, and the part of it that its copies share.
+table Label | text: Str | stem: Str {
+  plain     | "x"       | "x"
+  numbered  | "x~2"     | "x"
+  backup    | "x~old~3" | "x"
+  longer    | "x2"      | "x2"
+  capital   | "X"       | "X"
+}
+
+// A visit's readings, and the village that they put it in. One of accuracy -1 is impossible.
+table Track       | readings: List<(Int, Int)>   | home: Village? {
+  pair            | [(95, 5), (96, 5)]           | :alipur
+  pair_and_junk   | [(95, 5), (9, -1), (96, 5)]  | :alipur
+  pair_and_stray  | [(95, 5), (96, 5), (350, 5)] | :alipur
+  pair_backwards  | [(96, 5), (95, 5)]           | :alipur
+  pair_less_sharp | [(95, 5), (96, 6)]           | :alipur
+  on_the_border   | [(100, 5)]                   | none
+  only_junk       | [(9, -1)]                    | none
+}
+
+// A ruling that's saved, or on the run's sheet, puts the visit in Basti.
+type Verdict = unruled | saved | on_sheet | stale | torn
+
+data Upload { label: Label, is_larger: Bool, track: Track, verdict: Verdict }
+type Uploads = List<Upload> where 1 <= it.size <= 8
+
+fn Upload.possible(self) -> List<(Int, Int)> {
+  @track.readings.filter(((_, metres)) => metres >= 0)
+}
+
+fn Upload.repeats(self, other: Upload) -> Bool {
+  @label.stem == other.label.stem
+    and @is_larger == other.is_larger
+    and @possible() == other.possible()
+    and not @possible().is_empty()
+}
+
+// Each upload is filed in a village of its own, and has a photo that gives its index.
+fn expect_copies_model(uploads: [Upload]) {
+  paths = List.filled_by(uploads.size, at => "D{at / 2}/{at}/{uploads[at].label.text}")
+  with_tool(() => {
+    var sheet: Text = sheet_header
+    for at, one in uploads {
+      contents = record(if one.is_larger { "2" } else { "1" }, one.track.readings)
+      write_file("root/{paths[at]}/visit.json", contents)
+      write_file("root/{paths[at]}/photo", "{at}")
+      file = "root/{paths[at]}/ruling.json"
+      match one.verdict {
+        :unruled => {}
+        :saved => write_file(file, samples.ruling(contents, 100, 200))
+        :on_sheet => sheet.add("{paths[at].replace("/", ",")},Multan,Basti,Asma\n")
+        :stale => write_file(file, samples.ruling(contents, 100, 199))
+        :torn => write_file(file, "torn")
+      }
+    }
+
+    write_file("sheet.csv", sheet)
+    foretold = refile("--settle sheet.csv --dry-run")
+    result = refile("--settle sheet.csv")
+    now = Map.of(
+      filed().split_text(", ").list(),
+      path => (read_file("root/{path}/photo"), "{path}"),
+    )
+    var flags = 0
+    for at, one in uploads {
+      others = List
+        .filled_by(uploads.size, other => other)
+        .filter(other => other != at and one.repeats(uploads[other]))
+      original = if one.verdict is :unruled { others.first() } else { none }
+      home: Village? = match one.verdict {
+        :unruled => if original is none { one.track.home } else { none }
+        :saved | :on_sheet => :basti
+        :stale | :torn => none
+      }
+
+      path = now.get("{at}") else "lost"
+      expect if home is some(village) { path.starts_with(village.path) } else { path == paths[at] }
+      expect result.stdout.contains("flagged {paths[at]}:") == (home is none)
+      expect result.stdout.contains("{paths[at]}: it looks like a copy") == (original is not none)
+      if original is some(first) {
+        expect has_line(result, "flagged {paths[at]}: it looks like a copy of {paths[first]}")
+      }
+
+      if home is none { flags += 1 }
+    }
+
+    expect result.exit_code == min(flags, 1) and foretold.exit_code == result.exit_code
+    expect events(foretold).lines()
+      == events(result).lines().filter(line => not line.starts_with("removed"))
+
+    acres = "{uploads.size + uploads.count(one => one.is_larger)}.0000"
+    total = result.stdout.lines().first_where(line => line.starts_with("Total")) else ""
+    expect total.words().get(1) == acres and total.words().get(4) == acres
+    wild = uploads.count(one => one.track is :pair_and_junk | :pair_and_stray | :only_junk)
+    expect result.stdout.contains("; {wild.with_noun("wild reading", "wild readings")} discarded")
+  })
+}
+
+test "copies match a simple model" (uploads: Uploads) with scenarios {
+  set_time_limit(120s)
+  expect_copies_model(uploads)
+}
+
+test "each way that two visits may differ is treated as the model says" with scenarios {
+  set_time_limit(120s)
+  first = Upload { label: :plain, is_larger: false, track: each(Track.all), verdict: :unruled }
+  second = match each(0..4) {
+    0 => Upload { ..first, label: each(Label.all) }
+    1 => Upload { ..first, track: each(Track.all) }
+    2 => Upload { ..first, verdict: each(Verdict.all) }
+    else => Upload { ..first, is_larger: true }
+  }
+
+  expect_copies_model(each([first, second], [second, first, second]))
+}

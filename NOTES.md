@@ -26,12 +26,13 @@
 12. No visit is moved by a map that says it isn't in WGS 84.
 13. A visit with a ruling is only ever moved to a village with the very outline that was ruled on.
     While the ruling stands, the visit is kept in or moved to that village, with no flag. Otherwise
-    it stays, and is flagged. This is the one exception to rules 2 to 5, 8 and 10, which place every
-    visit that has no ruling.
+    it stays, and is flagged. This and rule 16 are the only exceptions to rules 2 to 5, 8 and 10, which
+    place every other visit.
 14. A sheet with any mistake refuses the run. Its rulings are all saved before any move, and a killed
     run leaves none half written.
 15. A slash in a village's name never makes another level of folders. Its folder has a hyphen in place
     of each, and no two villages share a folder.
+16. A copy with no ruling is never moved, and never goes unflagged.
 
 ## Other rules
 - An accuracy of 0 means exact. Any other accuracy crosses a border that the point is on, so only
@@ -39,6 +40,9 @@
 - A visit whose name is taken in the right village is moved as NAME~2, or the next free number.
   NAME is shortened if that would be over 255 bytes. A visit that was to take the name of one that
   failed to leave stays too, and is flagged.
+- Copies are found among the visits as the run first read them, by their rounded areas and readings. The
+  first of the others goes by district, village and name, whether it's then moved, flagged or kept. A copy
+  whose ruling is on the run's sheet, and couldn't be saved, is flagged for that.
 - Every visible folder in a village is a visit. If its visit.json can't be read, it's flagged, and
   counts as a visit with no area.
 - A visit.json that's a folder or a link, even a broken one, isn't missing. It can't be opened.

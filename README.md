@@ -69,6 +69,19 @@ The name has to be exactly `EPSG:4326`, `urn:ogc:def:crs:EPSG::4326`, `urn:ogc:d
 
 Each run that goes ahead replaces `ARCHIVE/flagged.csv`, which lists the flagged visits and the reasons.
 
+## Copies
+
+A laptop's sync may put a visit back at its old path after its move. Visits anywhere in the archive are
+copies if they have the same name before any `~`, the same area, and the same possible readings, at least
+one, in the same order. Each copy with no `ruling.json` stays where it is, whatever its readings say, and
+is flagged with the path where the first of the others was found:
+
+    flagged Multan/Alipur/x: it looks like a copy of Vehari/Chak 9/x
+
+A copy with a `ruling.json` goes by that, like any other visit. **Every copy counts in the totals, wild
+readings included, until a person deletes one.** A renamed or edited copy isn't noticed. That includes one
+whose name was so long that a move shortened it to add a number.
+
 ## Settling where a visit belongs
 
 1. Copy `ARCHIVE/flagged.csv` to somewhere else, since each run replaces it, and open the copy in Excel.
@@ -121,7 +134,7 @@ ruling. The file is left alone, so it stands again if the earlier map returns. A
 
 ## How a visit is placed
 
-These steps place a visit that has no ruling.
+These steps place a visit that has no ruling, and isn't a copy.
 
 1. Impossible readings are discarded: incomplete, off the globe, at 0, 0, or of negative accuracy.
 2. A reading is fine if its accuracy is 100 m or better, and otherwise coarse. If two or more are
@@ -226,7 +239,9 @@ Proved of rulings:
 
 Proved of a run:
 - A run plans to keep, move or flag each visit that it found, exactly once.
-- In that plan, a visit with a circle and no ruling goes to the village that holds its whole circle,
+- In that plan, each copy with no ruling is flagged as a copy of the first of the others, and no other
+  visit is flagged as a copy. A copy is only ever renamed if it had a `ruling.json` or is on the sheet.
+- Any other visit with a circle and no ruling is planned for the village that holds its whole circle,
   and is flagged if there's none. The centre has to be in that district and village alone, and no border
   of a district, or of that district's villages, may cut the circle. Every point that's over 2 mm inside
   the circle is then in that village too.
@@ -259,4 +274,4 @@ their number and total area are compared with those from before.
 Also only tested: which readings are impossible, which names are taken, which empty folders are
 removed, what the report and `flagged.csv` say, exit codes 0, 1 and 3, signals, and that no visit is
 lost in a kill, a power cut or a disk failure. Whole runs are compared with simple models, on upright
-borders, on slanted ones, with rulings and with slashes in names.
+borders, on slanted ones, with rulings, with copies and with slashes in names.

@@ -1,6 +1,7 @@
 // Finds the visits that are in the archive more than once, as when a laptop's sync puts one back
 // after its move.
-import ./visits { Visit }
+import ./readings { Reading }
+import ./visits { FieldArea, Visit }
 
 // A move may have added ~2 to either name. Two visits with no possible readings can't be told from
 // two fields of one size.
@@ -16,4 +17,63 @@ pub spec fn are_alike(a: Visit, b: Visit) -> Bool {
 pub spec fn is_copy(found: [Visit], at: Int) -> Bool {
   0 <= at < found.size
     and any other in 0..found.size { other != at and are_alike(found[at], found[other]) }
+}
+
+// Of the other visits that are like the one at `at`, this is the first.
+pub spec fn is_first_other(found: [Visit], at: Int, other: Int) -> Bool {
+  0 <= at < found.size
+    and 0 <= other < found.size
+    and other != at
+    and are_alike(found[at], found[other])
+    and every earlier in 0..other { earlier == at or not are_alike(found[at], found[earlier]) }
+}
+
+// What a visit and its copies have in common.
+data Likeness { stem: Text, area: FieldArea, readings: List<Reading> }
+
+fn likeness(visit: Visit) -> Likeness? {
+  :record(record, _) = visit.contents else return none
+  if record.readings.is_empty() { return none }
+  Likeness { stem: visit.name.cut('~').0, area: record.area, readings: record.readings }
+}
+
+// For each visit, returns the index of the first other one that's like it.
+pub fn first_others(found: [Visit]) -> List<Size?> {
+  claim result.size == found.size
+  claim every at in 0..found.size {
+    match result[at] {
+      some(other) => is_first_other(found, at, other)
+      none => not is_copy(found, at)
+    }
+  }
+
+  var others = List<Size?>(), first_with = Map<Likeness, Size>()
+  for at, visit in found {
+    invariant others.size == at
+    invariant every key, first in first_with {
+      first < at
+        and likeness(found[first]) == key
+        and every earlier in 0..first { likeness(found[earlier]) != key }
+    }
+
+    invariant every seen in 0..at {
+      if likeness(found[seen]) is some(key) { first_with.has(key) }
+    }
+
+    invariant every seen in 0..at {
+      match others[seen] {
+        some(other) => is_first_other(found, seen, other)
+        none => every other in 0..at { other == seen or not are_alike(found[seen], found[other]) }
+      }
+    }
+
+    others.push(none)
+    key = likeness(visit) else continue
+    first = first_with.get_or_insert(key, at)
+    if first == at { continue }
+    others[at] = first
+    others[first] = others[first] else at
+  }
+
+  others
 }

@@ -48,6 +48,22 @@ spec fn is_right(filing: Filing, districts: [Region]) -> Bool {
   }
 }
 
+// The visit at this index is a copy, and has no ruling.json.
+pub spec fn is_unruled_copy(found: [Visit], at: Int) -> Bool {
+  copies.is_copy(found, at) and found[at].contents is :record(_, :absent)
+}
+
+// Such a copy is flagged wherever it belongs, and no other visit is held back for its likeness.
+spec fn is_planned_right(filing: Filing, found: [Visit], at: Int, districts: [Region]) -> Bool {
+  if is_unruled_copy(found, at) {
+    filing.action is :flag(:copy_of(path)) and any other in 0..found.size {
+      copies.is_first_other(found, at, other) and path == found[other].path()
+    }
+  } else {
+    is_right(filing, districts) and filing.action is not :flag(:copy_of(_))
+  }
+}
+
 // A move doesn't give the visit a name that a survey would ignore.
 spec fn stays_visible(filing: Filing) -> Bool {
   if filing.action is :move(_, name) { is_ignored(filing.visit.name) or not is_ignored(name) }
@@ -73,6 +89,7 @@ fn decide(visit: Visit, districts: [Region], villages: Villages) -> Filing {
   proved require if visit.ruling() is not none { rulings.is_index_of(villages, districts) }
   claim result.visit == visit and is_right(result, districts)
   claim if result.action is :move(_, name) { name == visit.name }
+  claim result.action is not :flag(:copy_of(_))
 
   match visit.contents {
     :unreadable(why) => Filing { visit, action: :flag(:unreadable(why)) }
@@ -125,7 +142,7 @@ fn free_name(taken: Set<Text>, place: Place, name: Str) -> Text {
 pub fn plan(found: [Visit], take taken: Set<Text>, districts: [Region]) -> List<Filing> {
   claim result.size == found.size
   claim every at in 0..found.size {
-    result[at].visit == found[at] and is_right(result[at], districts)
+    result[at].visit == found[at] and is_planned_right(result[at], found, at, districts)
   }
 
   claim every filing in result { stays_visible(filing) }
@@ -139,16 +156,21 @@ pub fn plan(found: [Visit], take taken: Set<Text>, districts: [Region]) -> List<
 
   has_rulings = found.any(visit => visit.ruling() is not none)
   villages: Villages = if has_rulings { rulings.by_outline(districts) } else { Map() }
+  first_others = copies.first_others(found)
 
   var filings = List<Filing>()
   for done, visit in found {
     invariant every at in 0..done {
-      filings[at].visit == found[at] and is_right(filings[at], districts)
+      filings[at].visit == found[at] and is_planned_right(filings[at], found, at, districts)
     }
 
     invariant every filing in filings { stays_visible(filing) }
 
     var filing = decide(visit, districts, villages)
+    if first_others[done] is some(other) and visit.contents is :record(_, :absent) {
+      filing.action = :flag(:copy_of(found[other].path()))
+    }
+
     if filing.action is :move(to, wanted) {
       name = free_name(taken, to, wanted)
       _ = taken.add("{to.path()}/{name}")

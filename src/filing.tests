@@ -2,12 +2,12 @@ import system
 import ./boundaries
 import ./samples
 
-fn visit(path: Str, taken_at: [(Int, Int)]) -> Visit {
+fn visit(path: Str, taken_at: [(Int, Int)], acres: Int = 1) -> Visit {
   [district, village, name] = path.split('/').list() else panic("a visit is three folders deep")
   Visit {
     place: Place { district, village },
     name,
-    contents: :record(visits.parse(samples.record("1", taken_at)), :absent),
+    contents: :record(visits.parse(samples.record("{acres}", taken_at)), :absent),
   }
 }
 
@@ -51,8 +51,8 @@ test "a visit with no position is flagged" {
 }
 
 test "a name that's taken gets a number" {
-  found =
-    ["D/a/v", "D/b/v", "Multan/Alipur/v", "Multan/Alipur/v~3"].map(path => visit(path, [(50, 5)]))
+  paths = ["D/a/v", "D/b/v", "Multan/Alipur/v", "Multan/Alipur/v~3"]
+  found = List.filled_by(4, at => visit(paths[at], [(50, 5)], acres: at))
   expect destinations(found) == "Multan/Alipur/v~2, Multan/Alipur/v~4, -, -"
 }
 
@@ -60,7 +60,9 @@ test "visits that share a name of any length get ones that differ, fit and lose 
   letter = each("x", "م", "€", "🌾", system.decode_file_name([0xe9]))
   width = system.raw_name_bytes(letter).size
   letters = each(4, 100, each(248..=255)) / width
-  filings = planned(List.filled_by(11, at => visit("D/{at}/{letter.repeat(letters)}", [(50, 5)])))
+  filings = planned(
+    List.filled_by(11, at => visit("D/{at}/{letter.repeat(letters)}", [(50, 5)], acres: at))
+  )
   for at, filing in filings {
     suffix = if at == 0 { "" } else { "~{at + 1}" }
     expect filing.action is :move(_, name)

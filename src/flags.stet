@@ -11,6 +11,7 @@ pub type Flag =
   | readings_disagree
   | no_district(Circle, Doubt)
   | no_village(Circle, district: Text, Doubt)
+  | copy_of(path: Text)
   | unreadable_ruling(why: Fault)
   | ruling_out_of_date
   | ruling_not_saved(why: Text)
@@ -38,6 +39,7 @@ pub fn Flag.text(self) -> Text {
     :no_district(circle, doubt) => "{position_text(circle)} {doubt_text(doubt, "district")}"
     :no_village(circle, district, doubt) =>
       "{position_text(circle)} {doubt_text(doubt, "village of {district}")}"
+    :copy_of(path) => "it looks like a copy of {path}"
     :unreadable_ruling(why) => "can't read {ruling_file}: {why.text()}"
     :ruling_out_of_date => "its ruling is out of date"
     :ruling_not_saved(why) => "its ruling wasn't saved: {why}"

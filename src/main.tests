@@ -133,7 +133,10 @@ test "nothing is overwritten" with scenarios {
 test "a name that's taken is shortened, if a number wouldn't fit after it" with scenarios {
   with_tool(() => {
     name = "م".repeat(127)
-    for village in ["D/a", "Multan/Alipur"] { add_visit("{village}/{name}", "1", [(50, 5)]) }
+    for acres, village in ["D/a", "Multan/Alipur"] {
+      add_visit("{village}/{name}", "{acres}", [(50, 5)])
+    }
+
     expect refile().exit_code == 0
     expect filed() == "Multan/Alipur/{"م".repeat(126)}~2, Multan/Alipur/{name}"
   })
@@ -157,7 +160,10 @@ fn has_folder(path: Str) -> Bool { main_host().edit_disk(disk => disk.is_folder(
 
 test "emptied villages and districts are removed, and nothing else is" with scenarios {
   with_tool(() => {
-    for village in ["Gone/a", "Kept/a", "Kept/noted"] { add_visit("{village}/v", "1", [(50, 5)]) }
+    for acres, village in ["Gone/a", "Kept/a", "Kept/noted"] {
+      add_visit("{village}/v", "{acres}", [(50, 5)])
+    }
+
     write_file("root/Kept/noted/.note", "")
     main_host().edit_disk(disk => disk.folders["root/Kept/b/empty visit"] = true)
     expect refile().stdout.lines().filter(line => line.starts_with("removed")).join(", ")

@@ -204,13 +204,14 @@ pub fn refile(root: io.Folder, districts: [Region], sheet: Sheet) -> Outcome {
   proved require places.are_all_counted(districts)
 
   // Only a visit that the survey found is moved. It goes where its row on the sheet says, or else
-  // where it belongs by its ruling or its circle.
+  // where it belongs by its ruling or its circle. A copy never goes by its circle.
   claim before move_folder(_, from, to, _, _) {
     last archive.survey returned found
       and last settling.check returned settlements
       and any at, visit in found.visits {
         visit.path() == from
-          and (filing.belongs_in(visit, to, districts)
+          and ((filing.belongs_in(visit, to, districts)
+              and not filing.is_unruled_copy(found.visits, at))
             or any one in settlements { one.at == at and one.place == to })
       }
   }
@@ -258,7 +259,8 @@ pub fn refile(root: io.Folder, districts: [Region], sheet: Sheet) -> Outcome {
 
     prove every at, planned in outcome.filings {
       if planned.action is :move(to, _) {
-        planned.visit == surveyed[at] or any one in settlements { one.at == at and one.place == to }
+        (planned.visit == surveyed[at] and not filing.is_unruled_copy(surveyed, at))
+          or any one in settlements { one.at == at and one.place == to }
       }
     } by {
       if planned.action is :move(to, _) {

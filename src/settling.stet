@@ -138,6 +138,7 @@ pub fn check(sheet: Sheet, found: [Visit], districts: [Region]) -> List<Settleme
 pub spec fn is_amended(now: Visit, found: Visit, at: Int, settlements: [Settlement]) -> Bool {
   now.place == found.place
     and now.name == found.name
+    and now.record() == found.record()
     and (now == found
       or now.contents is :record(_, :unsaved(_))
       or (now.contents is :record(_, :present(ruling))

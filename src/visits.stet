@@ -48,6 +48,10 @@ pub fn Visit.area(self) -> FieldArea {
   }
 }
 
+pub spec fn Visit.record(self) -> Record? {
+  if @contents is :record(record, _) { record } else { none }
+}
+
 pub fn Visit.ruling(self) -> Frozen<Ruling>? {
   if @contents is :record(_, :present(ruling)) { ruling } else { none }
 }

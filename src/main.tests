@@ -2188,3 +2188,29 @@ test "each way that two visits may differ is treated as the model says" with sce
 
   expect_copies_model(each([first, second], [second, first, second]))
 }
+
+test "deleted visits, and the folders that Windows and file servers add, are left alone"
+    with scenarios {
+  with_tool(() => {
+    write_file("map", example_map)
+    add_example_visit("Multan/Alipur/wheat-01", "2", [(30.01, 71.71, 5)])
+    add_example_visit("Multan/Alipur/wheat-02", "3", [(30.01, 71.73, 5)])
+    add_example_visit("$RECYCLE.BIN/S-1-5-21/old-07", "40", [(30.01, 71.75, 5)])
+    add_example_visit("Multan/@eaDir/old-08", "50", [(30.01, 71.75, 5)])
+    write_file("root/Multan/Alipur/@eaDir/wheat-01@SynoEAStream", "x")
+    write_file("root/System Volume Information/a/b/log", "x")
+    expect refile() == CommandResult {
+      exit_code: 0,
+      stdout: """
+        moved Multan/Alipur/wheat-02 -> Multan/Basti Nau/wheat-02
+
+        District  Acres before    Lost  Gained  Acres after
+        Multan          5.0000  0.0000  0.0000       5.0000
+        Total           5.0000  0.0000  0.0000       5.0000
+
+        2 visits: 1 moved, 0 flagged, 1 already in place; 0 wild readings discarded
+
+        """,
+    }
+  })
+}

@@ -125,10 +125,17 @@ fn Survey.add_village(edit self, root: io.Folder, place: Place, districts: [Regi
   @place_folders.push(path)
 }
 
+// The visit isn't in an ignored folder at any level, and isn't one itself.
+spec fn is_in_view(visit: Visit) -> Bool {
+  not is_ignored(visit.place.district)
+    and not is_ignored(visit.place.village)
+    and not is_ignored(visit.name)
+}
+
 // Fails if a district or a village can't be listed, since its visits couldn't be counted.
 pub fn survey(root: io.Folder, districts: [Region]) -> Survey {
   claim if succeeds {
-    every visit in result.visits { not is_ignored(visit.name) }
+    every visit in result.visits { is_in_view(visit) }
   }
 
   var found = Survey {}

@@ -2214,3 +2214,86 @@ test "deleted visits, and the folders that Windows and file servers add, are lef
     }
   })
 }
+
+// Folders that other programs own, and ones whose names are only like theirs.
+table Neighbour | folder: Str                 | is_foreign: Bool {
+  hidden        | ".Trash-1000"               | true
+  lost          | "lost+found"                | true
+  recycle_bin   | "$RECYCLE.BIN"              | true
+  volume_info   | "System Volume Information" | true
+  thumbnails    | "@eaDir"                    | true
+  trash         | "Trash"                     | false
+  other_case    | "$Recycle.Bin"              | false
+  shorter       | "System Volume"             | false
+  longer        | "@eaDir~2"                  | false
+}
+
+// Nobody may read or list it.
+fn forbid(path: Str) {
+  main_host().edit_disk(disk => {
+    with Fs, Disk, FileInfo, FileControl = edit disk {
+      file_details.chmod(system.any_path("root/{path}"), 0)
+    }
+  })
+}
+
+// Every file and folder whose path has the name in it.
+fn paths_through(name: Str) -> List<Text> {
+  paths = main_host().edit_disk(disk => disk.files.keys() + disk.folders.keys())
+  paths.filter(path => path.contains(name)).sorted()
+}
+
+test "whatever another program's folder holds, at any level, a run goes as it would without it"
+    with scenarios {
+  set_time_limit(120s)
+  name = each(Neighbour.all.filter(one => one.is_foreign)).folder
+  (above, below) = each(("", "/a/v"), ("Multan/", "/v"), ("Multan/Alipur/", ""))
+  with_tool(() => {
+    add_visit("Multan/Alipur/v", "1", [(50, 5)])
+    alone = refile()
+    folder = "{above}{name}"
+    match each(0..5) {
+      0 => add_folder(folder)
+      1 => add_visit("{folder}{below}", "2", [(350, 5)])
+      2 => add_visit("{folder}{below}", "1", [(50, 5)])
+      3 => add_visit(folder, "2", [(350, 5)])
+      else => {
+        add_folder(folder)
+        forbid(folder)
+      }
+    }
+
+    before = paths_through(name)
+    expect refile() == alone and alone.exit_code == 0
+    expect paths_through(name) == before
+  })
+}
+
+test "a visit is filed, and a place accepted, just if no other program owns the name"
+    with scenarios {
+  one = each(Neighbour.all)
+  (district, village, name) =
+    each((one.folder, "a", "w"), ("D", one.folder, "w"), ("D", "a", one.folder))
+  with_tool(() => {
+    add_visit("Multan/Alipur/v", "1", [(50, 5)])
+    add_visit("{district}/{village}/{name}", "2", [(350, 5)])
+    expect refile().exit_code == 0 and has_folder("Vehari/Dera/{name}") != one.is_foreign
+    if name == one.folder { return }
+
+    write_file("map", samples.one_village(district, village))
+    if one.is_foreign {
+      field = if district == one.folder {
+        "[0].properties.district"
+      } else {
+        "[1].properties.village"
+      }
+
+      expect_refusal(
+        "root map {each("", "--dry-run")}",
+        "map: \"features{field}\": can't be a folder's name",
+      )
+    } else {
+      expect has_line(refile(), "moved Multan/Alipur/v -> {district}/{village}/v")
+    }
+  })
+}

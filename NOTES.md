@@ -33,6 +33,7 @@
 15. A slash in a village's name never makes another level of folders. Its folder has a hyphen in place
     of each, and no two villages share a folder.
 16. A copy with no ruling is never moved, and never goes unflagged.
+17. No visit in an ignored folder is counted or moved.
 
 ## Other rules
 - An accuracy of 0 means exact. Any other accuracy crosses a border that the point is on, so only
@@ -47,8 +48,7 @@
   counts as a visit with no area.
 - A visit.json that's a folder or a link, even a broken one, isn't missing. It can't be opened.
 - A refused run doesn't list what it skipped, even if that's why it found no visit.
-- Hidden names and lost+found are ignored. Links, and a visit.json that's too near the top, are
-  reported as skipped and left alone.
+- Links, and a visit.json that's too near the top, are reported as skipped and left alone.
 - A district or village folder that holds a visit.json, and isn't on the map, is taken for a visit at
   the wrong depth. Nothing in it is counted, moved or removed, and the report says so.
 - While ARCHIVE itself holds a visit.json, no folders are removed.
@@ -66,7 +66,8 @@
   filed far from it: it isn't moved to the right district alone.
 - A circle that only touches a border doesn't cross it.
 - A village ends at its district's border, even if its own outline goes further.
-- Place folders that were empty before the run are removed too. One with any file in it stays.
+- Place folders that were empty before the run are removed too. One with any file or ignored folder
+  in it stays.
 - A dry run doesn't list the folders that would be removed, and can't foresee a move that would fail.
 - A flagged visit's area counts for the district that it's filed under.
 - Areas are rounded to 4 places, and may be 0 to 1,000,000 acres. Coordinates are rounded to 7 places.

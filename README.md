@@ -43,6 +43,9 @@ ARCHIVE is laid out as `DISTRICT/VILLAGE/VISIT/`. A visit's folder may hold anyt
 
     {"area_acres": 4.5, "readings": [{"lat": 30.01, "lon": 71.71, "accuracy_m": 5}]}
 
+Hidden names are ignored at every level, as are `lost+found`, `$RECYCLE.BIN`, `System Volume Information`
+and `@eaDir`, spelled exactly so. A map that gives a place such a name is refused.
+
 A run is refused if it finds no visit, as in an empty folder or on an unmounted disk, or if more than
 half of the visits that it finds have no `visit.json`. One that's damaged or can't be opened isn't
 missing, and its visit is flagged. What's skipped or ignored counts neither way. A dry run is refused
@@ -175,7 +178,9 @@ The map:
 
 The archive:
 - A wrong folder that's laid out like an archive can't be told from one.
-- Hidden folders aren't searched. Whatever is inside a visit is part of it, even another visit.
+- Any visible folder but the four that are ignored, such as Trash, is taken for a place. Its visits are
+  moved among the live ones, and it's removed once it's empty. So hide it, or keep it elsewhere.
+- Ignored folders aren't searched. Whatever is inside a visit is part of it, even another visit.
 - NaN isn't JSON, so one makes the whole record unreadable. The visit is flagged, and has no area.
 - A visit holds several readings. A whole track log is slow, since the time grows with the square of
   their number, from 0.3 s for 4,000 to 8 s for 16,000.
@@ -251,7 +256,8 @@ Proved of a run:
   never puts a visit a level deeper. That no other folders are made is only tested.
 - Just before each move, the visit's `visit.json` and ruling are read again, and still put it in that
   village. An edit in the moment between that reading and the move is only seen by the next run.
-- No visit is moved to a district, a village or a name that a run would ignore, such as a hidden one.
+- No visit is counted under, moved from or moved to a district, a village or a name that a run ignores.
+  Which names those are is only tested.
 - A district's area before, lost, gained and after are each the area of just the visits concerned,
   and so is each shift between two districts. The losses add up to the gains, and the total after
   equals the total before. The figures come from the moves that the run recorded. That those match

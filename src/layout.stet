@@ -8,7 +8,10 @@ pub const flags_file = "flagged.csv"
 pub const max_name_bytes = 255
 
 // Such folders belong to other programs, or to the file system.
-pub fn is_ignored(name: Str) -> Bool { name.starts_with(".") or name == "lost+found" }
+pub fn is_ignored(name: Str) -> Bool {
+  name.starts_with(".")
+    or name is "lost+found" | "$RECYCLE.BIN" | "System Volume Information" | "@eaDir"
+}
 
 // The name is one level of a path, and a survey looks in a folder that has it.
 pub spec fn is_counted(name: Str) -> Bool {

@@ -2297,3 +2297,25 @@ test "a visit is filed, and a place accepted, just if no other program owns the 
     }
   })
 }
+
+// Asma rules that x is in Alipur, though its reading is in Basti Nau. Bilal rules the same of y,
+// which is on the border.
+fn with_two_sheets(scene: fn()) {
+  with_tool(() => {
+    write_file("map", example_map)
+    add_example_visit("Multan/Alipur/x", "2", [(30.01, 71.7203, 5)])
+    add_example_visit("Multan/Alipur/y", "3", [(30.01, 71.72, 5)])
+    write_file("asma.csv", sheet_header + "Multan,Alipur,x,Multan,Alipur,Asma\n")
+    write_file("bilal.csv", sheet_header + "Multan,Alipur,y,Multan,Alipur,Bilal\n")
+    scene()
+  })
+}
+
+test "a run that's given two sheets is refused" with scenarios {
+  with_two_sheets(() => {
+    expect_refusal(
+      "--settle asma.csv --settle bilal.csv root map",
+      "--settle takes one sheet at a time",
+    )
+  })
+}

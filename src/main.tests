@@ -2319,3 +2319,37 @@ test "a run that's given two sheets is refused" with scenarios {
     )
   })
 }
+
+// An option, and the visit whose ruling it asks for.
+table Argument | text: Str            | visit: Str? {
+  asma         | "--settle asma.csv"  | "x"
+  bilal        | "--settle bilal.csv" | "y"
+  bilal_joined | "--settle=bilal.csv" | "y"
+  dry_run      | "--dry-run"          | none
+  short        | "-n"                 | none
+}
+
+type Arguments = List<Argument> where it.size <= 2
+
+test "each sheet that's named is followed, or else the run is refused for having several" (
+  before: Arguments,
+  after: Arguments,
+) with scenarios {
+  set_time_limit(120s)
+  words = before.map(one => one.text) + ["root map"] + after.map(one => one.text)
+  ruled = (before + after).filter_map(one => one.visit)
+  with_two_sheets(() => {
+    changes = main_host().edit_disk(disk => disk.changes_tried)
+    result = run_command(words.join(" "))
+    if result.exit_code == 2 {
+      expect result.stdout == "" and result.stderr.contains("one sheet")
+      expect main_host().edit_disk(disk => disk.changes_tried) == changes
+    } else {
+      for visit in ruled {
+        expect result.stdout.contains("settled Multan/Alipur/{visit} in")
+      }
+    }
+
+    expect (result.exit_code == 2) == (ruled.size > 1)
+  })
+}

@@ -22,7 +22,7 @@
    that's kept.
 10. A walk whose readings all agree with one of them, and are equally accurate, loses none of them,
     and is flagged if they lie on both sides of a border.
-11. A refused run changes nothing on the disk.
+11. A refused run changes nothing on the disk, and no sheet is silently ignored.
 12. No visit is moved by a map that says it isn't in WGS 84.
 13. A visit with a ruling is only ever moved to a village with the very outline that was ruled on.
     While the ruling stands, the visit is kept in or moved to that village, with no flag. Otherwise

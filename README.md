@@ -109,6 +109,8 @@ That saves every ruling, and then runs as usual. Its report begins:
     settled Multan/Alipur/mango-03 in Vehari/Basti Nau, checked by Asma
     moved Multan/Alipur/mango-03 -> Vehari/Basti Nau/mango-03 (checked by Asma)
 
+A run takes one sheet. Giving `--settle` more than once refuses it, even with the same sheet.
+
 **A sheet is for one use, since visits move.** Used again, a row may find no visit, or another one that
 has taken the name. Later runs need no sheet. If a run is cut off before it has moved anything, use the
 sheet again. Once it has moved a visit, it's past the saving, so run it without.
@@ -277,7 +279,7 @@ Proved of a run:
 Checked on every run but a dry one: the visits are counted again on the disk after the moves, and
 their number and total area are compared with those from before.
 
-Also only tested: which readings are impossible, which names are taken, which empty folders are
+Also only tested: that a second sheet refuses a run, which readings are impossible, which names are taken, which empty folders are
 removed, what the report and `flagged.csv` say, exit codes 0, 1 and 3, signals, and that no visit is
 lost in a kill, a power cut or a disk failure. Whole runs are compared with simple models, on upright
 borders, on slanted ones, with rulings, with copies and with slashes in names.

@@ -145,7 +145,15 @@ fn main() -> u8 {
   claim if run failed _ { result == 2 }
   claim if result == 2 { has_changed_nothing() and io.write_stdout never called }
 
-  options = cli.read<Options>("refile") catch e { return cli.report(e) }
+  options = cli.read<Options>("refile", reject_repeats: true) catch e {
+    // Flags may be repeated, and no other option takes a value.
+    if e.reason is :repeated {
+      return io.report(Exit.not_started.code, "refile: --settle takes one sheet at a time")
+    }
+
+    return cli.report(e)
+  }
+
   outcome = run(options) catch e {
     return match e {
       json.Error(why) => io.report(Exit.not_started.code, "refile: {options.boundaries}: {why}")

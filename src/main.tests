@@ -2353,3 +2353,34 @@ test "each sheet that's named is followed, or else the run is refused for having
     expect (result.exit_code == 2) == (ruled.size > 1)
   })
 }
+
+const filled_in =
+  "flagged.csv looks filled in, and a run would replace it, so settle from it or move it away"
+
+const bilals_flags = "\u{feff}district,village,visit,reason,right_district,right_village,checked_by\r\nMultan,Alipur,y,near the border,Multan,Basti Nau,Bilal\r\n"
+
+test "rulings that are typed into flagged.csv refuse every run but the one that settles them"
+    with scenarios {
+  with_two_sheets(() => {
+    write_file("root/flagged.csv", bilals_flags)
+    expect_refusal("{each("--settle asma.csv", "")} root map", "root: {filled_in}")
+    expect run_command("--settle root/flagged.csv root map") == CommandResult {
+      exit_code: 0,
+      stdout: """
+        settled Multan/Alipur/y in Multan/Basti Nau, checked by Bilal
+        moved Multan/Alipur/x -> Multan/Basti Nau/x
+        moved Multan/Alipur/y -> Multan/Basti Nau/y (checked by Bilal)
+        removed Multan/Alipur
+
+        District  Acres before    Lost  Gained  Acres after
+        Multan          5.0000  0.0000  0.0000       5.0000
+        Total           5.0000  0.0000  0.0000       5.0000
+
+        2 visits: 2 moved, 0 flagged, 0 already in place; 0 wild readings discarded
+
+        """,
+    }
+
+    expect refile().exit_code == 0
+  })
+}

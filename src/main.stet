@@ -35,6 +35,17 @@ claim before io.Folder.save(_, path, _, _, _) {
       and any one in settlements { path == "{one.path}/ruling.json" })
 }
 
+// The flags never replace a person's rulings, unless those are this run's sheet. A checker doesn't
+// take the lock, so that has to hold of a file that has only just been read.
+claim before io.Folder.save(_, path, _, _, _) {
+  if path == "flagged.csv" {
+    last archive.read_flags returned flags
+      and if flags is some(held) {
+        not sheets.is_filled_in(held) or any io.read_text returned sheet { sheet.bytes == held }
+      }
+  }
+}
+
 // A folder that looks empty may still hold a visit on the disk, if a sync failed or a run was
 // killed.
 claim before io.Folder.remove_folder_if_empty(_, removed, _) {

@@ -2384,3 +2384,94 @@ test "rulings that are typed into flagged.csv refuse every run but the one that 
     expect refile().exit_code == 0
   })
 }
+
+// What flagged.csv may hold, and whether its first line has right_village in it.
+fn each_flags_file() -> (List<u8>, Bool) {
+  each(
+    (copy bilals_flags.bytes, true),
+    (copy "right_village".bytes, true),
+    (copy "visit;\"the right_village?\"\n".bytes, true),
+    (concat([",".repeat(100_000), "right_village\n"]), true),
+    (concat([[0xe9], bilals_flags, [0xe9]]), true),
+    (concat([[0xff, 0xfe], sheet_header.bytes.flat_map(byte => [byte, 0])]), true),
+    ([], false),
+    (copy "district,village,visit,reason,right_district,Right_Village\r\n".bytes, false),
+    (copy "district,village,visit,reason\r\nD,a,right_village,x\r\n".bytes, false),
+    (copy "\n{sheet_header}".bytes, false),
+  )
+}
+
+test "whatever flagged.csv holds, it's replaced just if its first line has no right_village"
+    with scenarios {
+  (held, is_filled_in) = each_flags_file()
+  options = each("", "--settle asma.csv")
+  with_two_sheets(() => {
+    write_file("root/flagged.csv", held)
+    if is_filled_in {
+      expect_refusal("root map {options} {each("", "--dry-run")}", "root: {filled_in}")
+    } else {
+      expect refile("{options} --dry-run").exit_code == 1 and refile(options).exit_code == 1
+      expect (read_file("root/flagged.csv") else "").contains("\nMultan,Alipur,y,")
+    }
+  })
+}
+
+test "a sheet only stands in for a filled-in flagged.csv if it has the very same bytes"
+    with scenarios {
+  sheet: Text = each(
+    bilals_flags,
+    bilals_flags.trim_prefix("\u{feff}"),
+    bilals_flags.replace("\r\n", "\n"),
+    bilals_flags.replace("near", "Near"),
+    bilals_flags.cut('\n').0 + "\n",
+    bilals_flags + "\r\n",
+  )
+
+  arguments = "--settle copy.csv root map {each("", "--dry-run")}"
+  with_two_sheets(() => {
+    write_file("root/flagged.csv", bilals_flags)
+    write_file("copy.csv", sheet)
+    if sheet == bilals_flags {
+      expect run_command(arguments).exit_code == 0
+    } else {
+      expect_refusal(arguments, "root: {filled_in}")
+    }
+  })
+}
+
+test "a flagged.csv that isn't a readable ordinary file refuses nothing" with scenarios {
+  with_two_sheets(() => {
+    match each(0..3) {
+      0 => add_folder("flagged.csv")
+      1 => {
+        write_file("root/flagged.csv", bilals_flags)
+        forbid("flagged.csv")
+      }
+      else => {
+        write_file("root/typed.csv", bilals_flags)
+        main_host().edit_disk(disk => {
+          with Fs, Disk, FileInfo, FileControl = edit disk {
+            file_details.make_symlink("typed.csv", "root/flagged.csv")
+          }
+        })
+      }
+    }
+
+    expect has_line(refile(each("", "--dry-run")), "moved Multan/Alipur/x -> Multan/Basti Nau/x")
+  })
+}
+
+test "rulings that are typed into flagged.csv during a run are kept" with scenarios {
+  with_tool(() => {
+    for name in ["1", "2", "3"] { add_visit("D/a/{name}", "1", [(50, 5)]) }
+    write_file("root/flagged.csv", sheet_header)
+    scenarios.set_disk_fault(:slow(1s))
+    process = start_command("--settle root/flagged.csv root map")
+    scenarios.wait_for(1m, () => has_folder("Multan/Alipur/1"))
+    write_file("root/flagged.csv", bilals_flags)
+    exit_code = process.wait_for_exit(1m)
+    expect read_file("root/flagged.csv") == bilals_flags
+    expect exit_code == 3 and process.stderr() == "refile: while saving the flags: {filled_in}\n"
+    expect filed() == "Multan/Alipur/1, Multan/Alipur/2, Multan/Alipur/3"
+  })
+}

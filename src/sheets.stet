@@ -39,6 +39,13 @@ pub fn Row.empty_column(self) -> Text? {
   columns[try cells.find("")]
 }
 
+// Whether someone has begun to turn a list of flags into a sheet. It needn't be one that `parse`
+// could read: a spreadsheet may have saved it in any encoding, and UTF-16 puts NULs between
+// letters.
+pub fn is_filled_in(flags: [u8]) -> Bool {
+  flags.cut('\n').0.filter(byte => byte != 0).contains("right_village")
+}
+
 // Returns where each of the six columns is.
 fn find_columns(header: [Text]) -> List<Size> {
   missing = columns.filter(name => not header.has(name))

@@ -3,6 +3,8 @@
 ## Open questions
 - What if two villages of one district would have the same folder, as Chak 12/WB and Chak 12-WB would?
   Their visits would be mixed, against rule 2. For now that map is refused, and one has to be renamed.
+- Should a run that settles from flagged.csv itself keep that file if a row's ruling isn't saved, after a
+  disk error or Ctrl-C? For now it's replaced as usual. The visit is flagged, but its row has to be typed again.
 
 ## Rules that must always hold
 1. No visit is lost, doubled, overwritten or edited, even if a run is killed or the power fails. The
@@ -34,6 +36,7 @@
     of each, and no two villages share a folder.
 16. A copy with no ruling is never moved, and never goes unflagged.
 17. No visit in an ignored folder is counted or moved.
+18. A filled-in flagged.csv is only replaced by a run whose sheet has the very same bytes.
 
 ## Other rules
 - An accuracy of 0 means exact. Any other accuracy crosses a border that the point is on, so only
@@ -87,5 +90,8 @@
 - A faulty row is given with its first mistake. Of two rows for one visit, the later is the faulty one.
 - A ruling.json that's a folder or a link can't be read or replaced. One whose save failed only as it
   was synced is flagged as not saved, but later runs go by it if it's there.
+- flagged.csv's first line ends at its first LF, and may be in any encoding that a spreadsheet saves, even
+  UTF-16. The file is read again just before it's replaced. If it has been filled in since the run began,
+  it's kept, the flags are only in the report, and the exit code is 3.
 - Ctrl-C while rulings are being saved stops between two of them. The other rows' visits are flagged,
   and nothing is moved.

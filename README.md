@@ -71,6 +71,9 @@ The name has to be exactly `EPSG:4326`, `urn:ogc:def:crs:EPSG::4326`, `urn:ogc:d
 `urn:ogc:def:crs:OGC:1.3:CRS84`.
 
 Each run that goes ahead replaces `ARCHIVE/flagged.csv`, which lists the flagged visits and the reasons.
+So that rulings typed into it aren't lost, a run or a dry run is refused if that file's first line has
+`right_village` anywhere in it, unless the run's sheet has the very same bytes. Settle from it, or move it
+away. A `flagged.csv` that isn't a readable ordinary file refuses nothing.
 
 ## Copies
 
@@ -88,6 +91,7 @@ whose name was so long that a move shortened it to add a number.
 ## Settling where a visit belongs
 
 1. Copy `ARCHIVE/flagged.csv` to somewhere else, since each run replaces it, and open the copy in Excel.
+   You can also fill in the file itself, but settling from it replaces it, even if a ruling isn't saved.
 2. Add the columns `right_district`, `right_village` and `checked_by`, and fill them in for each visit
    that you've checked. A row with all three empty is ignored, as are other columns. To rule on a visit
    that isn't flagged, add a row whose `district`, `village` and `visit` say where it is now.
@@ -113,7 +117,8 @@ A run takes one sheet. Giving `--settle` more than once refuses it, even with th
 
 **A sheet is for one use, since visits move.** Used again, a row may find no visit, or another one that
 has taken the name. Later runs need no sheet. If a run is cut off before it has moved anything, use the
-sheet again. Once it has moved a visit, it's past the saving, so run it without.
+sheet again. Once it has moved a visit, it's past the saving, so run it without, after moving away
+any filled-in `flagged.csv`.
 
 Any mistake refuses the run, and the message gives each faulty row by its number, the header being
 row 1:
@@ -269,7 +274,10 @@ Proved of a run:
   until this one ends is only tested.
 - The program changes the disk only by making folders, renaming without replacing, removing empty
   folders, saving `flagged.csv` and rulings, and syncing. A dry run does none of these.
-- Once it has read its files and walked the archive, a run or a dry run is refused in just three cases:
+- `flagged.csv` is only replaced if, when it was last read, it wasn't filled in, had the sheet's very
+  bytes or couldn't be read. Which files count as filled in, and that the last reading is just before the
+  save, are only tested. An edit in the moment between the two is lost.
+- Once it has read its files, checked `flagged.csv` and walked the archive, a run or a dry run is refused in just three cases:
   it found no visit, more than half of the visits have no `visit.json`, or its sheet is refused.
 - No visit is moved by a map unless its collection, each feature and each geometry pass the check
   for WGS 84. Which values of `crs` pass it is only tested.

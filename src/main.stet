@@ -53,7 +53,7 @@ claim before io.Folder.remove_folder_if_empty(_, removed, _) {
 }
 
 // No visit is moved by a map that its reader refused.
-claim before runs.refile(_, districts, _) {
+claim before runs.refile(_, districts, _, _) {
   last boundaries.parse returned map and map == districts
 }
 
@@ -110,24 +110,26 @@ fn run(options: Options) -> Outcome {
   claim if options.settle is none { succeeds == has_seen_an_archive() }
   claim succeeds == (has_seen_an_archive() and settling.check never failed)
 
+  // So is one that would lose the rulings in flagged.csv.
+  claim if succeeds { runs.check_flags returned _ }
+
   // Whatever was read before the wait for the lock could be out of date by the end of it.
   claim before io.read(_, _) { io.Folder.lock returned _ }
+  claim before archive.read_flags(_) { io.Folder.lock returned _ }
   claim before archive.survey(_, _) { io.Folder.lock returned _ }
 
   top = options.archive.path()
   root = if options.dry_run { io.Folder.open_to_read(top) } else { io.Folder.open_to_edit(top) }
   _lock = root.lock(shared: options.dry_run)
   districts = boundaries.parse(io.read(options.boundaries.path(), max_bytes: json.max_size))
-  sheet = if options.settle is some(file) {
-    sheets.parse(io.read_text(file.path()))
-  } else {
-    Sheet {}
-  }
+  sheet_text: Text? = if options.settle is some(file) { io.read_text(file.path()) } else { none }
+  sheet = if sheet_text is some(text) { sheets.parse(text) } else { Sheet {} }
+  runs.check_flags(root, sheet_text)
 
   if options.dry_run {
     runs.preview(root, districts, sheet)
   } else {
-    runs.refile(root, districts, sheet)
+    runs.refile(root, districts, sheet, sheet_text)
   }
 }
 
@@ -170,6 +172,7 @@ fn main() -> u8 {
       json.Error(why) => io.report(Exit.not_started.code, "refile: {options.boundaries}: {why}")
       archive.WrongFolder(why) =>
         io.report(Exit.not_started.code, "refile: {options.archive}: {why}")
+      runs.FilledIn(why) => io.report(Exit.not_started.code, "refile: {options.archive}: {why}")
       settling.RefusedSheet(refusal) => refuse_sheet(refusal).code
       io.Error(why) => io.report(Exit.not_started.code, "refile: {why}")
     }

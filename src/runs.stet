@@ -26,6 +26,22 @@ pub data Outcome {
   stopped_by: SignalKind? = none,
 }
 
+// The list of flags has a person's rulings in it, and isn't this run's sheet.
+pub data FilledIn {}
+
+FilledIn is Shown {
+  fn text(self) -> LogLine {
+    "flagged.csv looks filled in, and a run would replace it, so settle from it or move it away"
+  }
+}
+
+// Fails if replacing the list of flags would lose rulings.
+pub fn check_flags(root: io.Folder, sheet_text: Str?) {
+  held = archive.read_flags(root) else return
+  if sheet_text is some(text) and text.bytes == held { return }
+  if sheets.is_filled_in(held) { fail FilledIn {} }
+}
+
 pub fn preview(root: io.Folder, districts: [Region], sheet: Sheet) -> Outcome {
   claim never uses files except [files.read]
 
@@ -180,7 +196,7 @@ fn Outcome.remove_empty(edit self, root: io.Folder, place_folders: [Text]) {
 }
 
 // The list is replaced at each run, so a flag lasts only as long as its cause.
-fn Outcome.save_flags(edit self, root: io.Folder) {
+fn Outcome.save_flags(edit self, root: io.Folder, sheet_text: Str?) {
   var sheet = csv.Writer.for_people(',')
   sheet.write_row(["district", "village", "visit", "reason"])
   for one in @filings {
@@ -193,6 +209,12 @@ fn Outcome.save_flags(edit self, root: io.Folder) {
     ])
   }
 
+  // Someone may have filled it in since the run began.
+  check_flags(root, sheet_text) catch e {
+    @troubles.push("while saving the flags: {e}")
+    return
+  }
+
   // Without the byte-order mark, Excel garbles names in Urdu.
   root.save(flags_file, "\u{feff}{sheet.take_text()}") catch e {
     @troubles.push("while saving the flags: {e}")
@@ -200,7 +222,7 @@ fn Outcome.save_flags(edit self, root: io.Folder) {
 }
 
 // This only fails before it has changed anything.
-pub fn refile(root: io.Folder, districts: [Region], sheet: Sheet) -> Outcome {
+pub fn refile(root: io.Folder, districts: [Region], sheet: Sheet, sheet_text: Str?) -> Outcome {
   proved require places.are_all_counted(districts)
 
   // Only a visit that the survey found is moved. It goes where its row on the sheet says, or else
@@ -276,7 +298,7 @@ pub fn refile(root: io.Folder, districts: [Region], sheet: Sheet) -> Outcome {
     }
 
     outcome.move_visits(root, signals)
-    outcome.save_flags(root)
+    outcome.save_flags(root, sheet_text)
     place_folders = outcome.recount(root, districts, before)
     outcome.remove_empty(root, place_folders)
     outcome.stopped_by = outcome.stopped_by else signals.next(wait: 0s)

@@ -2543,3 +2543,45 @@ test "a ruling lapses when an impossible reading of any form is edited, and an o
     }
   })
 }
+
+test "an older ruling stands where it did, and lapses where it did" with scenarios {
+  (part, replacement, stands) = each(
+    (`"lat": 0, "lon": 0`, `"lon":0.0,"lat":0`, true),
+    (`"lat": 30.01`, `"by": "Asma", "lat": 30.010`, true),
+    ("09:15", "09:16", true),
+    ("[30.01, 71.72, 5]", "[31.5, 74.3, 5]", true),
+    ("71.7203", "71.7204", false),
+    (`"lat": null`, `"lat": 91`, false),
+    (", [30.01, 71.72, 5]", "", false),
+  )
+
+  with_tool(() => {
+    write_file("map", example_map)
+    add_record("v", 5, older_readings.replace(part, replacement))
+    write_file("root/Multan/Alipur/v/ruling.json", older_ruling)
+    expect events(refile())
+      == if stands { "" } else { "flagged Multan/Alipur/v: its ruling is out of date" }
+
+    // It also moves the visit, and is never rewritten.
+    write_file("map", json.parse(example_map).json().replace("Alipur", "Renamed"))
+    expect refile().exit_code == if stands { 0 } else { 1 }
+    expect ruling_of(if stands { "Multan/Renamed/v" } else { "Multan/Alipur/v" }) == older_ruling
+  })
+}
+
+test "a visit stays if an impossible reading is edited during a run, but not if it's laid out again"
+    with scenarios {
+  (later, is_edit) =
+    each((`{"lat":{"d":30,"m":1},"at":2}`, true), (`{"at":1, "lat":{"m":1,"d":30}}`, false))
+  with_tool(() => {
+    for name in ["1", "2"] { add_visit("D/a/{name}", "1", [(50, 5)]) }
+    contents = record("1", [(50, 5)]).replace("]", ",JUNK]")
+    write_file("root/D/a/3/visit.json", contents.replace("JUNK", `{"lat":{"d":30,"m":1},"at":1}`))
+    scenarios.set_disk_fault(:slow(1s))
+    process = start_command("root map")
+    scenarios.wait_for(1m, () => has_folder("Multan/Alipur/1"))
+    write_file("root/D/a/3/visit.json", contents.replace("JUNK", later))
+    expect process.wait_for_exit(1m) == if is_edit { 3 } else { 0 }
+    expect has_folder("D/a/3") == is_edit
+  })
+}

@@ -81,3 +81,46 @@ test "a record's fingerprint is the one that saved rulings have" {
   expect codec.hex(parse(two_readings).fingerprint())
     == "d6d6289c7ba02cbd7a78a37f7b475f45bf79c45bfe5b6285c1fc89432dc68439"
 }
+
+// Returns values that all differ, each in two layouts. None is a possible reading.
+fn small_values(depth: Int) -> List<(Text, Text)> {
+  var values: List<(Text, Text)> = [
+    ("null", " null"),
+    ("1", "1.0"),
+    ("1.00000000000000000001", "100000000000000000001e-20"),
+    (`"1"`, `"\u0031"`),
+    (`"1 1"`, `"1 1" `),
+    (`"1  1"`, `"1  1" `),
+    ("[]", "[ ]"),
+    (`{}`, `{ }`),
+  ]
+  if depth == 0 { return values }
+  for (tight, loose) in small_values(depth - 1) {
+    values.push(("[{tight}]", "[ {loose} ]"))
+    values.push(("[{tight},2]", "[{loose},\n2]"))
+    values.push(("[2,{tight}]", "[2,\t{loose}]"))
+    for name in ["lat", "lon", "accuracy_m", "latitude"] {
+      values.push(("\{\"{name}\":{tight}}", "\{ \"{name}\" : {loose} }"))
+      values.push(("\{\"{name}\":{tight},\"at\":2}", "\{\"at\": 2, \"{name}\": {loose}}"))
+    }
+  }
+
+  values
+}
+
+fn with_readings(entries: Str) -> Record { parse(`{"area_acres":1,"readings":[` + entries + "]}") }
+
+test "impossible readings share a fingerprint just if they have one value, whatever their layout" {
+  var first_with = Map<Fingerprint, Text>()
+  for (tight, loose) in small_values(depth: 2) {
+    fingerprint = with_readings(tight).fingerprint()
+    expect first_with.get_or_insert(fingerprint, tight) == tight
+    expect with_readings(loose).fingerprint() == fingerprint
+  }
+}
+
+test "an edit counts however deep in an impossible reading it is" {
+  (open, close) = ("[".repeat(500), "]".repeat(500))
+  expect with_readings("{open}1{close}").fingerprint()
+    != with_readings("{open}2{close}").fingerprint()
+}

@@ -78,8 +78,9 @@
 - A run reads the outlines when its turn comes, and not when it starts to wait.
 - A visit's record and ruling are read again just before its move. If its area, readings or ruling
   have changed since the run began, it stays and is flagged, and the exit code is 3.
-- Readings have changed if one is added, removed or edited, even an impossible one, or if the possible
-  ones are put in another order. How visit.json is laid out, and its other members, make no difference.
+- Readings have changed if one is added, removed or edited, or if the possible ones are put in another
+  order. Any edit to an impossible one counts, even to a member such as its time. How visit.json is laid
+  out, how a number is spelled, and other members of the file or of a possible reading make no difference.
 - A corner that's repeated straight after itself counts once when outlines are compared. An extra
   corner along a straight border makes another outline.
 - A ruling for a village whose outline another village also has is saved, and is out of date at once.

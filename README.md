@@ -142,6 +142,10 @@ Otherwise the visit stays and is flagged "its ruling is out of date". Rule on it
 ruling. The file is left alone, so it stands again if the earlier map returns. A visit whose
 `ruling.json` can't be read stays and is flagged too.
 
+Any edit to an impossible reading changes the readings, whatever its form, but spacing and the order of
+members don't. A ruling that an older version saved stands just where it did then, so it only notices an
+edit to such a reading's `lat`, `lon` or `accuracy_m`. Rule on the visit again to have it notice the rest.
+
 ## How a visit is placed
 
 These steps place a visit that has no ruling, and isn't a copy.
@@ -238,7 +242,7 @@ Proved of rulings:
 - A visit with a ruling is only kept in or moved to the one village that has the ruled outline, and
   only while its readings match those that were ruled on. Otherwise it's flagged. Outlines and readings
   are matched by their SHA-256 fingerprints. That any change gives a new fingerprint, and that nothing
-  else does, is only tested.
+  else does, is only tested. So is matching a ruling that an older version saved.
 - A sheet is only accepted if each row names a readable visit that's on no other row, and a village
   that's spelled as the map or its folder has it. Each row has also passed the checks for empty cells
   and for reach. What those two checks catch, that a sound sheet is accepted, and that every faulty row

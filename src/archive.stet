@@ -6,7 +6,7 @@ import system
 import ./layout { flags_file, is_counted, is_ignored }
 import ./places { Place, Region }
 import ./rulings { ruling_file }
-import ./visits { Contents, RulingFile, Visit, record_file }
+import ./visits { Contents, Record, RulingFile, Visit, record_file }
 
 // Every path in a survey starts below the archive's top.
 pub data Survey {
@@ -94,12 +94,21 @@ fn holds_record(entries: [io.Entry]) -> Bool {
   entries.any(entry => entry.name == record_file and entry.stat.kind is not :folder)
 }
 
-fn read_ruling(above: io.Folder, visit: Str) -> RulingFile {
+// `record` was read from `record_source`.
+fn read_ruling(above: io.Folder, visit: Str, record: Record, record_source: [u8]) -> RulingFile {
   source = above.read("{visit}/{ruling_file}", max_bytes: json.max_size) catch e {
     return if e.reason is :missing { :absent } else { :unreadable(:from_disk(e.reason)) }
   }
 
-  :present(Frozen.of(rulings.parse(source) catch e { return :unreadable(:damaged("{e}")) }))
+  var ruling = rulings.parse(source) catch e { return :unreadable(:damaged("{e}")) }
+
+  // An older ruling that matches the readings in its own way is read as if it were saved today.
+  if not record.impossible.is_empty() {
+    older = visits.older_fingerprint(record_source) catch _ { panic("it has already been parsed") }
+    if ruling.readings == older { ruling.readings = record.fingerprint() }
+  }
+
+  :present(Frozen.of(ruling))
 }
 
 // `visit` is the path of the visit's folder, from `above`.
@@ -109,7 +118,7 @@ pub fn read_contents(above: io.Folder, visit: Str) -> Contents {
   }
 
   record = visits.parse(source) catch e { return :unreadable(:damaged("{e}")) }
-  :record(record, read_ruling(above, visit))
+  :record(record, read_ruling(above, visit, record, source))
 }
 
 // Returns none unless the list of flags is an ordinary file that can be read.

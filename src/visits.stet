@@ -86,17 +86,8 @@ fn read_reading(node: Node) -> Reading? {
   )
 }
 
-// Says enough of an impossible reading to notice an edit, however the file is laid out.
-fn describe(entry: Node) -> Text {
-  values = ["lat", "lon", "accuracy_m"].map(name => {
-    if entry.at(name).as_float() is some(number) { "{number}" } else { entry.at(name).json() }
-  })
-
-  values.join(" ")
-}
-
 // A receiver that fails may write nulls or nonsense, so a bad reading doesn't spoil the others.
-pub fn parse(source: [u8]) -> Record {
+fn read_record(source: [u8], describe: fn(Node) -> Text fails json.Error) -> Record {
   document = json.parse(source)
   area = read_area(document.at("area_acres"))
   var record = Record { area, readings: [] }
@@ -109,4 +100,21 @@ pub fn parse(source: [u8]) -> Record {
   }
 
   record
+}
+
+// An impossible reading is kept whole, in a form that doesn't depend on how the file is laid out.
+pub fn parse(source: [u8]) -> Record { read_record(source, entry => json.normalize(entry.json())) }
+
+// The fingerprint that older rulings have, which covers just three members of an impossible
+// reading. They're set apart by spaces, so they can't be taken for a whole one.
+pub fn older_fingerprint(source: [u8]) -> Fingerprint {
+  read_record(source, three_members).fingerprint()
+}
+
+fn three_members(entry: Node) -> Text {
+  values = ["lat", "lon", "accuracy_m"].map(name => {
+    if entry.at(name).as_float() is some(number) { "{number}" } else { entry.at(name).json() }
+  })
+
+  values.join(" ")
 }

@@ -58,6 +58,7 @@ test "a fingerprint changes with any reading, even an impossible one" {
     ("91.5", "92"),
     (`"lon":0`, `"lon":"0"`),
     (`"lon":0`, `"lon":0,"accuracy_m":1`),
+    (`"lon":0`, `"lon":0,"at":"noon"`),
     ("]", ",null]"),
     ("]", `,{"lat":30,"lon":71.5,"accuracy_m":4.5}]`),
     (`,{"lat":91.5,"lon":0}`, ""),
@@ -66,19 +67,23 @@ test "a fingerprint changes with any reading, even an impossible one" {
   expect not keeps_fingerprint(part, replacement)
 }
 
-test "a fingerprint ignores the area, other members and the layout" {
+test "a fingerprint ignores the area, the layout and a possible reading's other members" {
   (part, replacement) = each(
     (`"area_acres":1`, `"crop":"wheat", "area_acres": 2`),
     (`"lat":30,"lon":71.5`, `"lon": 71.50, "lat": 3e1, "at": "noon"`),
-    (`"lat":91.5,"lon":0`, `"lon": 0.0, "lat": 91.50, "at": "noon"`),
+    (`"lat":91.5,"lon":0`, `"lon": 0.0, "lat": 91.50`),
   )
 
   expect keeps_fingerprint(part, replacement)
 }
 
 test "a record's fingerprint is the one that saved rulings have" {
-  // This is the SHA-256 of [[[300000000,715000000,4500]],["91.5 0 null"]].
+  // This is the SHA-256 of [[[300000000,715000000,4500]],["{\"lat\":91.5,\"lon\":0}"]].
   expect codec.hex(parse(two_readings).fingerprint())
+    == "5d920c798437bb2ac04d486440853551ed855816c1d888878229a77c9cd950fe"
+
+  // This is the SHA-256 of [[[300000000,715000000,4500]],["91.5 0 null"]].
+  expect codec.hex(older_fingerprint(two_readings))
     == "d6d6289c7ba02cbd7a78a37f7b475f45bf79c45bfe5b6285c1fc89432dc68439"
 }
 

@@ -1,8 +1,6 @@
 # Notes
 
 ## Open questions
-- What if two villages of one district would have the same folder, as Chak 12/WB and Chak 12-WB would?
-  Their visits would be mixed, against rule 2. For now that map is refused, and one has to be renamed.
 - Should a run that settles from flagged.csv itself keep that file if a row's ruling isn't saved, after a
   disk error or Ctrl-C? For now it's replaced as usual. The visit is flagged, but its row has to be typed again.
 
@@ -59,8 +57,8 @@
   So are names with a control character, or an invisible mark for the direction of text.
 - A slash may be anywhere in a village's name. Its folder's name has to pass those rules, so /a is
   filed in -a, and ../a refuses the map.
-- If a district or village folder can't be listed, or the outlines have any mistake in their format,
-  the run changes nothing.
+- If a district or village folder can't be listed, the run changes nothing. Nor does it if a feature lacks
+  a name or a Polygon or MultiPolygon of closed rings in degrees. The rest of GeoJSON's rules aren't checked.
 - A `crs` may have other members beside its type and name, which are ignored. So is a `crs` among a
   feature's properties. A map in another datum is refused for that before any of its outlines is read.
 - Outlines that differ only in the case of their folders' names are refused as duplicates. Folders are
@@ -78,9 +76,10 @@
 - A run reads the outlines when its turn comes, and not when it starts to wait.
 - A visit's record and ruling are read again just before its move. If its area, readings or ruling
   have changed since the run began, it stays and is flagged, and the exit code is 3.
-- Readings have changed if one is added, removed or edited, or if the possible ones are put in another
-  order. Any edit to an impossible one counts, even to a member such as its time. How visit.json is laid
-  out, how a number is spelled, and other members of the file or of a possible reading make no difference.
+- Readings have changed if one is added, removed or edited, or if the possible ones or the impossible ones
+  are put in another order among themselves. Any edit to an impossible one counts, even to a member such
+  as its time. How visit.json is laid out, how a number is spelled, and other members of the file or of a
+  possible reading make no difference.
 - A corner that's repeated straight after itself counts once when outlines are compared. An extra
   corner along a straight border makes another outline.
 - A ruling for a village whose outline another village also has is saved, and is out of date at once.

@@ -179,19 +179,39 @@ No rule can always tell which readings are right. Each of these can misplace a v
 - Fine readings that agree with each other may be wrong together. A bad fix that's repeated can
   outvote a walk, or the corners of a large field.
 - A long walk can lose an end, even one that's across a border.
-- One fine reading beats any number of coarse ones whose circles reach it.
+- One fine reading beats any number of coarse or much vaguer ones whose circles reach it. An accuracy of 0
+  is taken as exact, even if the receiver meant "unknown".
+- Readings with their numbers as text, or with no accuracy, are discarded, however many they are. One bad
+  reading that's left then places the visit.
+
+Rulings:
+- A row rules on the readings as they are when the sheet is used, even if they changed after the check.
+- A very coarse reading brings far villages within reach, and with only impossible ones, any village is.
+- A ruling is copied with its visit's folder, and stands for the new visit if the readings are the same.
+- A ruling stands even if only the districts are redrawn, and its village is now outside its district.
+- A ruling lapses if impossible readings are only put in another order.
+- If a corrected ruling can't be saved, later runs go by the old one, with no flag.
 
 The map:
 - Outlines aren't snapped together. Neighbours need the same corners along a slanted border, or
   rounding may leave a sliver about 1 cm wide, where an exact point is flagged. A point on a shared
   border belongs to one village wherever the rounded outlines coincide.
 - A village's touching pieces should be joined in the map, or the line between them is a border.
+- Not every mistake in GeoJSON refuses a map. The collection's `type` isn't checked, and a Polygon's later
+  rings are taken for holes even if they lie outside it, so visits there are flagged as outside it.
+- Two villages of one district can't have the same name, and no name may have a right-to-left mark. Spaces
+  around a name are kept, so "Alipur " gets a folder of its own.
 
 The archive:
+- **Visits that were filed under `Vehari/Chak 12/WB/` aren't counted or moved,** and a sheet can't name
+  them. `WB` is flagged as one visit with no `visit.json`. Move them to `Vehari/Chak 12-WB/` by hand.
 - A wrong folder that's laid out like an archive can't be told from one.
 - Any visible folder but the four that are ignored, such as Trash, is taken for a place. Its visits are
   moved among the live ones, and it's removed once it's empty. So hide it, or keep it elsewhere.
 - Ignored folders aren't searched. Whatever is inside a visit is part of it, even another visit.
+- A link from a visit to something beside it, such as `../plan.pdf`, breaks at a move, with no warning.
+- New folders get their permissions from the umask, and not from the folder above. In an archive that a
+  group shares, run with `umask 002`.
 - NaN isn't JSON, so one makes the whole record unreadable. The visit is flagged, and has no area.
 - A visit holds several readings. A whole track log is slow, since the time grows with the square of
   their number, from 0.3 s for 4,000 to 8 s for 16,000.

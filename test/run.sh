@@ -92,3 +92,14 @@ expect_text err 'the report was lost'
 # A run waits for another program that has locked the archive.
 expect_exit 124 flock visits timeout 1 "$PROGRAM" visits "$example/borders.geojson"
 test -d 'visits/Vehari/Basti Nau/cotton-02'
+
+# A pipe in place of flagged.csv doesn't hang the run, and a filled-in one may be the run's sheet.
+cp -r "$example/visits" typed
+mkfifo typed/flagged.csv
+expect_exit 1 timeout 20 "$PROGRAM" --dry-run typed "$example/redrawn.geojson"
+rm typed/flagged.csv
+cp "$example/sheet.csv" typed/flagged.csv
+expect_exit 2 "$PROGRAM" typed "$example/redrawn.geojson"
+expect_text err 'settle from it or move it away'
+expect_exit 0 "$PROGRAM" --settle typed/flagged.csv typed "$example/redrawn.geojson"
+expect_exit 0 "$PROGRAM" typed "$example/redrawn.geojson"

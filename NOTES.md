@@ -34,7 +34,7 @@
     of each, and no two villages share a folder.
 16. A copy with no ruling is never moved, and never goes unflagged.
 17. No visit in an ignored folder is counted or moved.
-18. A filled-in flagged.csv is only replaced by a run whose sheet has the very same bytes.
+18. A filled-in flagged.csv that can be read is only replaced by a run whose sheet has the very same bytes.
 
 ## Other rules
 - An accuracy of 0 means exact. Any other accuracy crosses a border that the point is on, so only
@@ -45,8 +45,8 @@
 - Copies are found among the visits as the run first read them, by their rounded areas and readings. The
   first of the others goes by district, village and name, whether it's then moved, flagged or kept. A copy
   whose ruling is on the run's sheet, and couldn't be saved, is flagged for that.
-- Every visible folder in a village is a visit. If its visit.json can't be read, it's flagged, and
-  counts as a visit with no area.
+- Every folder in a village is a visit, unless it's ignored. If its visit.json can't be read, it's flagged,
+  and counts as a visit with no area.
 - A visit.json that's a folder or a link, even a broken one, isn't missing. It can't be opened.
 - A refused run doesn't list what it skipped, even if that's why it found no visit.
 - Links, and a visit.json that's too near the top, are reported as skipped and left alone.
@@ -57,8 +57,8 @@
   So are names with a control character, or an invisible mark for the direction of text.
 - A slash may be anywhere in a village's name. Its folder's name has to pass those rules, so /a is
   filed in -a, and ../a refuses the map.
-- If a district or village folder can't be listed, the run changes nothing. Nor does it if a feature lacks
-  a name or a Polygon or MultiPolygon of closed rings in degrees. The rest of GeoJSON's rules aren't checked.
+- A run changes nothing if a district or village folder can't be listed, or if a feature lacks a name or
+  isn't a Polygon or MultiPolygon of closed rings in degrees. Other mistakes in GeoJSON may go unnoticed.
 - A `crs` may have other members beside its type and name, which are ignored. So is a `crs` among a
   feature's properties. A map in another datum is refused for that before any of its outlines is read.
 - Outlines that differ only in the case of their folders' names are refused as duplicates. Folders are

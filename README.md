@@ -224,7 +224,7 @@ The archive:
 
 ## What's proved, and what's tested
 
-The proofs start from what was read. Reading the map, the sheet, each `visit.json` and each
+The proofs start from what was read. Reading the map, the sheet, `flagged.csv`, each `visit.json` and each
 `ruling.json` is only tested, and so is walking the archive to find them. The proofs also treat the
 ground as flat. A visit's *circle* is its position with its uncertainty, from step 6.
 
@@ -276,7 +276,8 @@ Proved of rulings:
 Proved of a run:
 - A run plans to keep, move or flag each visit that it found, exactly once.
 - In that plan, each copy with no ruling is flagged as a copy of the first of the others, and no other
-  visit is flagged as a copy. A copy is only ever renamed if it had a `ruling.json` or is on the sheet.
+  visit is flagged as a copy. A copy that was found is only moved if it had a `ruling.json` or is on the
+  sheet. One that arrives during a run is only seen as a copy by the next.
 - Any other visit with a circle and no ruling is planned for the village that holds its whole circle,
   and is flagged if there's none. The centre has to be in that district and village alone, and no border
   of a district, or of that district's villages, may cut the circle. Every point that's over 2 mm inside
@@ -311,7 +312,8 @@ Proved of a run:
 Checked on every run but a dry one: the visits are counted again on the disk after the moves, and
 their number and total area are compared with those from before.
 
-Also only tested: that a second sheet refuses a run, which readings are impossible, which names are taken, which empty folders are
-removed, what the report and `flagged.csv` say, exit codes 0, 1 and 3, signals, and that no visit is
-lost in a kill, a power cut or a disk failure. Whole runs are compared with simple models, on upright
-borders, on slanted ones, with rulings, with copies and with slashes in names.
+Also only tested: that a second sheet or a filled-in `flagged.csv` refuses a run, which readings are
+impossible, which names are taken, which empty folders are removed, what the report and `flagged.csv`
+say, exit codes 0, 1 and 3, signals, and that no visit is lost in a kill, a power cut or a disk failure.
+Whole runs are compared with simple models, on upright borders, on slanted ones, with rulings, with
+copies and with slashes in names.

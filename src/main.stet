@@ -110,7 +110,7 @@ fn run(options: Options) -> Outcome {
   claim if options.settle is none { succeeds == has_seen_an_archive() }
   claim succeeds == (has_seen_an_archive() and settling.check never failed)
 
-  // So is one that would lose the rulings in flagged.csv.
+  // A dry run checks flagged.csv too, though it wouldn't replace it.
   claim if succeeds { runs.check_flags returned _ }
 
   // Whatever was read before the wait for the lock could be out of date by the end of it.

@@ -7,9 +7,7 @@ fn refusal(features: [Text]) -> Text {
   "accepted"
 }
 
-fn holds(region: Region, x: Int) -> Bool {
-  region.outline.contains(Point { lat: 300_050_000, lon: 710_000_000 + x * 1000 })
-}
+fn holds(region: Region, x: Int) -> Bool { region.outline.contains(samples.at(x, 50)) }
 
 test "villages are put under their districts" {
   districts = parse(two_districts())

@@ -1,15 +1,6 @@
 import system
 import ./boundaries
-import ./samples
-
-fn visit(path: Str, taken_at: [(Int, Int)], acres: Int = 1) -> Visit {
-  [district, village, name] = path.split('/').list() else panic("a visit is three folders deep")
-  Visit {
-    place: Place { district, village },
-    name,
-    contents: :record(visits.parse(samples.record("{acres}", taken_at)), :absent),
-  }
-}
+import ./samples { visit }
 
 fn planned(found: [Visit]) -> List<Filing> {
   plan(found, Set.of(found.map(one => one.path())), boundaries.parse(samples.two_districts()))

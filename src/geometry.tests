@@ -1,7 +1,4 @@
-// Most of these are drawn on a small grid near Multan, where a step is 11.1 m north or 9.6 m east.
-fn at(x: Int, y: Int) -> Point {
-  Point { lat: 300_000_000 + y * 1000, lon: 710_000_000 + x * 1000 }
-}
+import ./samples { at }
 
 fn ring(corners: [(Int, Int)]) -> Ring { Ring(corners.map(((x, y)) => at(x, y))) }
 

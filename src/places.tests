@@ -1,9 +1,5 @@
-import ./geometry { Point, Polygon, Ring }
-
-// A step is 11.1 m north or 9.6 m east.
-fn at(x: Int, y: Int) -> Point {
-  Point { lat: 300_000_000 + y * 1000, lon: 710_000_000 + x * 1000 }
-}
+import ./geometry { Polygon, Ring }
+import ./samples { at }
 
 // A region that reaches from `west` to `east`, and from 0 to 100 north.
 fn strip(name: Str, west: Int, east: Int, parts: [Region] = []) -> Region {

@@ -1,10 +1,16 @@
-// Sample files for the tests. They are drawn on a grid near Multan, where a step is 11.1 m north or
-// 9.6 m east.
+// Sample maps and visits for the tests. They are drawn on a grid near Multan, where a step is 11.1
+// m north or 9.6 m east.
 import json
 import ./boundaries
 import ./fingerprints
+import ./geometry { Point }
+import ./places { Place }
 import ./rulings { Ruling }
-import ./visits
+import ./visits { Visit }
+
+pub fn at(x: Int, y: Int) -> Point {
+  Point { lat: 300_000_000 + y * 1000, lon: 710_000_000 + x * 1000 }
+}
 
 fn lon(x: Int) -> Text { (71.0 + F64(x) / 10_000.0).to_fixed(4) }
 fn lat(y: Int) -> Text { (30.0 + F64(y) / 10_000.0).to_fixed(4) }
@@ -66,6 +72,16 @@ pub fn record(acres: Str, readings: [(Int, Int)], north: Int = 50) -> Text {
     ((x, metres)) => "\{\"lat\":{lat(north)},\"lon\":{lon(x)},\"accuracy_m\":{metres}}"
   )
   "\{\"area_acres\":{acres},\"readings\":[{entries.join(",")}]}"
+}
+
+// A visit with no ruling, as a survey would find it.
+pub fn visit(path: Str, taken_at: [(Int, Int)], acres: Int = 1) -> Visit {
+  [district, village, name] = path.split('/').list() else panic("a visit is three folders deep")
+  Visit {
+    place: Place { district, village },
+    name,
+    contents: :record(visits.parse(record("{acres}", taken_at)), :absent),
+  }
 }
 
 // A ruling.json by Asma, that the visit with this record is in the village from `west` to `east`.

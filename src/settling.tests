@@ -1,12 +1,6 @@
 import ./boundaries
-import ./samples
+import ./samples { visit }
 import ./sheets
-import ./visits
-
-fn visit(name: Str, taken_at: [(Int, Int)]) -> Visit {
-  record = visits.parse(samples.record("1", taken_at))
-  Visit { place: Place { district: "D", village: "a" }, name, contents: :record(record, :absent) }
-}
 
 fn checked(rows: Str, found: [Visit], map: Str = samples.two_districts()) -> List<Settlement> {
   sheet = sheets.parse("district,village,visit,right_district,right_village,checked_by\n{rows}")
@@ -22,15 +16,15 @@ fn mistakes(rows: Str, found: [Visit], map: Str = samples.two_districts()) -> Te
 }
 
 test "each row is settled, in the sheet's order" {
-  found = [visit("v", [(50, 5)]), visit("w", []), visit("x", [])]
+  found = [visit("D/a/v", [(50, 5)]), visit("D/a/w", []), visit("D/a/x", [])]
   settlements = checked("D,a,x,Vehari,Dera,Bilal\nD,a,v,Multan,Alipur,Asma", found)
   expect settlements.map(one => "{one.at} {one.path} {one.place.path()} {one.ruling.checked_by}")
     == ["2 D/a/x Vehari/Dera Bilal", "0 D/a/v Multan/Alipur Asma"]
 }
 
 test "every faulty row is given" {
-  found = ["v", "w", "x", "y", "z"].map(name => visit(name, [(50, 5)]))
-    + [Visit { ..visit("torn", []), contents: :unreadable(:damaged("it's torn")) }]
+  found = ["v", "w", "x", "y", "z"].map(name => visit("D/a/{name}", [(50, 5)]))
+    + [Visit { ..visit("D/a/torn", []), contents: :unreadable(:damaged("it's torn")) }]
   rows = """
     D,a,v,Multan,Alipur,Asma
     D,a,w,Multan,Alipur,
@@ -61,12 +55,12 @@ test "none of the six cells may be empty" {
   at = each(0..6)
   cells[at] = ""
   column = ["district", "village", "visit", "right_district", "right_village", "checked_by"][at]
-  expect mistakes(cells.join(","), [visit("v", [])]) == "2: {column} is empty"
+  expect mistakes(cells.join(","), [visit("D/a/v", [])]) == "2: {column} is empty"
 }
 
 test "a right village is spelled as the map has it or as its folder does, and in no other way" {
   map = samples.one_village("Vehari", "Chak 90/9/L")
-  found = [visit("v", [(50, 5)]), visit("far", [(350, 5)])]
+  found = [visit("D/a/v", [(50, 5)]), visit("D/a/far", [(350, 5)])]
   for right in ["Chak 90/9/L", "Chak 90-9-L"] {
     settled = checked("D,a,v,Vehari,{right},Asma", found, map)[0]
     expect settled.place == Place { district: "Vehari", village: "Chak 90-9-L" }
@@ -84,19 +78,19 @@ test "a right village is spelled as the map has it or as its folder does, and in
 }
 
 test "a hyphen on the map can't be written as a slash" {
-  expect mistakes("D,a,v,A,b/c,Asma", [visit("v", [])], samples.one_village("A", "b-c"))
+  expect mistakes("D,a,v,A,b/c,Asma", [visit("D/a/v", [])], samples.one_village("A", "b-c"))
     == "2: A/b/c isn't on the map"
 }
 
 test "a visit is only found by its folder's name" {
-  found = [Visit { ..visit("v", []), place: Place { district: "A", village: "b-c" } }]
+  found = [visit("A/b-c/v", [])]
   map = samples.one_village("A", "b/c")
   expect mistakes("A,b-c,v,A,b/c,Asma", found, map) == ""
   expect mistakes("A,b/c,v,A,b/c,Asma", found, map) == "2: A/b/c/v wasn't found"
 }
 
 fn reaches_basti(taken_at: [(Int, Int)], map: Str = samples.two_districts()) -> Bool {
-  mistakes("D,a,v,Multan,Basti,Asma", [visit("v", taken_at)], map).is_empty()
+  mistakes("D,a,v,Multan,Basti,Asma", [visit("D/a/v", taken_at)], map).is_empty()
 }
 
 test "a reading reaches 100 m beyond its own accuracy" {

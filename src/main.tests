@@ -6,7 +6,7 @@ import server/scenarios {
 }
 import unix { SignalKind }
 import ./rulings
-import ./samples { named_crs, record }
+import ./samples { in_degrees, named_crs, on_grid, record }
 
 // Runs a test's commands on a machine that has the sample map, and an archive with no visits.
 fn with_tool(scene: fn()) {
@@ -14,7 +14,7 @@ fn with_tool(scene: fn()) {
   scenarios.run(main, autostart: false, files: [("map", map), ("root/README", "")], scene)
 }
 
-fn add_visit(path: Str, acres: Str, readings: [(Int, Int)]) {
+fn add_visit(path: Str, acres: Str, readings: [Text]) {
   write_file("root/{path}/visit.json", record(acres, readings))
 }
 
@@ -43,8 +43,8 @@ fn filed() -> Text {
 
 test "a visit moves with all that's in it, and a second run changes nothing" with scenarios {
   with_tool(() => {
-    add_visit("Multan/Alipur/right", "1", [(50, 5)])
-    add_visit("Multan/Alipur/wrong", "2", [(250, 5), (251, 5), (50, 2)])
+    add_visit("Multan/Alipur/right", "1", [on_grid(50, 5)])
+    add_visit("Multan/Alipur/wrong", "2", [on_grid(250, 5), on_grid(251, 5), on_grid(50, 2)])
     write_file("root/Multan/Alipur/wrong/photos/1.jpg", "wheat")
     first = refile()
     expect first.exit_code == 0
@@ -60,10 +60,10 @@ test "a visit moves with all that's in it, and a second run changes nothing" wit
 
 test "a redrawn border refiles the visits that it affects, and shows the shift" with scenarios {
   with_tool(() => {
-    add_visit("Multan/Alipur/far", "1", [(50, 5)])
-    add_visit("Multan/Basti/ceded", "2.5", [(170, 5)])
-    add_visit("Multan/Basti/on the line", "0.125", [(150, 0)])
-    add_visit("Vehari/Chak 9/near the line", "4", [(151, 20)])
+    add_visit("Multan/Alipur/far", "1", [on_grid(50, 5)])
+    add_visit("Multan/Basti/ceded", "2.5", [on_grid(170, 5)])
+    add_visit("Multan/Basti/on the line", "0.125", [on_grid(150, 0)])
+    add_visit("Vehari/Chak 9/near the line", "4", [on_grid(151, 20)])
     write_file("map", samples.two_districts(border: 150))
     result = refile()
     expect result.exit_code == 1 and result.stderr == ""
@@ -88,7 +88,7 @@ test "a redrawn border refiles the visits that it affects, and shows the shift" 
 
 test "a dry run changes nothing" with scenarios {
   with_tool(() => {
-    add_visit("D/a/v", "1", [(50, 5)])
+    add_visit("D/a/v", "1", [on_grid(50, 5)])
     expect has_line(refile("--dry-run"), "moved D/a/v -> Multan/Alipur/v")
     expect filed() == "D/a/v" and read_file("root/flagged.csv") is none
   })
@@ -102,7 +102,9 @@ test "a dry run foretells the real one, but for the folders that it removes" (dr
 
     // There are only two names, so that many are taken.
     for index, one in drawn {
-      add_visit("{one.filed_under.path}/{index % 2}", "{one.acres}", [(one.spot.x, one.fix.metres)])
+      add_visit("{one.filed_under.path}/{index % 2}", "{one.acres}", [
+        on_grid(one.spot.x, one.fix.metres),
+      ])
     }
 
     foretold = refile("--dry-run")
@@ -120,12 +122,12 @@ test "a dry run foretells the real one, but for the folders that it removes" (dr
 
 test "nothing is overwritten" with scenarios {
   with_tool(() => {
-    add_visit("D/a/v", "1", [(50, 5)])
-    add_visit("Multan/Alipur/v", "2", [(50, 5)])
+    add_visit("D/a/v", "1", [on_grid(50, 5)])
+    add_visit("Multan/Alipur/v", "2", [on_grid(50, 5)])
     write_file("root/Multan/Alipur/v~2", "a note")
     expect refile().exit_code == 0
-    expect read_file("root/Multan/Alipur/v~3/visit.json") == record("1", [(50, 5)])
-    expect read_file("root/Multan/Alipur/v/visit.json") == record("2", [(50, 5)])
+    expect read_file("root/Multan/Alipur/v~3/visit.json") == record("1", [on_grid(50, 5)])
+    expect read_file("root/Multan/Alipur/v/visit.json") == record("2", [on_grid(50, 5)])
     expect read_file("root/Multan/Alipur/v~2") == "a note"
   })
 }
@@ -134,7 +136,7 @@ test "a name that's taken is shortened, if a number wouldn't fit after it" with 
   with_tool(() => {
     name = "م".repeat(127)
     for acres, village in ["D/a", "Multan/Alipur"] {
-      add_visit("{village}/{name}", "{acres}", [(50, 5)])
+      add_visit("{village}/{name}", "{acres}", [on_grid(50, 5)])
     }
 
     expect refile().exit_code == 0
@@ -144,8 +146,8 @@ test "a name that's taken is shortened, if a number wouldn't fit after it" with 
 
 test "a move that fails is flagged, and the others go ahead" with scenarios {
   with_tool(() => {
-    add_visit("D/a/blocked", "1", [(350, 5)])
-    add_visit("D/a/free", "1", [(50, 5)])
+    add_visit("D/a/blocked", "1", [on_grid(350, 5)])
+    add_visit("D/a/free", "1", [on_grid(50, 5)])
     write_file("root/Vehari", "a file is in the way")
     result = refile()
     expect result.exit_code == 3
@@ -161,7 +163,7 @@ fn has_folder(path: Str) -> Bool { main_host().edit_disk(disk => disk.is_folder(
 test "emptied villages and districts are removed, and nothing else is" with scenarios {
   with_tool(() => {
     for acres, village in ["Gone/a", "Kept/a", "Kept/noted"] {
-      add_visit("{village}/v", "{acres}", [(50, 5)])
+      add_visit("{village}/v", "{acres}", [on_grid(50, 5)])
     }
 
     write_file("root/Kept/noted/.note", "")
@@ -175,7 +177,7 @@ test "emptied villages and districts are removed, and nothing else is" with scen
 
 test "a visit that a surveyor files during a run is never lost" with scenarios {
   with_tool(() => {
-    add_visit("D/a/v", "1", [(50, 5)])
+    add_visit("D/a/v", "1", [on_grid(50, 5)])
     operation = each(1..=150)
     path = each("D/a/late", "Multan/Alipur/v")
     (result, arrival) = sim.pause_at_file_operation(
@@ -184,7 +186,7 @@ test "a visit that a surveyor files during a run is never lost" with scenarios {
       () => refile(),
       _ => {
         is_free = not has_folder(path)
-        if is_free { add_visit(path, "2", [(50, 5)]) }
+        if is_free { add_visit(path, "2", [on_grid(50, 5)]) }
         is_free
       },
     )
@@ -200,11 +202,11 @@ test "a visit that a surveyor files during a run is never lost" with scenarios {
 
 test "a visit that's corrected during a run isn't moved by its old readings" with scenarios {
   with_tool(() => {
-    for name in ["1", "2", "3"] { add_visit("Multan/Alipur/{name}", "1", [(350, 5)]) }
+    for name in ["1", "2", "3"] { add_visit("Multan/Alipur/{name}", "1", [on_grid(350, 5)]) }
     scenarios.set_disk_fault(:slow(1s))
     process = start_command("root map")
     scenarios.wait_for(1m, () => has_folder("Vehari/Dera/1"))
-    add_visit("Multan/Alipur/3", "1", [(50, 5)])
+    add_visit("Multan/Alipur/3", "1", [on_grid(50, 5)])
     exit_code = process.wait_for_exit(1m)
     expect filed() == "Multan/Alipur/3, Vehari/Dera/1, Vehari/Dera/2"
     expect exit_code == 3
@@ -216,7 +218,7 @@ test "a visit that's corrected during a run isn't moved by its old readings" wit
 
 test "a signal stops the moves, and those that were made are reported" with scenarios {
   with_tool(() => {
-    for name in ["1", "2", "3"] { add_visit("D/a/{name}", "1", [(50, 5)]) }
+    for name in ["1", "2", "3"] { add_visit("D/a/{name}", "1", [on_grid(50, 5)]) }
     scenarios.set_disk_fault(:slow(1s))
     process = start_command("root map")
     scenarios.wait_for(1m, () => has_folder("Multan/Alipur/1"))
@@ -233,8 +235,8 @@ test "a signal stops the moves, and those that were made are reported" with scen
 test "two runs at once act as if one ran after the other" with scenarios {
   with_tool(() => {
     write_file("redrawn", samples.two_districts(border: 150))
-    add_visit("D/a/v", "1", [(170, 5)])
-    add_visit("D/b/v", "2", [(170, 5)])
+    add_visit("D/a/v", "1", [on_grid(170, 5)])
+    add_visit("D/b/v", "2", [on_grid(170, 5)])
     check_concurrent("root map", each("root redrawn", "root redrawn --dry-run"))
   })
 }
@@ -243,7 +245,7 @@ test "a run that waited for its turn doesn't undo a redrawing" with scenarios {
   with_tool(() => {
     redrawn = samples.two_districts(border: 150)
     write_file("redrawn", redrawn)
-    add_visit("Multan/Basti/v", "1", [(170, 5)])
+    add_visit("Multan/Basti/v", "1", [on_grid(170, 5)])
     scenarios.set_disk_fault(:slow(1s))
     first = start_command("root redrawn")
     scenarios.wait_for(1m, () => has_folder("Vehari"))
@@ -257,11 +259,11 @@ test "a run that waited for its turn doesn't undo a redrawing" with scenarios {
 
 test "each flag says why" with scenarios {
   with_tool(() => {
-    add_visit("D/a/border", "1", [(99, 10)])
+    add_visit("D/a/border", "1", [on_grid(99, 10)])
     add_visit("D/a/empty", "1", [])
-    add_visit("D/a/far", "1", [(900, 5)])
-    add_visit("D/a/negative", "-1", [(50, 5)])
-    add_visit("D/a/split", "1", [(50, 5), (350, 5)])
+    add_visit("D/a/far", "1", [on_grid(900, 5)])
+    add_visit("D/a/negative", "-1", [on_grid(50, 5)])
+    add_visit("D/a/split", "1", [on_grid(50, 5), on_grid(350, 5)])
     result = refile()
     expect result.exit_code == 1
     expect result.stdout.lines().filter(line => line.starts_with("flagged")).join("\n") == """
@@ -280,8 +282,6 @@ const example_map: [u8] = embed "../example/borders.geojson"
 // Each reading is a longitude and an accuracy in metres. `events` are the report's first lines, and
 // `summary` is its last.
 fn expect_report(path: Str, readings: [(F64, F64)], exit_code: u8, events: [Str], summary: Str) {
-  entries =
-    readings.map(((lon, metres)) => "\{\"lat\":30.01,\"lon\":{lon},\"accuracy_m\":{metres}}")
   areas = """
     District  Acres before    Lost  Gained  Acres after
     Multan          8.0000  0.0000  0.0000       8.0000
@@ -290,7 +290,7 @@ fn expect_report(path: Str, readings: [(F64, F64)], exit_code: u8, events: [Str]
   opening = if events.is_empty() { "" } else { "{events.join("\n")}\n\n" }
   with_tool(() => {
     write_file("map", example_map)
-    write_file("root/{path}/visit.json", "\{\"area_acres\":8,\"readings\":[{entries.join(",")}]}")
+    add_visit(path, "8", readings.map(((lon, metres)) => in_degrees(30.01, lon, metres)))
     expect refile() == CommandResult { exit_code, stdout: "{opening}{areas}\n\n{summary}\n" }
   })
 }
@@ -394,7 +394,7 @@ test "a flag is saved until its cause is gone" with scenarios {
     expect read_file("root/flagged.csv")
       == header + `"D","a","'=v,1","it has no usable readings"` + "\r\n"
 
-    add_visit("D/a/=v,1", "1", [(50, 5)])
+    add_visit("D/a/=v,1", "1", [on_grid(50, 5)])
     expect refile().exit_code == 0
     expect read_file("root/flagged.csv") == header
   })
@@ -450,9 +450,9 @@ test "a folder with no visits is refused, and keeps its empty folders and its fl
 
 test "the folders above and below the archive are refused" with scenarios {
   with_tool(() => {
-    add_visit("visits/Multan/Alipur/wheat", "2", [(50, 5)])
-    add_visit("visits/Vehari/Chak 9/cotton", "3", [(250, 5)])
-    add_visit("visits/Multan/loose", "4", [(150, 5)])
+    add_visit("visits/Multan/Alipur/wheat", "2", [on_grid(50, 5)])
+    add_visit("visits/Vehari/Chak 9/cotton", "3", [on_grid(250, 5)])
+    add_visit("visits/Multan/loose", "4", [on_grid(150, 5)])
     (folder, found) = each(
       ("root", "visit.json is missing from 2 of the 3 visits found"),
       ("root/visits/Multan", "no visits were found"),
@@ -483,7 +483,7 @@ test "a run goes ahead if exactly half of the visits have no visit.json" with sc
     }
 
     write_file("root/Multan/Alipur/c/visit.json", `{"readings": []}`)
-    add_visit("Multan/Alipur/d", "2", [(150, 5)])
+    add_visit("Multan/Alipur/d", "2", [on_grid(150, 5)])
     expect refile() == CommandResult {
       exit_code: 1,
       stdout: """
@@ -537,7 +537,7 @@ fn add_broken_link(folder: Str, name: Str) {
 fn Thing.add(self, name: Str) {
   path = "D/a/{name}"
   match self {
-    :sound => add_visit(path, "1", [(50, 5)])
+    :sound => add_visit(path, "1", [on_grid(50, 5)])
     :damaged => write_file("root/{path}/visit.json", "")
     :locked => {
       add_folder(path)
@@ -547,11 +547,11 @@ fn Thing.add(self, name: Str) {
     :record_is_link => add_broken_link(path, "visit.json")
     :empty => add_folder(path)
     :photos_only => write_file("root/{path}/1.jpg", "wheat")
-    :record_too_deep => add_visit("{path}/inner", "1", [(50, 5)])
-    :hidden => add_visit("D/a/.{name}", "1", [(50, 5)])
+    :record_too_deep => add_visit("{path}/inner", "1", [on_grid(50, 5)])
+    :hidden => add_visit("D/a/.{name}", "1", [on_grid(50, 5)])
     :hidden_and_empty => add_folder("lost+found/a/{name}")
     :too_near_the_top => {
-      add_visit("D/{name}", "1", [(50, 5)])
+      add_visit("D/{name}", "1", [on_grid(50, 5)])
       add_folder("D/{name}/photos")
     }
     :link => add_broken_link("D/a", name)
@@ -601,7 +601,7 @@ fn example_map_in(on_collection: Str, on_feature: Str, on_geometry: Str) -> Text
 }
 
 // This is 48 m inside Basti Nau.
-const near_the_border = `{"area_acres":2,"readings":[{"lat":30.01,"lon":71.7205,"accuracy_m":5}]}`
+const near_the_border: Text = in_degrees(30.01, 71.7205, 5)
 
 test "a map in another datum is refused" with scenarios {
   (map, field) = each(
@@ -614,7 +614,7 @@ test "a map in another datum is refused" with scenarios {
 
   with_tool(() => {
     write_file("map", map)
-    write_file("root/Multan/Alipur/wheat/visit.json", near_the_border)
+    add_visit("Multan/Alipur/wheat", "2", [near_the_border])
     expect_refusal(
       "root map {each("", "--dry-run")}",
       "map: \"{field}\": the outlines must be in WGS 84",
@@ -626,7 +626,7 @@ test "a map may say that it's in WGS 84" with scenarios {
   map = example_map_in(named_crs("urn:ogc:def:crs:OGC:1.3:CRS84"), "null", named_crs("EPSG:4326"))
   with_tool(() => {
     write_file("map", map)
-    write_file("root/Multan/Alipur/wheat/visit.json", near_the_border)
+    add_visit("Multan/Alipur/wheat", "2", [near_the_border])
     expect refile() == CommandResult {
       exit_code: 0,
       stdout: """
@@ -651,7 +651,7 @@ test "a map is refused if a visit would be lost in one of its places" with scena
   )
 
   with_tool(() => {
-    add_visit("D/a/v", "1", [(50, 5)])
+    add_visit("D/a/v", "1", [on_grid(50, 5)])
     write_file("map", samples.one_village(district, village))
     expect refile() == CommandResult {
       exit_code: 2,
@@ -686,7 +686,7 @@ test "a map is refused, or else the next run counts what was moved by it" with s
   is_refused =
     name is "lost+found" | ".a" | "../a" or district == "flagged.csv" or district.has('/')
   with_tool(() => {
-    add_visit("D/a/v", "1", [(50, 5)])
+    add_visit("D/a/v", "1", [on_grid(50, 5)])
     write_file("map", samples.one_village(district, village))
     expect refile().exit_code == if is_refused { 2 } else { 0 }
     if is_refused { return }
@@ -699,7 +699,7 @@ test "a map is refused, or else the next run counts what was moved by it" with s
 
 // Each such visit has its own area, and a photo that repeats it.
 fn add_whole_visit(path: Str, acres: Int, x: Int) {
-  add_visit(path, "{acres}", [(x, 5)])
+  add_visit(path, "{acres}", [on_grid(x, 5)])
   write_file("root/{path}/photo", "{acres}")
 }
 
@@ -762,8 +762,8 @@ test "whichever two changes fail, a power cut after the run loses no visit" with
 
 test "when a sync fails, the report credits each visit to where it really is" with scenarios {
   with_tool(() => {
-    add_visit("Multan/Alipur/one", "1", [(350, 5)])
-    add_visit("Multan/Alipur/two", "2", [(250, 5)])
+    add_visit("Multan/Alipur/one", "1", [on_grid(350, 5)])
+    add_visit("Multan/Alipur/two", "2", [on_grid(250, 5)])
     syncs = each(0..=20)
     scenarios.set_disk_fault(:error_after(syncs), optional: true)
     result = refile()
@@ -791,12 +791,12 @@ test "the recount notices a change in the area alone, or in the number alone" wi
   )
 
   with_tool(() => {
-    add_visit("D/a/v", "1", [(50, 5)])
-    add_visit("Vehari/Dera/w", "2", [(350, 5)])
+    add_visit("D/a/v", "1", [on_grid(50, 5)])
+    add_visit("Vehari/Dera/w", "2", [on_grid(350, 5)])
     scenarios.set_disk_fault(:slow(1s))
     process = start_command("root map")
     scenarios.wait_for(1m, () => has_folder("Multan/Alipur/v"))
-    add_visit(path, acres, [(350, 5)])
+    add_visit(path, acres, [on_grid(350, 5)])
     expect process.wait_for_exit(1m) == 3
     expect process.stderr()
       == "refile: the archive changed during the run, from 2 visits of 3.0000 acres to {after} acres\n"
@@ -805,8 +805,8 @@ test "the recount notices a change in the area alone, or in the number alone" wi
 
 test "a visit at the wrong depth is left whole, and needs a look" with scenarios {
   with_tool(() => {
-    add_visit("Multan/Alipur/v", "1", [(50, 5)])
-    add_visit("stray", "1", [(50, 5)])
+    add_visit("Multan/Alipur/v", "1", [on_grid(50, 5)])
+    add_visit("stray", "1", [on_grid(50, 5)])
     main_host().edit_disk(disk => disk.folders["root/stray/photos"] = true)
     result = refile()
     expect result.exit_code == 1
@@ -817,9 +817,9 @@ test "a visit at the wrong depth is left whole, and needs a look" with scenarios
 
 test "a folder inside a visit at the wrong depth isn't moved out of it" with scenarios {
   with_tool(() => {
-    add_visit("Multan/Alipur/v", "1", [(50, 5)])
-    add_visit("Multan/wheat", "2", [(50, 5)])
-    add_visit("Multan/wheat/draft", "1", [(350, 5)])
+    add_visit("Multan/Alipur/v", "1", [on_grid(50, 5)])
+    add_visit("Multan/wheat", "2", [on_grid(50, 5)])
+    add_visit("Multan/wheat/draft", "1", [on_grid(350, 5)])
     write_file("root/Multan/wheat/photos/1.jpg", "wheat")
     result = refile()
     expect filed() == "Multan/Alipur/v, Multan/wheat, Multan/wheat/draft"
@@ -833,8 +833,8 @@ test "a folder inside a visit at the wrong depth isn't moved out of it" with sce
 
 test "a loose visit.json in a district doesn't keep its emptied villages" with scenarios {
   with_tool(() => {
-    add_visit("Multan", "2", [(50, 5)])
-    add_visit("Multan/Basti/v", "1", [(50, 5)])
+    add_visit("Multan", "2", [on_grid(50, 5)])
+    add_visit("Multan/Basti/v", "1", [on_grid(50, 5)])
     expect has_line(refile(), "removed Multan/Basti") and not has_folder("Multan/Basti")
   })
 }
@@ -851,20 +851,23 @@ test "a visit at the wrong depth keeps all that it holds, and changes nothing el
   strays = ["stray", "Multan/stray", "Old/stray"]
   with_tool(() => {
     // The map names these, so they're places, though each holds a visit.json.
-    for place in ["Multan", "Multan/Alipur", "Vehari/Dera"] { add_visit(place, "4", [(50, 5)]) }
+    for place in ["Multan", "Multan/Alipur", "Vehari/Dera"] {
+      add_visit(place, "4", [on_grid(50, 5)])
+    }
+
     for path in ["Multan/Alipur/a", "Multan/Basti/b", "Old/Town/c"] {
-      add_visit(path, "1", [(350, 5)])
+      add_visit(path, "1", [on_grid(350, 5)])
     }
 
     var folders = List<Text>()
     for stray in strays {
-      add_visit(stray, "8", [(50, 5)])
+      add_visit(stray, "8", [on_grid(50, 5)])
       for index, inner in inners {
         folder = stray + "/{index}".repeat(inner.depth)
         match inner.holds {
           :nothing_yet => main_host().edit_disk(disk => disk.folders["root/{folder}"] = true)
           :photo => write_file("root/{folder}/1.jpg", "wheat")
-          :draft => add_visit(folder, "16", [(250, 5)])
+          :draft => add_visit(folder, "16", [on_grid(250, 5)])
         }
 
         folders.push(folder)
@@ -883,7 +886,7 @@ test "a visit at the wrong depth keeps all that it holds, and changes nothing el
 
 test "a visit that two outlines claim is flagged, and stays" with scenarios {
   with_tool(() => {
-    add_visit("D/a/v", "1", [(50, 0)])
+    add_visit("D/a/v", "1", [on_grid(50, 0)])
     write_file("map", samples.collection([
       samples.district("Multan", 0, 100),
       samples.village("Multan", "Alipur", 0, 60),
@@ -940,11 +943,11 @@ test "a run and a redrawing match a simple model" (drawn: List<Drawn>) with scen
   set_time_limit(120s)
   with_tool(() => {
     for index, one in drawn {
-      good = (one.spot.x, one.fix.metres)
+      good = on_grid(one.spot.x, one.fix.metres)
       add_visit(
         "{one.filed_under.path}/{index}",
         "{one.acres}",
-        if one.has_wild_reading { [(250 + one.spot.x, 1), good, good] } else { [good] },
+        if one.has_wild_reading { [on_grid(250 + one.spot.x, 1), good, good] } else { [good] },
       )
     }
 
@@ -1082,8 +1085,8 @@ fn expect_areas(report: Str, shifts: [(Village, Village, Int)]) {
 fn expect_model(fields: [Field], countries: [Country]) {
   with_tool(() => {
     for index, field in fields {
-      contents = record("{field.acres}", [(field.x, field.doubt.metres)], north: field.y)
-      write_file("root/{field.filed_under.path}/{index}/visit.json", contents)
+      reading = on_grid(field.x, field.doubt.metres, north: field.y)
+      add_visit("{field.filed_under.path}/{index}", "{field.acres}", [reading])
     }
 
     var villages = fields.map(field => field.filed_under)
@@ -1140,9 +1143,9 @@ test "every point of a country with slanted borders is filed as the model says" 
 }
 
 // The visit is ruled to be in Basti, or whatever has Basti's outline.
-fn add_ruled_visit(path: Str, readings: [(Int, Int)]) {
+fn add_ruled_visit(path: Str, readings: [Text]) {
   add_visit(path, "1", readings)
-  write_file("root/{path}/ruling.json", samples.ruling(record("1", readings), 100, 200))
+  write_file("root/{path}/ruling.json", samples.ruling(readings, 100, 200))
 }
 
 // The report's lines about single visits and folders.
@@ -1154,10 +1157,10 @@ fn events(result: CommandResult) -> Text {
 test "a ruling places a visit whatever its readings say, and its wild ones still count"
     with scenarios {
   with_tool(() => {
-    add_ruled_visit("D/a/border", [(99, 10)])
+    add_ruled_visit("D/a/border", [on_grid(99, 10)])
     add_ruled_visit("D/a/empty", [])
-    add_ruled_visit("D/a/v", [(350, 5), (350, 5), (150, 5)])
-    add_ruled_visit("Multan/Basti/v", [(50, 5), (350, 5)])
+    add_ruled_visit("D/a/v", [on_grid(350, 5), on_grid(350, 5), on_grid(150, 5)])
+    add_ruled_visit("Multan/Basti/v", [on_grid(50, 5), on_grid(350, 5)])
     result = refile()
     expect result.exit_code == 0 and events(result) == """
       moved D/a/border -> Multan/Basti/border (checked by Asma)
@@ -1189,7 +1192,7 @@ test "a ruling is out of date unless just one village has its outline, until the
   ])
 
   with_tool(() => {
-    add_ruled_visit("D/a/v", [(50, 5)])
+    add_ruled_visit("D/a/v", [on_grid(50, 5)])
     write_file("other", each(samples.two_districts(border: 201), with_twin, only_a_district))
     result = run_command("root other")
     expect result.exit_code == 1 and events(result) == "flagged D/a/v: its ruling is out of date"
@@ -1200,10 +1203,10 @@ test "a ruling is out of date unless just one village has its outline, until the
 test "a ruling outlasts a corrected area, but not new readings, and can be withdrawn"
     with scenarios {
   with_tool(() => {
-    add_ruled_visit("Multan/Basti/v", [(50, 5)])
-    add_visit("Multan/Basti/v", "2", [(50, 5)])
+    add_ruled_visit("Multan/Basti/v", [on_grid(50, 5)])
+    add_visit("Multan/Basti/v", "2", [on_grid(50, 5)])
     expect events(refile()) == ""
-    add_visit("Multan/Basti/v", "2", [(51, 5)])
+    add_visit("Multan/Basti/v", "2", [on_grid(51, 5)])
     expect events(refile()) == "flagged Multan/Basti/v: its ruling is out of date"
     main_host().edit_disk(disk => _ = disk.files.swap_remove("root/Multan/Basti/v/ruling.json"))
     expect has_line(refile(), "moved Multan/Basti/v -> Multan/Alipur/v")
@@ -1212,7 +1215,10 @@ test "a ruling outlasts a corrected area, but not new readings, and can be withd
 
 test "a ruling that can't be read is flagged, unless the record can't be either" with scenarios {
   with_tool(() => {
-    for name in ["empty", "folder", "link", "torn"] { add_visit("D/a/{name}", "1", [(50, 5)]) }
+    for name in ["empty", "folder", "link", "torn"] {
+      add_visit("D/a/{name}", "1", [on_grid(50, 5)])
+    }
+
     write_file("root/D/a/empty/ruling.json", `{}`)
     add_folder("D/a/folder/ruling.json")
     add_broken_link("D/a/link", "ruling.json")
@@ -1232,7 +1238,7 @@ test "a ruling that can't be read is flagged, unless the record can't be either"
 test "a visit whose ruling is added, replaced, spoiled or withdrawn during a run stays"
     with scenarios {
   file = "root/D/a/3/ruling.json"
-  for_dera = samples.ruling(record("1", [(50, 5)]), 300, 400)
+  for_dera = samples.ruling([on_grid(50, 5)], 300, 400)
   (was_ruled, later, flag): (Bool, Text?, Str) = each(
     (false, some(for_dera), "it changed during the run"),
     (true, some(for_dera), "it changed during the run"),
@@ -1241,8 +1247,8 @@ test "a visit whose ruling is added, replaced, spoiled or withdrawn during a run
   )
 
   with_tool(() => {
-    for name in ["1", "2", "3"] { add_visit("D/a/{name}", "1", [(50, 5)]) }
-    if was_ruled { add_ruled_visit("D/a/3", [(50, 5)]) }
+    for name in ["1", "2", "3"] { add_visit("D/a/{name}", "1", [on_grid(50, 5)]) }
+    if was_ruled { add_ruled_visit("D/a/3", [on_grid(50, 5)]) }
     scenarios.set_disk_fault(:slow(1s))
     process = start_command("root map")
     scenarios.wait_for(1m, () => has_folder("Multan/Alipur/1"))
@@ -1259,38 +1265,31 @@ test "a visit whose ruling is added, replaced, spoiled or withdrawn during a run
 
 const sheet_header = "district,village,visit,right_district,right_village,checked_by\n"
 
-// Each reading is a latitude, a longitude and an accuracy in metres.
-fn add_example_visit(path: Str, acres: Str, readings: [(F64, F64, Int)]) {
-  entries =
-    readings.map(((lat, lon, metres)) => "\{\"lat\":{lat},\"lon\":{lon},\"accuracy_m\":{metres}}")
-  write_file(
-    "root/{path}/visit.json",
-    "\{\"area_acres\":{acres},\"readings\":[{entries.join(",")}]}",
-  )
-}
-
-const mango_readings: List<(F64, F64, Int)> = [(30.005, 71.7199, 15), (30.005, 71.7199, 20)]
+const mango_readings: List<Text> = [
+  in_degrees(30.005, 71.7199, 15),
+  in_degrees(30.005, 71.7199, 20),
+]
 
 // On the example map, cane-05's readings disagree, mango-03 is on a border, and one rice-04 is
 // misplaced by a bad fix. sheet.csv rules on those three.
 fn with_doubtful_visits(scene: fn()) {
   with_tool(() => {
     write_file("map", example_map)
-    corners: List<(F64, F64, Int)> = [
-      (30.01, 71.705, 5),
-      (30.012, 71.705, 5),
-      (30.01, 71.7073, 5),
-      (30.012, 71.7073, 5),
+    corners: List<Text> = [
+      in_degrees(30.01, 71.705, 5),
+      in_degrees(30.012, 71.705, 5),
+      in_degrees(30.01, 71.7073, 5),
+      in_degrees(30.012, 71.7073, 5),
     ]
-    add_example_visit("Multan/Alipur/cane-05", "12", corners)
-    add_example_visit("Multan/Alipur/mango-03", "2.25", mango_readings)
-    bad_fix = List.filled(3, (30.01, 71.73, 5))
-    add_example_visit(
+    add_visit("Multan/Alipur/cane-05", "12", corners)
+    add_visit("Multan/Alipur/mango-03", "2.25", mango_readings)
+    bad_fix = List.filled(3, in_degrees(30.01, 71.73, 5))
+    add_visit(
       "Multan/Basti Nau/rice-04",
       "3",
-      bad_fix + [(30.01, 71.75, 5), (30.0101, 71.75, 5)],
+      bad_fix + [in_degrees(30.01, 71.75, 5), in_degrees(30.0101, 71.75, 5)],
     )
-    add_example_visit("Vehari/Chak 9/rice-04", "7.5", [(30.015, 71.75, 5)])
+    add_visit("Vehari/Chak 9/rice-04", "7.5", [in_degrees(30.015, 71.75, 5)])
     rows = """
       district,village,visit,reason,right_district,right_village,checked_by
       Multan,Alipur,mango-03,"30.0050000, 71.7199000 (within 15 m) may be on either side of the border of Alipur and Basti Nau",Multan,Basti Nau,Asma
@@ -1448,8 +1447,8 @@ test "rulings are saved, follow a renamed village, lapse, stand again and can be
         """,
     }
 
-    add_example_visit("Vehari/Chak 9/rice-04~2", "3", [(30.01, 71.73, 5)])
-    add_example_visit("Vehari/Nau Abad/mango-03", "2.5", mango_readings)
+    add_visit("Vehari/Chak 9/rice-04~2", "3", [in_degrees(30.01, 71.73, 5)])
+    add_visit("Vehari/Nau Abad/mango-03", "2.5", mango_readings)
     expect run_command("root map") == CommandResult {
       exit_code: 1,
       stdout: """
@@ -1519,7 +1518,7 @@ test "a new ruling replaces even a damaged one, and nothing else in the visit is
     expect files.filter_map(path => path.strip_prefix("root/Multan/Basti/v/")).sorted().join(" ")
       == "photo ruling.json visit.json"
     expect whole_visits() == "0=0"
-    expect read_file("root/Multan/Basti/v/visit.json") == record("0", [(95, 5)])
+    expect read_file("root/Multan/Basti/v/visit.json") == record("0", [on_grid(95, 5)])
     expect refile().exit_code == 0 and filed() == "Multan/Basti/v"
   })
 }
@@ -1527,7 +1526,7 @@ test "a new ruling replaces even a damaged one, and nothing else in the visit is
 test "flagged.csv can be filled in, whatever the visit is called" with scenarios {
   name = each("=v,1", "'=v", "-a", "'a", "007", "x\ny", "ملتان")
   with_tool(() => {
-    add_visit("@D/+a/{name}", "1", [(99, 10)])
+    add_visit("@D/+a/{name}", "1", [on_grid(99, 10)])
     expect refile().exit_code == 1
     (header, some(row)) =
       (read_file("root/flagged.csv") else "").cut_text("\r\n") else panic("a visit was flagged")
@@ -1546,7 +1545,7 @@ test "a visit whose ruling can't be saved stays and keeps its name, and the othe
   with_tool(() => {
     add_visits_to_settle(["Multan/Alipur/v", "D/a/w"])
     add_folder("Multan/Alipur/v/ruling.json")
-    add_visit("Vehari/Dera/v", "1", [(50, 5)])
+    add_visit("Vehari/Dera/v", "1", [on_grid(50, 5)])
     result = refile("--settle sheet.csv")
     expect result.exit_code == 3 and events(result) == """
       settled D/a/w in Multan/Basti, checked by Bilal
@@ -1565,7 +1564,7 @@ test "if a new ruling can't be saved, neither the old one nor the readings move 
     with scenarios {
   with_tool(() => {
     add_visits_to_settle(["D/a/v"])
-    earlier = each(none, some(samples.ruling(record("0", [(95, 5)]), 300, 400)))
+    earlier = each(none, some(samples.ruling([on_grid(95, 5)], 300, 400)))
     if earlier is some(text) { write_file("root/D/a/v/ruling.json", text) }
     main_host().edit_disk(disk => disk.failing_changes = [0])
     result = refile("--settle sheet.csv")
@@ -1596,7 +1595,7 @@ test "whatever fails, each ruling is whole, and a visit has only moved by its ne
   set_time_limit(120s)
   with_tool(() => {
     add_visits_to_settle(["D/a/v", "D/a/w"])
-    earlier = samples.ruling(record("1", [(95, 5)]), 300, 400)
+    earlier = samples.ruling([on_grid(95, 5)], 300, 400)
     write_file("root/D/a/w/ruling.json", earlier)
     result = simulate(() => refile("--settle sheet.csv"))
     scenarios.power_loss()
@@ -1671,7 +1670,7 @@ fn expect_rulings_model(spots: [Spot; 2], steps: [Step]) {
   with_tool(() => {
     var followed = spots.map(spot => Followed { spot }), map = Redrawing.original
     for at, one in followed {
-      add_visit("{one.village.path}/{at}", "1", [(one.spot.x, 200)])
+      add_visit("{one.village.path}/{at}", "1", [on_grid(one.spot.x, 200)])
     }
 
     for step in steps {
@@ -1692,7 +1691,7 @@ fn expect_rulings_model(spots: [Spot; 2], steps: [Step]) {
           followed[at].ruling = none
         }
         :measure_again(at, spot) => {
-          add_visit("{followed[at].village.path}/{at}", "2", [(spot.x, 200)])
+          add_visit("{followed[at].village.path}/{at}", "2", [on_grid(spot.x, 200)])
           followed[at].spot = spot
         }
         :redraw(redrawn) => map = redrawn
@@ -1773,11 +1772,11 @@ fn canal_map(
 fn with_canal_visits(scene: fn()) {
   with_tool(() => {
     write_file("map", canal_map())
-    add_example_visit("Multan/Alipur/wheat-01", "4.5", [(30.01, 71.73, 5)])
-    add_example_visit("Vehari/Luddan/rice-02", "3", [(30.01, 71.75, 5)])
-    add_example_visit("Vehari/Chak 12-WB/cane-03", "2", [(30.01, 71.7399, 15)])
-    add_example_visit("Vehari/Chak 90-9-L/maize-04", "1", [(30.01, 71.7401, 15)])
-    add_example_visit("Vehari/Chak 12-WB/cotton-05", "6", [(30.01, 71.725, 5)])
+    add_visit("Multan/Alipur/wheat-01", "4.5", [in_degrees(30.01, 71.73, 5)])
+    add_visit("Vehari/Luddan/rice-02", "3", [in_degrees(30.01, 71.75, 5)])
+    add_visit("Vehari/Chak 12-WB/cane-03", "2", [in_degrees(30.01, 71.7399, 15)])
+    add_visit("Vehari/Chak 90-9-L/maize-04", "1", [in_degrees(30.01, 71.7401, 15)])
+    add_visit("Vehari/Chak 12-WB/cotton-05", "6", [in_degrees(30.01, 71.725, 5)])
     scene()
   })
 }
@@ -1847,10 +1846,10 @@ test "a folder with the hyphens is on the map, and an overlap gives the map's na
     with scenarios {
   with_tool(() => {
     write_file("map", canal_map(overlap: 50))
-    add_example_visit("Vehari/Chak 12-WB", "9", [(30.01, 71.73, 5)])
-    add_example_visit("Vehari/Chak 12-WB/wheat-01", "4.5", [(30.01, 71.73, 5)])
-    add_example_visit("Vehari/Chak 12-WB/gram-06", "2", [(30.01, 71.7425, 5)])
-    add_example_visit("Vehari/Chak 12 WB/wheat-01", "10", [(30.01, 71.735, 5)])
+    add_visit("Vehari/Chak 12-WB", "9", [in_degrees(30.01, 71.73, 5)])
+    add_visit("Vehari/Chak 12-WB/wheat-01", "4.5", [in_degrees(30.01, 71.73, 5)])
+    add_visit("Vehari/Chak 12-WB/gram-06", "2", [in_degrees(30.01, 71.7425, 5)])
+    add_visit("Vehari/Chak 12 WB/wheat-01", "10", [in_degrees(30.01, 71.735, 5)])
     expect refile() == CommandResult {
       exit_code: 1,
       stdout: """
@@ -1948,8 +1947,8 @@ fn expect_names_model(west: Name, east: Name, typed: Name) {
       samples.village("V", map_name(west), 0, 100),
       samples.village("V", map_name(east), 100, 200),
     ]))
-    add_visit("D/old/w", "1", [(95, 5)])
-    add_visit("D/old/e", "1", [(150, 5)])
+    add_visit("D/old/w", "1", [on_grid(95, 5)])
+    add_visit("D/old/e", "1", [on_grid(150, 5)])
     result = refile()
     is_shared = west_folder.lower_ascii() == east_folder.lower_ascii()
     if is_shared or west[0] is :dot or east[0] is :dot {
@@ -1986,9 +1985,9 @@ test "each mix of slashes and hyphens is treated as the model says" with scenari
 test "a visit that's uploaded again after its move is flagged, and isn't filed twice"
     with scenarios {
   with_tool(() => {
-    add_visit("Multan/Alipur/x", "4", [(250, 5)])
+    add_visit("Multan/Alipur/x", "4", [on_grid(250, 5)])
     expect refile().exit_code == 0
-    add_visit("Multan/Alipur/x", "4", [(250, 5)])
+    add_visit("Multan/Alipur/x", "4", [on_grid(250, 5)])
     result = refile()
     expect filed() == "Multan/Alipur/x, Vehari/Chak 9/x"
     expect result.exit_code == 1 and events(result) == """
@@ -2013,16 +2012,16 @@ test "copies share a name, an area and some possible readings, and all of them c
     with scenarios {
   with_tool(() => {
     write_file("map", example_map)
-    cane: List<(F64, F64, Int)> = [(30.01, 71.75, 5), (30.01, 71.7501, 5)]
-    add_example_visit("Multan/Alipur/cane-01", "4", cane + [(0.0, 0.0, 5)])
+    cane: List<Text> = [in_degrees(30.01, 71.75, 5), in_degrees(30.01, 71.7501, 5)]
+    add_visit("Multan/Alipur/cane-01", "4", cane + [in_degrees(0.0, 0.0, 5)])
     for path in ["Vehari/Chak 9/cane-01", "Vehari/Chak 9/cane-01~2", "Multan/Alipur/cane-02"] {
-      add_example_visit(path, "4", cane)
+      add_visit(path, "4", cane)
     }
 
-    add_example_visit("Multan/Alipur/rice-03", "3", [(30.01, 71.73, 5)])
-    add_example_visit("Multan/Basti Nau/rice-03", "3.5", [(30.01, 71.73, 5)])
-    add_example_visit("Multan/Alipur/empty-04", "1", [])
-    add_example_visit("Multan/Basti Nau/empty-04", "1", [])
+    add_visit("Multan/Alipur/rice-03", "3", [in_degrees(30.01, 71.73, 5)])
+    add_visit("Multan/Basti Nau/rice-03", "3.5", [in_degrees(30.01, 71.73, 5)])
+    add_visit("Multan/Alipur/empty-04", "1", [])
+    add_visit("Multan/Basti Nau/empty-04", "1", [])
     expect refile() == CommandResult {
       exit_code: 1,
       stdout: """
@@ -2052,7 +2051,7 @@ test "settling one copy leaves the other flagged" with scenarios {
   with_tool(() => {
     write_file("map", example_map)
     for village in ["Alipur", "Basti Nau"] {
-      add_example_visit("Multan/{village}/mango-03", "2", [(30.01, 71.72, 5)])
+      add_visit("Multan/{village}/mango-03", "2", [in_degrees(30.01, 71.72, 5)])
     }
 
     write_file("sheet.csv", sheet_header + "Multan,Basti Nau,mango-03,Multan,Basti Nau,Asma\n")
@@ -2116,15 +2115,15 @@ fn expect_copies_model(uploads: [Upload]) {
   with_tool(() => {
     var sheet: Text = sheet_header
     for at, one in uploads {
-      contents = record(if one.is_larger { "2" } else { "1" }, one.track.readings)
-      write_file("root/{paths[at]}/visit.json", contents)
+      readings = one.track.readings.map(((x, metres)) => on_grid(x, metres))
+      add_visit(paths[at], if one.is_larger { "2" } else { "1" }, readings)
       write_file("root/{paths[at]}/photo", "{at}")
       file = "root/{paths[at]}/ruling.json"
       match one.verdict {
         :unruled => {}
-        :saved => write_file(file, samples.ruling(contents, 100, 200))
+        :saved => write_file(file, samples.ruling(readings, 100, 200))
         :on_sheet => sheet.add("{paths[at].replace("/", ",")},Multan,Basti,Asma\n")
-        :stale => write_file(file, samples.ruling(contents, 100, 199))
+        :stale => write_file(file, samples.ruling(readings, 100, 199))
         :torn => write_file(file, "torn")
       }
     }
@@ -2193,10 +2192,10 @@ test "deleted visits, and the folders that Windows and file servers add, are lef
     with scenarios {
   with_tool(() => {
     write_file("map", example_map)
-    add_example_visit("Multan/Alipur/wheat-01", "2", [(30.01, 71.71, 5)])
-    add_example_visit("Multan/Alipur/wheat-02", "3", [(30.01, 71.73, 5)])
-    add_example_visit("$RECYCLE.BIN/S-1-5-21/old-07", "40", [(30.01, 71.75, 5)])
-    add_example_visit("Multan/@eaDir/old-08", "50", [(30.01, 71.75, 5)])
+    add_visit("Multan/Alipur/wheat-01", "2", [in_degrees(30.01, 71.71, 5)])
+    add_visit("Multan/Alipur/wheat-02", "3", [in_degrees(30.01, 71.73, 5)])
+    add_visit("$RECYCLE.BIN/S-1-5-21/old-07", "40", [in_degrees(30.01, 71.75, 5)])
+    add_visit("Multan/@eaDir/old-08", "50", [in_degrees(30.01, 71.75, 5)])
     write_file("root/Multan/Alipur/@eaDir/wheat-01@SynoEAStream", "x")
     write_file("root/System Volume Information/a/b/log", "x")
     expect refile() == CommandResult {
@@ -2249,14 +2248,14 @@ test "whatever another program's folder holds, at any level, a run goes as it wo
   name = each(Neighbour.all.filter(one => one.is_foreign)).folder
   (above, below) = each(("", "/a/v"), ("Multan/", "/v"), ("Multan/Alipur/", ""))
   with_tool(() => {
-    add_visit("Multan/Alipur/v", "1", [(50, 5)])
+    add_visit("Multan/Alipur/v", "1", [on_grid(50, 5)])
     alone = refile()
     folder = "{above}{name}"
     match each(0..5) {
       0 => add_folder(folder)
-      1 => add_visit("{folder}{below}", "2", [(350, 5)])
-      2 => add_visit("{folder}{below}", "1", [(50, 5)])
-      3 => add_visit(folder, "2", [(350, 5)])
+      1 => add_visit("{folder}{below}", "2", [on_grid(350, 5)])
+      2 => add_visit("{folder}{below}", "1", [on_grid(50, 5)])
+      3 => add_visit(folder, "2", [on_grid(350, 5)])
       else => {
         add_folder(folder)
         forbid(folder)
@@ -2275,8 +2274,8 @@ test "a visit is filed, and a place accepted, just if no other program owns the 
   (district, village, name) =
     each((one.folder, "a", "w"), ("D", one.folder, "w"), ("D", "a", one.folder))
   with_tool(() => {
-    add_visit("Multan/Alipur/v", "1", [(50, 5)])
-    add_visit("{district}/{village}/{name}", "2", [(350, 5)])
+    add_visit("Multan/Alipur/v", "1", [on_grid(50, 5)])
+    add_visit("{district}/{village}/{name}", "2", [on_grid(350, 5)])
     expect refile().exit_code == 0 and has_folder("Vehari/Dera/{name}") != one.is_foreign
     if name == one.folder { return }
 
@@ -2303,8 +2302,8 @@ test "a visit is filed, and a place accepted, just if no other program owns the 
 fn with_two_sheets(scene: fn()) {
   with_tool(() => {
     write_file("map", example_map)
-    add_example_visit("Multan/Alipur/x", "2", [(30.01, 71.7203, 5)])
-    add_example_visit("Multan/Alipur/y", "3", [(30.01, 71.72, 5)])
+    add_visit("Multan/Alipur/x", "2", [in_degrees(30.01, 71.7203, 5)])
+    add_visit("Multan/Alipur/y", "3", [in_degrees(30.01, 71.72, 5)])
     write_file("asma.csv", sheet_header + "Multan,Alipur,x,Multan,Alipur,Asma\n")
     write_file("bilal.csv", sheet_header + "Multan,Alipur,y,Multan,Alipur,Bilal\n")
     scene()
@@ -2463,7 +2462,7 @@ test "a flagged.csv that isn't a readable ordinary file refuses nothing" with sc
 
 test "rulings that are typed into flagged.csv during a run are kept" with scenarios {
   with_tool(() => {
-    for name in ["1", "2", "3"] { add_visit("D/a/{name}", "1", [(50, 5)]) }
+    for name in ["1", "2", "3"] { add_visit("D/a/{name}", "1", [on_grid(50, 5)]) }
     write_file("root/flagged.csv", sheet_header)
     scenarios.set_disk_fault(:slow(1s))
     process = start_command("--settle root/flagged.csv root map")
@@ -2474,13 +2473,6 @@ test "rulings that are typed into flagged.csv during a run are kept" with scenar
     expect exit_code == 3 and process.stderr() == "refile: while saving the flags: {filled_in}\n"
     expect filed() == "Multan/Alipur/1, Multan/Alipur/2, Multan/Alipur/3"
   })
-}
-
-fn add_record(name: Str, acres: Int, readings: Str) {
-  write_file(
-    "root/Multan/Alipur/{name}/visit.json",
-    "\{\"area_acres\": {acres}, \"readings\": [{readings}]}",
-  )
 }
 
 // The program saved this before a ruling covered the whole of an impossible reading.
@@ -2498,12 +2490,17 @@ test "a ruling lapses when an impossible reading of any form is edited, and an o
     """
   with_tool(() => {
     write_file("map", example_map)
-    add_record("earlier", 5, older_readings)
+    add_visit("Multan/Alipur/earlier", "5", [older_readings])
     write_file("root/Multan/Alipur/earlier/ruling.json", older_ruling)
-    add_record("list", 1, "[30.01, 71.73, 5]")
-    add_record("named", 2, `{"latitude": 30.01, "longitude": 71.71, "accuracy_m": 5}`)
-    add_record("respaced", 3, `{"latitude": 30.01, "longitude": 71.71}, [30.01, 71.71]`)
-    add_record("text", 4, `"30.01,71.71,5"`)
+    add_visit("Multan/Alipur/list", "1", ["[30.01, 71.73, 5]"])
+    add_visit("Multan/Alipur/named", "2", [
+      `{"latitude": 30.01, "longitude": 71.71, "accuracy_m": 5}`,
+    ])
+    add_visit("Multan/Alipur/respaced", "3", [
+      `{"latitude": 30.01, "longitude": 71.71}`,
+      "[30.01, 71.71]",
+    ])
+    add_visit("Multan/Alipur/text", "4", [`"30.01,71.71,5"`])
     rows =
       ["list", "named", "respaced", "text"].map(name => "Multan,Alipur,{name},Multan,Alipur,Asma\n")
     write_file("sheet.csv", sheet_header + rows.join(""))
@@ -2521,14 +2518,15 @@ test "a ruling lapses when an impossible reading of any form is edited, and an o
         """,
     }
 
-    add_record("list", 1, "[31.5, 74.3, 5]")
-    add_record("named", 2, `{"latitude": 30.01, "longitude": 71.75, "accuracy_m": 5}`)
-    add_record(
-      "respaced",
-      3,
-      "\{\n \"longitude\": 71.71,\n \"latitude\": 30.01\n},\n[\n 30.01,\n 71.71\n]",
-    )
-    add_record("text", 4, `"30.01,71.75,5"`)
+    add_visit("Multan/Alipur/list", "1", ["[31.5, 74.3, 5]"])
+    add_visit("Multan/Alipur/named", "2", [
+      `{"latitude": 30.01, "longitude": 71.75, "accuracy_m": 5}`,
+    ])
+    add_visit("Multan/Alipur/respaced", "3", [
+      "\{\n \"longitude\": 71.71,\n \"latitude\": 30.01\n}",
+      "\n[\n 30.01,\n 71.71\n]",
+    ])
+    add_visit("Multan/Alipur/text", "4", [`"30.01,71.75,5"`])
     expect refile() == CommandResult {
       exit_code: 1,
       stdout: """
@@ -2557,7 +2555,7 @@ test "an older ruling stands where it did, and lapses where it did" with scenari
 
   with_tool(() => {
     write_file("map", example_map)
-    add_record("v", 5, older_readings.replace(part, replacement))
+    add_visit("Multan/Alipur/v", "5", [older_readings.replace(part, replacement)])
     write_file("root/Multan/Alipur/v/ruling.json", older_ruling)
     expect events(refile())
       == if stands { "" } else { "flagged Multan/Alipur/v: its ruling is out of date" }
@@ -2574,13 +2572,12 @@ test "a visit stays if an impossible reading is edited during a run, but not if 
   (later, is_edit) =
     each((`{"lat":{"d":30,"m":1},"at":2}`, true), (`{"at":1, "lat":{"m":1,"d":30}}`, false))
   with_tool(() => {
-    for name in ["1", "2"] { add_visit("D/a/{name}", "1", [(50, 5)]) }
-    contents = record("1", [(50, 5)]).replace("]", ",JUNK]")
-    write_file("root/D/a/3/visit.json", contents.replace("JUNK", `{"lat":{"d":30,"m":1},"at":1}`))
+    for name in ["1", "2"] { add_visit("D/a/{name}", "1", [on_grid(50, 5)]) }
+    add_visit("D/a/3", "1", [on_grid(50, 5), `{"lat":{"d":30,"m":1},"at":1}`])
     scenarios.set_disk_fault(:slow(1s))
     process = start_command("root map")
     scenarios.wait_for(1m, () => has_folder("Multan/Alipur/1"))
-    write_file("root/D/a/3/visit.json", contents.replace("JUNK", later))
+    add_visit("D/a/3", "1", [on_grid(50, 5), later])
     expect process.wait_for_exit(1m) == if is_edit { 3 } else { 0 }
     expect has_folder("D/a/3") == is_edit
   })

@@ -12,8 +12,8 @@ pub fn at(x: Int, y: Int) -> Point {
   Point { lat: 300_000_000 + y * 1000, lon: 710_000_000 + x * 1000 }
 }
 
-fn lon(x: Int) -> Text { (71.0 + F64(x) / 10_000.0).to_fixed(4) }
-fn lat(y: Int) -> Text { (30.0 + F64(y) / 10_000.0).to_fixed(4) }
+fn lon(x: Int) -> F64 { F64(710_000 + x) / 10_000.0 }
+fn lat(y: Int) -> F64 { F64(300_000 + y) / 10_000.0 }
 
 pub fn ring_through(corners: [(Int, Int)]) -> Text {
   "[{(corners + [corners[0]]).map(((x, y)) => "[{lon(x)},{lat(y)}]").join(",")}]"
@@ -66,31 +66,41 @@ pub fn with_geometry_crs(feature: Str, crs: Str) -> Text {
   feature.replace(`"geometry":{`, "\"geometry\":\{\"crs\":{crs},")
 }
 
-// A visit.json, whose readings are each a step east and an accuracy in metres.
-pub fn record(acres: Str, readings: [(Int, Int)], north: Int = 50) -> Text {
-  entries = readings.map(
-    ((x, metres)) => "\{\"lat\":{lat(north)},\"lon\":{lon(x)},\"accuracy_m\":{metres}}"
-  )
-  "\{\"area_acres\":{acres},\"readings\":[{entries.join(",")}]}"
+// One of a visit.json's readings, accurate to so many metres.
+pub fn in_degrees(latitude: F64, longitude: F64, metres: F64) -> Text {
+  "\{\"lat\":{latitude},\"lon\":{longitude},\"accuracy_m\":{metres}}"
 }
 
-// A visit with no ruling, as a survey would find it.
+// The same, taken `x` steps east.
+pub fn on_grid(x: Int, metres: Int, north: Int = 50) -> Text {
+  in_degrees(lat(north), lon(x), F64(metres))
+}
+
+// A visit.json. A reading may be any JSON at all.
+pub fn record(acres: Str, readings: [Text]) -> Text {
+  "\{\"area_acres\":{acres},\"readings\":[{readings.join(",")}]}"
+}
+
+// A visit with no ruling, as a survey would find it. Each reading is a step east and an accuracy in
+// metres.
 pub fn visit(path: Str, taken_at: [(Int, Int)], acres: Int = 1) -> Visit {
   [district, village, name] = path.split('/').list() else panic("a visit is three folders deep")
+  readings = taken_at.map(((x, metres)) => on_grid(x, metres))
   Visit {
     place: Place { district, village },
     name,
-    contents: :record(visits.parse(record("{acres}", taken_at)), :absent),
+    contents: :record(visits.parse(record("{acres}", readings)), :absent),
   }
 }
 
-// A ruling.json by Asma, that the visit with this record is in the village from `west` to `east`.
-pub fn ruling(visit_json: Str, west: Int, east: Int) -> Text {
+// A ruling.json by Asma, that the visit with these readings is in the village from `west` to
+// `east`.
+pub fn ruling(readings: [Text], west: Int, east: Int) -> Text {
   map = boundaries.parse(collection([district("Then", 0, 400), village("Then", "x", west, east)]))
   json.encode(Ruling {
     checked_by: "Asma",
     village_then: "Then/x",
     outline: fingerprints.of_outline(map[0].parts[0].outline),
-    readings: visits.parse(visit_json).fingerprint(),
+    readings: visits.parse(record("1", readings)).fingerprint(),
   })
 }

@@ -1,4 +1,5 @@
 import codec
+import ./samples
 
 fn refusal(source: Str) -> Text {
   _ = parse(source) catch e { return "{e.path} {e.reason}" }
@@ -113,19 +114,19 @@ fn small_values(depth: Int) -> List<(Text, Text)> {
   values
 }
 
-fn with_readings(entries: Str) -> Record { parse(`{"area_acres":1,"readings":[` + entries + "]}") }
+fn with_reading(entry: Str) -> Record { parse(samples.record("1", [entry])) }
 
 test "impossible readings share a fingerprint just if they have one value, whatever their layout" {
   var first_with = Map<Fingerprint, Text>()
   for (tight, loose) in small_values(depth: 2) {
-    fingerprint = with_readings(tight).fingerprint()
+    fingerprint = with_reading(tight).fingerprint()
     expect first_with.get_or_insert(fingerprint, tight) == tight
-    expect with_readings(loose).fingerprint() == fingerprint
+    expect with_reading(loose).fingerprint() == fingerprint
   }
 }
 
 test "an edit counts however deep in an impossible reading it is" {
   (open, close) = ("[".repeat(500), "]".repeat(500))
-  expect with_readings("{open}1{close}").fingerprint()
-    != with_readings("{open}2{close}").fingerprint()
+  expect with_reading("{open}1{close}").fingerprint()
+    != with_reading("{open}2{close}").fingerprint()
 }

@@ -6,7 +6,7 @@ import server/scenarios {
 }
 import unix { SignalKind }
 import ./rulings
-import ./samples { in_degrees, named_crs, on_grid, record }
+import ./samples { example_strip, in_degrees, named_crs, names, on_grid, record }
 
 // Runs a test's commands on a machine that has the sample map, and an archive with no visits.
 fn with_tool(scene: fn()) {
@@ -901,12 +901,12 @@ test "a visit that two outlines claim is flagged, and stays" with scenarios {
   })
 }
 
-table Village | path: Str {
-  alipur      | "Multan/Alipur"
-  basti       | "Multan/Basti"
-  chak        | "Vehari/Chak 9"
-  dera        | "Vehari/Dera"
-  abolished   | "Old/Town"
+table Village | district: Str | folder: Str | path: Str {
+  alipur      | "Multan"      | "Alipur"    | "Multan/Alipur"
+  basti       | "Multan"      | "Basti"     | "Multan/Basti"
+  chak        | "Vehari"      | "Chak 9"    | "Vehari/Chak 9"
+  dera        | "Vehari"      | "Dera"      | "Vehari/Dera"
+  abolished   | "Old"         | "Town"      | "Old/Town"
 }
 
 // These are on a border, a step from one, or far from any.
@@ -997,21 +997,17 @@ fn Country.corners(self, west: Int, east: Int) -> List<(Int, Int)> {
   @border(east) + @border(west).reversed()
 }
 
-fn Village.district(self) -> Str { @path.cut('/').0 }
-
 fn Country.map(self) -> Text {
   var features = List<Text>()
   for at, village in country_villages {
     if at % 2 == 0 {
       ring = samples.ring_through(@corners(at, at + 2))
-      features.push(samples.feature("\"district\":\"{village.district()}\"", "Polygon", "[{ring}]"))
+      features.push(samples.feature(names(village.district), "Polygon", "[{ring}]"))
     }
 
     corners = @corners(at, at + 1)
     ring = samples.ring_through(if @is_clockwise[at] { corners.reversed() } else { corners })
-    names =
-      "\"district\":\"{village.district()}\",\"village\":\"{village.path.cut('/').1 else ""}\""
-    features.push(samples.feature(names, "Polygon", "[{ring}]"))
+    features.push(samples.feature(names(village.district, village.folder), "Polygon", "[{ring}]"))
   }
 
   samples.collection(features)
@@ -1062,12 +1058,12 @@ fn Field.home(self, country: Country) -> Village? {
 // Expects the report's table to follow from where each visit was, where it is, and its acres.
 fn expect_areas(report: Str, shifts: [(Village, Village, Int)]) {
   for district in ["Multan", "Vehari", "Old"] {
-    was = shifts.filter(((from, _, _)) => from.district() == district)
-    now = shifts.filter(((_, to, _)) => to.district() == district)
+    was = shifts.filter(((from, _, _)) => from.district == district)
+    now = shifts.filter(((_, to, _)) => to.district == district)
     figures = [
       was.sum(((_, _, acres)) => acres),
-      was.sum(((_, to, acres)) => if to.district() == district { 0 } else { acres }),
-      now.sum(((from, _, acres)) => if from.district() == district { 0 } else { acres }),
+      was.sum(((_, to, acres)) => if to.district == district { 0 } else { acres }),
+      now.sum(((from, _, acres)) => if from.district == district { 0 } else { acres }),
       now.sum(((_, _, acres)) => acres),
     ]
 
@@ -1369,22 +1365,15 @@ test "a dry run reports a sheet's rulings, and saves none" with scenarios {
   })
 }
 
-// The example map, after Basti Nau has become Nau Abad in Vehari. It begins at `border`, and its
-// ring and Alipur's are listed another way.
+// The example map, after Basti Nau has become Nau Abad in Vehari. It begins at `border`.
 fn renamed_map(border: Int) -> Text {
-  var features = List<Text>()
-  for (names, west, east) in [
-    (`"district":"Multan"`, 7000, border),
-    (`"district":"Multan","village":"Alipur"`, 7000, border),
-    (`"district":"Vehari"`, border, 7600),
-    (`"district":"Vehari","village":"Nau Abad"`, border, 7400),
-    (`"district":"Vehari","village":"Chak 9"`, 7400, 7600),
-  ] {
-    ring = samples.ring_through([(east, 200), (east, 0), (west, 0), (west, 200)])
-    features.push(samples.feature(names, "MultiPolygon", "[[{ring}]]"))
-  }
-
-  samples.collection(features)
+  samples.collection([
+    example_strip(names("Multan"), 7000, border),
+    example_strip(names("Multan", "Alipur"), 7000, border),
+    example_strip(names("Vehari"), border, 7600),
+    example_strip(names("Vehari", "Nau Abad"), border, 7400),
+    example_strip(names("Vehari", "Chak 9"), 7400, 7600),
+  ])
 }
 
 test "rulings are saved, follow a renamed village, lapse, stand again and can be replaced"
@@ -1642,7 +1631,7 @@ fn Redrawing.map(self) -> Text {
   var features = ["Multan", "Vehari"].map(name => samples.district(name, 0, 400))
   for at, village in country_villages {
     (west, east) = @edges[at]
-    features.push(samples.village(village.district(), village.path.cut('/').1 else "", west, east))
+    features.push(samples.village(village.district, village.folder, west, east))
   }
 
   samples.collection(features)
@@ -1752,20 +1741,14 @@ fn canal_map(
   district: Str = "Vehari",
   overlap: Int = 0,
 ) -> Text {
-  var features = List<Text>()
-  for (names, from, to) in [
-    (`"district":"Multan"`, 7000, 7200),
-    (`"district":"Multan","village":"Alipur"`, 7000, 7200),
-    ("\"district\":\"{district}\"", 7200, 7800),
-    ("\"district\":\"{district}\",\"village\":\"{west}\"", 7200, 7400 + overlap),
-    ("\"district\":\"{district}\",\"village\":\"{east}\"", 7400, 7600),
-    ("\"district\":\"{district}\",\"village\":\"Luddan\"", 7600, 7800),
-  ] {
-    ring = samples.ring_through([(from, 0), (to, 0), (to, 200), (from, 200)])
-    features.push(samples.feature(names, "Polygon", "[{ring}]"))
-  }
-
-  samples.collection(features)
+  samples.collection([
+    example_strip(names("Multan"), 7000, 7200),
+    example_strip(names("Multan", "Alipur"), 7000, 7200),
+    example_strip(names(district), 7200, 7800),
+    example_strip(names(district, west), 7200, 7400 + overlap),
+    example_strip(names(district, east), 7400, 7600),
+    example_strip(names(district, "Luddan"), 7600, 7800),
+  ])
 }
 
 // Two of these visits are misfiled, and two are on the border of the canal colony villages.

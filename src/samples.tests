@@ -29,12 +29,29 @@ pub fn feature(properties: Str, kind: Str, coordinates: Str) -> Text {
   "\{\"type\":\"Feature\",\"properties\":\{{properties}},\"geometry\":{geometry}}"
 }
 
+// The properties of a district, or of a village within it.
+pub fn names(within: Str, name: Str? = none) -> Text {
+  if name is some(text) {
+    "\"district\":\"{within}\",\"village\":\"{text}\""
+  } else {
+    "\"district\":\"{within}\""
+  }
+}
+
 pub fn district(name: Str, west: Int, east: Int) -> Text {
-  feature("\"district\":\"{name}\"", "Polygon", "[{ring(west, east)}]")
+  feature(names(name), "Polygon", "[{ring(west, east)}]")
 }
 
 pub fn village(within: Str, name: Str, west: Int, east: Int) -> Text {
-  feature("\"district\":\"{within}\",\"village\":\"{name}\"", "Polygon", "[{ring(west, east)}]")
+  feature(names(within, name), "Polygon", "[{ring(west, east)}]")
+}
+
+// A district or a village that's as tall as those on the example map, where Alipur reaches from
+// 7000 to 7200. It's written as another program might: as a MultiPolygon, which goes the other way
+// round.
+pub fn example_strip(properties: Str, west: Int, east: Int) -> Text {
+  shell = ring_through([(east, 200), (east, 0), (west, 0), (west, 200)])
+  feature(properties, "MultiPolygon", "[[{shell}]]")
 }
 
 pub fn collection(features: [Text]) -> Text {

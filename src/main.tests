@@ -2,7 +2,8 @@
 import file_details
 import sim
 import server/scenarios {
-  CommandResult, check_concurrent, main_host, read_file, run_command, start_command, write_file,
+  CommandResult, HostProcess, check_concurrent, main_host, read_file, remove_file, run_command,
+  start_command, write_file,
 }
 import unix { SignalKind }
 import ./rulings
@@ -20,6 +21,14 @@ fn add_visit(path: Str, acres: Str, readings: [Text]) {
 
 fn refile(options: Str = "") -> CommandResult { run_command("root map {options}") }
 
+// Starts a run on a slow disk, and returns while it's still going, as soon as `until` is true.
+fn start_slowly(arguments: Str, until: fn() -> Bool) -> HostProcess {
+  scenarios.set_disk_fault(:slow(1s))
+  process = start_command(arguments)
+  scenarios.wait_for(1m, until)
+  process
+}
+
 fn not_an_archive(folder: Str, found: Str) -> Text {
   "{folder}: this doesn't look like an archive, since {found}. Visits belong in DISTRICT/VILLAGE/VISIT"
 }
@@ -31,6 +40,17 @@ fn refusal(message: Str) -> CommandResult {
 fn no_visits() -> CommandResult { refusal(not_an_archive("root", "no visits were found")) }
 
 fn has_line(result: CommandResult, line: Str) -> Bool { result.stdout.lines().has(line) }
+
+// The lines of a real run's report that a dry run prints too.
+fn without_removals(report: Str) -> List<Str> {
+  report.lines().filter(line => not line.starts_with("removed"))
+}
+
+// Expects the report to give this area for the whole archive, both before and after.
+fn expect_total(result: CommandResult, acres: Int) {
+  total = result.stdout.lines().first_where(line => line.starts_with("Total")) else ""
+  expect total.words().get(1) == "{acres}.0000" and total.words().get(4) == "{acres}.0000"
+}
 
 // The paths of the visits in the archive, in order.
 fn filed() -> Text {
@@ -115,8 +135,7 @@ test "a dry run foretells the real one, but for the folders that it removes" (dr
     }
 
     expect foretold.exit_code == real.exit_code
-    expect foretold.stdout.lines()[1..]
-      == real.stdout.lines().filter(line => not line.starts_with("removed"))
+    expect foretold.stdout.lines()[1..] == without_removals(real.stdout)
   })
 }
 
@@ -167,7 +186,7 @@ test "emptied villages and districts are removed, and nothing else is" with scen
     }
 
     write_file("root/Kept/noted/.note", "")
-    main_host().edit_disk(disk => disk.folders["root/Kept/b/empty visit"] = true)
+    add_folder("Kept/b/empty visit")
     expect refile().stdout.lines().filter(line => line.starts_with("removed")).join(", ")
       == "removed Gone/a, removed Gone, removed Kept/a"
     expect not has_folder("Gone") and not has_folder("Kept/a")
@@ -203,9 +222,7 @@ test "a visit that a surveyor files during a run is never lost" with scenarios {
 test "a visit that's corrected during a run isn't moved by its old readings" with scenarios {
   with_tool(() => {
     for name in ["1", "2", "3"] { add_visit("Multan/Alipur/{name}", "1", [on_grid(350, 5)]) }
-    scenarios.set_disk_fault(:slow(1s))
-    process = start_command("root map")
-    scenarios.wait_for(1m, () => has_folder("Vehari/Dera/1"))
+    process = start_slowly("root map", until: () => has_folder("Vehari/Dera/1"))
     add_visit("Multan/Alipur/3", "1", [on_grid(50, 5)])
     exit_code = process.wait_for_exit(1m)
     expect filed() == "Multan/Alipur/3, Vehari/Dera/1, Vehari/Dera/2"
@@ -219,9 +236,7 @@ test "a visit that's corrected during a run isn't moved by its old readings" wit
 test "a signal stops the moves, and those that were made are reported" with scenarios {
   with_tool(() => {
     for name in ["1", "2", "3"] { add_visit("D/a/{name}", "1", [on_grid(50, 5)]) }
-    scenarios.set_disk_fault(:slow(1s))
-    process = start_command("root map")
-    scenarios.wait_for(1m, () => has_folder("Multan/Alipur/1"))
+    process = start_slowly("root map", until: () => has_folder("Multan/Alipur/1"))
     (signal, exit_code) = each((SignalKind.hup, 129), (:int, 130), (:term, 143))
     process.signal(signal)
     expect process.wait_for_exit(1m) == exit_code
@@ -246,9 +261,7 @@ test "a run that waited for its turn doesn't undo a redrawing" with scenarios {
     redrawn = samples.two_districts(border: 150)
     write_file("redrawn", redrawn)
     add_visit("Multan/Basti/v", "1", [on_grid(170, 5)])
-    scenarios.set_disk_fault(:slow(1s))
-    first = start_command("root redrawn")
-    scenarios.wait_for(1m, () => has_folder("Vehari"))
+    first = start_slowly("root redrawn", until: () => has_folder("Vehari"))
     waiting = start_command("root map")
     scenarios.wait_for(1m, () => read_file("root/flagged.csv") is not none)
     write_file("map", redrawn)
@@ -422,29 +435,31 @@ test "a run that can't start says why" with scenarios {
   })
 }
 
+fn changes_tried() -> Int { main_host().edit_disk(disk => disk.changes_tried) }
+
 // Expects a run to be refused with this message, and not to try any change to the disk.
 fn expect_refusal(arguments: Str, message: Str) {
-  changes = main_host().edit_disk(disk => disk.changes_tried)
+  changes = changes_tried()
   expect run_command(arguments) == refusal(message)
-  expect main_host().edit_disk(disk => disk.changes_tried) == changes
+  expect changes_tried() == changes
 }
 
 test "a folder with no visits is refused, and keeps its empty folders and its flagged.csv"
     with scenarios {
   with_tool(() => {
-    write_file("mine/Documents/letter.txt", "Dear Sir\n")
-    write_file("mine/flagged.csv", "my own list\n")
+    write_file("root/mine/Documents/letter.txt", "Dear Sir\n")
+    write_file("root/mine/flagged.csv", "my own list\n")
     for path in ["mine/Music", "mine/Pictures/2026", "empty", "mount/lost+found"] {
-      main_host().edit_disk(disk => disk.folders[path] = true)
+      add_folder(path)
     }
 
-    folder = each("mine", "empty", "mount")
+    folder = "root/{each("mine", "empty", "mount")}"
     expect_refusal(
       "{folder} map {each("", "--dry-run")}",
       not_an_archive(folder, "no visits were found"),
     )
-    expect read_file("mine/flagged.csv") == "my own list\n"
-    expect main_host().edit_disk(disk => disk.is_folder("mine/Pictures/2026"))
+    expect read_file("root/mine/flagged.csv") == "my own list\n"
+    expect has_folder("mine/Pictures/2026")
   })
 }
 
@@ -525,11 +540,11 @@ fn add_folder(path: Str) {
   main_host().edit_disk(disk => disk.folders["root/{path}"] = true)
 }
 
-fn add_broken_link(folder: Str, name: Str) {
-  add_folder(folder)
+fn add_link(path: Str, to: Str) {
+  if path.cut_last('/') is (folder, some(_)) { add_folder(folder) }
   main_host().edit_disk(disk => {
     with Fs, Disk, FileInfo, FileControl = edit disk {
-      file_details.make_symlink("nowhere", system.any_path("root/{folder}/{name}"))
+      file_details.make_symlink(system.any_path(to), system.any_path("root/{path}"))
     }
   })
 }
@@ -544,7 +559,7 @@ fn Thing.add(self, name: Str) {
       main_host().edit_disk(disk => disk.denied.push("root/{path}/visit.json"))
     }
     :record_is_folder => add_folder("{path}/visit.json")
-    :record_is_link => add_broken_link(path, "visit.json")
+    :record_is_link => add_link("{path}/visit.json", to: "nowhere")
     :empty => add_folder(path)
     :photos_only => write_file("root/{path}/1.jpg", "wheat")
     :record_too_deep => add_visit("{path}/inner", "1", [on_grid(50, 5)])
@@ -554,7 +569,7 @@ fn Thing.add(self, name: Str) {
       add_visit("D/{name}", "1", [on_grid(50, 5)])
       add_folder("D/{name}/photos")
     }
-    :link => add_broken_link("D/a", name)
+    :link => add_link(path, to: "nowhere")
     :loose_file => write_file("root/{path}", "a note")
     :empty_village => add_folder("D/{name}")
   }
@@ -793,9 +808,7 @@ test "the recount notices a change in the area alone, or in the number alone" wi
   with_tool(() => {
     add_visit("D/a/v", "1", [on_grid(50, 5)])
     add_visit("Vehari/Dera/w", "2", [on_grid(350, 5)])
-    scenarios.set_disk_fault(:slow(1s))
-    process = start_command("root map")
-    scenarios.wait_for(1m, () => has_folder("Multan/Alipur/v"))
+    process = start_slowly("root map", until: () => has_folder("Multan/Alipur/v"))
     add_visit(path, acres, [on_grid(350, 5)])
     expect process.wait_for_exit(1m) == 3
     expect process.stderr()
@@ -807,7 +820,7 @@ test "a visit at the wrong depth is left whole, and needs a look" with scenarios
   with_tool(() => {
     add_visit("Multan/Alipur/v", "1", [on_grid(50, 5)])
     add_visit("stray", "1", [on_grid(50, 5)])
-    main_host().edit_disk(disk => disk.folders["root/stray/photos"] = true)
+    add_folder("stray/photos")
     result = refile()
     expect result.exit_code == 1
     expect has_line(result, "skipped stray/visit.json: a visit has to be in DISTRICT/VILLAGE/VISIT")
@@ -865,7 +878,7 @@ test "a visit at the wrong depth keeps all that it holds, and changes nothing el
       for index, inner in inners {
         folder = stray + "/{index}".repeat(inner.depth)
         match inner.holds {
-          :nothing_yet => main_host().edit_disk(disk => disk.folders["root/{folder}"] = true)
+          :nothing_yet => add_folder(folder)
           :photo => write_file("root/{folder}/1.jpg", "wheat")
           :draft => add_visit(folder, "16", [on_grid(250, 5)])
         }
@@ -971,9 +984,7 @@ test "a run and a redrawing match a simple model" (drawn: List<Drawn>) with scen
       expect result.exit_code == min(flags, 1)
       for village in Village.all { expect has_folder(village.path) == villages.has(village) }
 
-      acres = "{drawn.sum(one => Int(one.acres))}.0000"
-      total = result.stdout.lines().first_where(line => line.starts_with("Total")) else ""
-      expect total.words().get(1) == acres and total.words().get(4) == acres
+      expect_total(result, acres: drawn.sum(one => Int(one.acres)))
     }
   })
 }
@@ -1204,7 +1215,7 @@ test "a ruling outlasts a corrected area, but not new readings, and can be withd
     expect events(refile()) == ""
     add_visit("Multan/Basti/v", "2", [on_grid(51, 5)])
     expect events(refile()) == "flagged Multan/Basti/v: its ruling is out of date"
-    main_host().edit_disk(disk => _ = disk.files.swap_remove("root/Multan/Basti/v/ruling.json"))
+    remove_file("root/Multan/Basti/v/ruling.json")
     expect has_line(refile(), "moved Multan/Basti/v -> Multan/Alipur/v")
   })
 }
@@ -1217,7 +1228,7 @@ test "a ruling that can't be read is flagged, unless the record can't be either"
 
     write_file("root/D/a/empty/ruling.json", `{}`)
     add_folder("D/a/folder/ruling.json")
-    add_broken_link("D/a/link", "ruling.json")
+    add_link("D/a/link/ruling.json", to: "nowhere")
     write_file("root/D/a/torn/ruling.json", `{"checked_`)
     write_file("root/D/a/worse/ruling.json", `{"checked_`)
     result = refile()
@@ -1245,12 +1256,10 @@ test "a visit whose ruling is added, replaced, spoiled or withdrawn during a run
   with_tool(() => {
     for name in ["1", "2", "3"] { add_visit("D/a/{name}", "1", [on_grid(50, 5)]) }
     if was_ruled { add_ruled_visit("D/a/3", [on_grid(50, 5)]) }
-    scenarios.set_disk_fault(:slow(1s))
-    process = start_command("root map")
-    scenarios.wait_for(1m, () => has_folder("Multan/Alipur/1"))
+    process = start_slowly("root map", until: () => has_folder("Multan/Alipur/1"))
     match later {
       some(text) => write_file(file, text)
-      none => main_host().edit_disk(disk => _ = disk.files.swap_remove(file))
+      none => remove_file(file)
     }
 
     expect process.wait_for_exit(1m) == 3
@@ -1565,9 +1574,8 @@ test "if a new ruling can't be saved, neither the old one nor the readings move 
 test "a signal stops the saves, and those that were made are reported" with scenarios {
   with_tool(() => {
     add_visits_to_settle(["D/a/1", "D/a/2"])
-    scenarios.set_disk_fault(:slow(1s))
-    process = start_command("--settle sheet.csv root map")
-    scenarios.wait_for(1m, () => ruling_of("D/a/1") is not none)
+    process =
+      start_slowly("--settle sheet.csv root map", until: () => ruling_of("D/a/1") is not none)
     process.signal(:int)
     expect process.wait_for_exit(1m) == 130
     expect process.stdout().starts_with("""
@@ -1637,7 +1645,7 @@ fn Redrawing.map(self) -> Text {
   samples.collection(features)
 }
 
-// A visit as the ticket describes it. Its ruling has the reading and the edges that were ruled on.
+// The model's account of a visit. Its ruling has the reading and the edges that were ruled on.
 data Followed { village: Village = :abolished, spot: Spot, ruling: (Spot, (Int, Int))? = none }
 
 // Returns none if the sheet has to be refused. Every reading is good to 200 m.
@@ -1676,7 +1684,7 @@ fn expect_rulings_model(spots: [Spot; 2], steps: [Step]) {
         }
         :withdraw(at) => {
           file = "root/{followed[at].village.path}/{at}/ruling.json"
-          main_host().edit_disk(disk => _ = disk.files.swap_remove(file))
+          remove_file(file)
           followed[at].ruling = none
         }
         :measure_again(at, spot) => {
@@ -1697,8 +1705,7 @@ fn expect_rulings_model(spots: [Spot; 2], steps: [Step]) {
 
       // A dry run's first line is followed by a blank one, if it has nothing else to list.
       gap = if events(result).is_empty() { "\n" } else { "" }
-      expect foretold.stdout.lines()[1..]
-        == (gap + result.stdout).lines().filter(line => not line.starts_with("removed"))
+      expect foretold.stdout.lines()[1..] == without_removals(gap + result.stdout)
 
       var paths = List<Text>()
       for at in 0..2 {
@@ -2142,12 +2149,9 @@ fn expect_copies_model(uploads: [Upload]) {
     }
 
     expect result.exit_code == min(flags, 1) and foretold.exit_code == result.exit_code
-    expect events(foretold).lines()
-      == events(result).lines().filter(line => not line.starts_with("removed"))
+    expect events(foretold).lines() == without_removals(events(result))
 
-    acres = "{uploads.size + uploads.count(one => one.is_larger)}.0000"
-    total = result.stdout.lines().first_where(line => line.starts_with("Total")) else ""
-    expect total.words().get(1) == acres and total.words().get(4) == acres
+    expect_total(result, acres: uploads.size + uploads.count(one => one.is_larger))
     wild = uploads.count(one => one.track is :pair_and_junk | :pair_and_stray | :only_junk)
     expect result.stdout.contains("; {wild.with_noun("wild reading", "wild readings")} discarded")
   })
@@ -2321,11 +2325,11 @@ test "each sheet that's named is followed, or else the run is refused for having
   words = before.map(one => one.text) + ["root map"] + after.map(one => one.text)
   ruled = (before + after).filter_map(one => one.visit)
   with_two_sheets(() => {
-    changes = main_host().edit_disk(disk => disk.changes_tried)
+    changes = changes_tried()
     result = run_command(words.join(" "))
     if result.exit_code == 2 {
       expect result.stdout == "" and result.stderr.contains("one sheet")
-      expect main_host().edit_disk(disk => disk.changes_tried) == changes
+      expect changes_tried() == changes
     } else {
       for visit in ruled {
         expect result.stdout.contains("settled Multan/Alipur/{visit} in")
@@ -2431,11 +2435,7 @@ test "a flagged.csv that isn't a readable ordinary file refuses nothing" with sc
       }
       else => {
         write_file("root/typed.csv", bilals_flags)
-        main_host().edit_disk(disk => {
-          with Fs, Disk, FileInfo, FileControl = edit disk {
-            file_details.make_symlink("typed.csv", "root/flagged.csv")
-          }
-        })
+        add_link("flagged.csv", to: "typed.csv")
       }
     }
 
@@ -2447,9 +2447,8 @@ test "rulings that are typed into flagged.csv during a run are kept" with scenar
   with_tool(() => {
     for name in ["1", "2", "3"] { add_visit("D/a/{name}", "1", [on_grid(50, 5)]) }
     write_file("root/flagged.csv", sheet_header)
-    scenarios.set_disk_fault(:slow(1s))
-    process = start_command("--settle root/flagged.csv root map")
-    scenarios.wait_for(1m, () => has_folder("Multan/Alipur/1"))
+    process =
+      start_slowly("--settle root/flagged.csv root map", until: () => has_folder("Multan/Alipur/1"))
     write_file("root/flagged.csv", bilals_flags)
     exit_code = process.wait_for_exit(1m)
     expect read_file("root/flagged.csv") == bilals_flags
@@ -2557,9 +2556,7 @@ test "a visit stays if an impossible reading is edited during a run, but not if 
   with_tool(() => {
     for name in ["1", "2"] { add_visit("D/a/{name}", "1", [on_grid(50, 5)]) }
     add_visit("D/a/3", "1", [on_grid(50, 5), `{"lat":{"d":30,"m":1},"at":1}`])
-    scenarios.set_disk_fault(:slow(1s))
-    process = start_command("root map")
-    scenarios.wait_for(1m, () => has_folder("Multan/Alipur/1"))
+    process = start_slowly("root map", until: () => has_folder("Multan/Alipur/1"))
     add_visit("D/a/3", "1", [on_grid(50, 5), later])
     expect process.wait_for_exit(1m) == if is_edit { 3 } else { 0 }
     expect has_folder("D/a/3") == is_edit

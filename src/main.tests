@@ -1,64 +1,154 @@
-// These tests run the real main on a simulated machine.
+// The helpers that the tests in whole_runs/ share. Those run the real main on a simulated machine,
+// and have a file for each subject. A visit's or a folder's path starts below root/, the archive.
 import file_details
 import sim
+import unix { SignalKind }
 import server/scenarios {
   CommandResult, HostProcess, check_concurrent, main_host, read_file, remove_file, run_command,
   start_command, write_file,
 }
-import unix { SignalKind }
 import ./rulings
 import ./samples { example_strip, in_degrees, named_crs, names, on_grid, record }
 
 // Runs a test's commands on a machine that has the sample map, and an archive with no visits.
-fn with_tool(scene: fn()) {
+pub fn with_tool(scene: fn()) {
   map = samples.two_districts()
   scenarios.run(main, autostart: false, files: [("map", map), ("root/README", "")], scene)
 }
 
-fn add_visit(path: Str, acres: Str, readings: [Text]) {
-  write_file("root/{path}/visit.json", record(acres, readings))
-}
-
-fn refile(options: Str = "") -> CommandResult { run_command("root map {options}") }
+pub fn refile(options: Str = "") -> CommandResult { run_command("root map {options}") }
 
 // Starts a run on a slow disk, and returns while it's still going, as soon as `until` is true.
-fn start_slowly(arguments: Str, until: fn() -> Bool) -> HostProcess {
+pub fn start_slowly(arguments: Str, until: fn() -> Bool) -> HostProcess {
   scenarios.set_disk_fault(:slow(1s))
   process = start_command(arguments)
   scenarios.wait_for(1m, until)
   process
 }
 
-fn not_an_archive(folder: Str, found: Str) -> Text {
-  "{folder}: this doesn't look like an archive, since {found}. Visits belong in DISTRICT/VILLAGE/VISIT"
+pub const example_map: [u8] = embed "../example/borders.geojson"
+
+pub const sheet_header = "district,village,visit,right_district,right_village,checked_by\n"
+
+pub fn add_folder(path: Str) {
+  main_host().edit_disk(disk => disk.folders["root/{path}"] = true)
 }
 
-fn refusal(message: Str) -> CommandResult {
-  CommandResult { exit_code: 2, stderr: "refile: {message}\n" }
+pub fn add_link(path: Str, to: Str) {
+  if path.cut_last('/') is (folder, some(_)) { add_folder(folder) }
+  main_host().edit_disk(disk => {
+    with Fs, Disk, FileInfo, FileControl = edit disk {
+      file_details.make_symlink(system.any_path(to), system.any_path("root/{path}"))
+    }
+  })
 }
 
-fn no_visits() -> CommandResult { refusal(not_an_archive("root", "no visits were found")) }
-
-fn has_line(result: CommandResult, line: Str) -> Bool { result.stdout.lines().has(line) }
-
-// The lines of a real run's report that a dry run prints too.
-fn without_removals(report: Str) -> List<Str> {
-  report.lines().filter(line => not line.starts_with("removed"))
+// Nobody may read or list it.
+pub fn forbid(path: Str) {
+  main_host().edit_disk(disk => {
+    with Fs, Disk, FileInfo, FileControl = edit disk {
+      file_details.chmod(system.any_path("root/{path}"), 0)
+    }
+  })
 }
 
-// Expects the report to give this area for the whole archive, both before and after.
-fn expect_total(result: CommandResult, acres: Int) {
-  total = result.stdout.lines().first_where(line => line.starts_with("Total")) else ""
-  expect total.words().get(1) == "{acres}.0000" and total.words().get(4) == "{acres}.0000"
+pub fn add_visit(path: Str, acres: Str, readings: [Text]) {
+  write_file("root/{path}/visit.json", record(acres, readings))
+}
+
+// Each such visit has its own area, and a photo that repeats it.
+pub fn add_whole_visit(path: Str, acres: Int, x: Int) {
+  add_visit(path, "{acres}", [on_grid(x, 5)])
+  write_file("root/{path}/photo", "{acres}")
+}
+
+// The visit is ruled to be in Basti, or whatever has Basti's outline.
+pub fn add_ruled_visit(path: Str, readings: [Text]) {
+  add_visit(path, "1", readings)
+  write_file("root/{path}/ruling.json", samples.ruling(readings, 100, 200))
+}
+
+// Each of these visits has a reading in Alipur, and sheet.csv rules that it's in Basti.
+pub fn add_visits_to_settle(paths: [Str]) {
+  for index, path in paths { add_whole_visit(path, index, 95) }
+  rows = paths.map(path => "{path.replace("/", ",")},Multan,Basti,Bilal\n")
+  write_file("sheet.csv", sheet_header + rows.join(""))
+}
+
+// Asma rules that x is in Alipur, though its reading is in Basti Nau. Bilal rules the same of y,
+// which is on the border.
+pub fn with_two_sheets(scene: fn()) {
+  with_tool(() => {
+    write_file("map", example_map)
+    add_visit("Multan/Alipur/x", "2", [in_degrees(30.01, 71.7203, 5)])
+    add_visit("Multan/Alipur/y", "3", [in_degrees(30.01, 71.72, 5)])
+    write_file("asma.csv", sheet_header + "Multan,Alipur,x,Multan,Alipur,Asma\n")
+    write_file("bilal.csv", sheet_header + "Multan,Alipur,y,Multan,Alipur,Bilal\n")
+    scene()
+  })
 }
 
 // The paths of the visits in the archive, in order.
-fn filed() -> Text {
+pub fn filed() -> Text {
   paths = main_host().edit_disk(disk => disk.files.keys())
   paths
     .filter_map(path => path.strip_prefix("root/")?.strip_suffix("/visit.json"))
     .sorted()
     .join(", ")
+}
+
+pub fn has_folder(path: Str) -> Bool {
+  main_host().edit_disk(disk => disk.is_folder("root/{path}"))
+}
+
+// Lists the area and the photo of every visit.
+pub fn whole_visits() -> Text {
+  visits = filed().split_text(", ").map(path => {
+    area = json.parse(read_file("root/{path}/visit.json") else "").at("area_acres").int()
+    "{area}={read_file("root/{path}/photo") else "lost"}"
+  })
+
+  visits.sorted().join(" ")
+}
+
+pub fn ruling_of(path: Str) -> Text? { read_file("root/{path}/ruling.json") }
+
+pub fn changes_tried() -> Int { main_host().edit_disk(disk => disk.changes_tried) }
+
+pub fn has_line(result: CommandResult, line: Str) -> Bool { result.stdout.lines().has(line) }
+
+// The report's lines about single visits and folders.
+pub fn events(result: CommandResult) -> Text {
+  verbs = ["settled ", "moved ", "flagged ", "skipped ", "removed "]
+  result.stdout.lines().filter(line => verbs.any(verb => line.starts_with(verb))).join("\n")
+}
+
+// The lines of a real run's report that a dry run prints too.
+pub fn without_removals(report: Str) -> List<Str> {
+  report.lines().filter(line => not line.starts_with("removed"))
+}
+
+// Expects the report to give this area for the whole archive, both before and after.
+pub fn expect_total(result: CommandResult, acres: Int) {
+  total = result.stdout.lines().first_where(line => line.starts_with("Total")) else ""
+  expect total.words().get(1) == "{acres}.0000" and total.words().get(4) == "{acres}.0000"
+}
+
+pub fn refusal(message: Str) -> CommandResult {
+  CommandResult { exit_code: 2, stderr: "refile: {message}\n" }
+}
+
+pub fn not_an_archive(folder: Str, found: Str) -> Text {
+  "{folder}: this doesn't look like an archive, since {found}. Visits belong in DISTRICT/VILLAGE/VISIT"
+}
+
+pub fn no_visits() -> CommandResult { refusal(not_an_archive("root", "no visits were found")) }
+
+// Expects a run to be refused with this message, and not to try any change to the disk.
+pub fn expect_refusal(arguments: Str, message: Str) {
+  changes = changes_tried()
+  expect run_command(arguments) == refusal(message)
+  expect changes_tried() == changes
 }
 
 test "a visit moves with all that's in it, and a second run changes nothing" with scenarios {
@@ -177,8 +267,6 @@ test "a move that fails is flagged, and the others go ahead" with scenarios {
   })
 }
 
-fn has_folder(path: Str) -> Bool { main_host().edit_disk(disk => disk.is_folder("root/{path}")) }
-
 test "emptied villages and districts are removed, and nothing else is" with scenarios {
   with_tool(() => {
     for acres, village in ["Gone/a", "Kept/a", "Kept/noted"] {
@@ -288,8 +376,6 @@ test "each flag says why" with scenarios {
       """
   })
 }
-
-const example_map: [u8] = embed "../example/borders.geojson"
 
 // Files one visit on the example map, where Alipur ends and Basti Nau begins at longitude 71.72.
 // Each reading is a longitude and an accuracy in metres. `events` are the report's first lines, and
@@ -420,30 +506,6 @@ test "a folder's name can't forge a line of the report" with scenarios {
   })
 }
 
-test "a run that can't start says why" with scenarios {
-  with_tool(() => {
-    write_file("bad", samples.collection([samples.village("A", "x", 0, 5)]))
-    expect run_command("root bad") == CommandResult {
-      exit_code: 2,
-      stderr: "refile: bad: \"features[0].properties.district\": has no outline\n",
-    }
-
-    expect run_command("nowhere map")
-      == CommandResult { exit_code: 2, stderr: "refile: \"nowhere\": no such file or folder\n" }
-    expect run_command("root").exit_code == 2
-    expect run_command("--help").stdout.contains("usage")
-  })
-}
-
-fn changes_tried() -> Int { main_host().edit_disk(disk => disk.changes_tried) }
-
-// Expects a run to be refused with this message, and not to try any change to the disk.
-fn expect_refusal(arguments: Str, message: Str) {
-  changes = changes_tried()
-  expect run_command(arguments) == refusal(message)
-  expect changes_tried() == changes
-}
-
 test "a folder with no visits is refused, and keeps its empty folders and its flagged.csv"
     with scenarios {
   with_tool(() => {
@@ -534,19 +596,6 @@ table Thing        | is_visit: Bool | lacks_record: Bool {
   link             | false          | false
   loose_file       | false          | false
   empty_village    | false          | false
-}
-
-fn add_folder(path: Str) {
-  main_host().edit_disk(disk => disk.folders["root/{path}"] = true)
-}
-
-fn add_link(path: Str, to: Str) {
-  if path.cut_last('/') is (folder, some(_)) { add_folder(folder) }
-  main_host().edit_disk(disk => {
-    with Fs, Disk, FileInfo, FileControl = edit disk {
-      file_details.make_symlink(system.any_path(to), system.any_path("root/{path}"))
-    }
-  })
 }
 
 fn Thing.add(self, name: Str) {
@@ -710,22 +759,6 @@ test "a map is refused, or else the next run counts what was moved by it" with s
       "1 visit: 0 moved, 0 flagged, 1 already in place; 0 wild readings discarded",
     )
   })
-}
-
-// Each such visit has its own area, and a photo that repeats it.
-fn add_whole_visit(path: Str, acres: Int, x: Int) {
-  add_visit(path, "{acres}", [on_grid(x, 5)])
-  write_file("root/{path}/photo", "{acres}")
-}
-
-// Lists the area and the photo of every visit.
-fn whole_visits() -> Text {
-  visits = filed().split_text(", ").map(path => {
-    area = json.parse(read_file("root/{path}/visit.json") else "").at("area_acres").int()
-    "{area}={read_file("root/{path}/photo") else "lost"}"
-  })
-
-  visits.sorted().join(" ")
 }
 
 test "whatever fails, every visit is whole and in one place, and the next run finishes"
@@ -1149,18 +1182,6 @@ test "every point of a country with slanted borders is filed as the model says" 
   expect_model(fields, [country])
 }
 
-// The visit is ruled to be in Basti, or whatever has Basti's outline.
-fn add_ruled_visit(path: Str, readings: [Text]) {
-  add_visit(path, "1", readings)
-  write_file("root/{path}/ruling.json", samples.ruling(readings, 100, 200))
-}
-
-// The report's lines about single visits and folders.
-fn events(result: CommandResult) -> Text {
-  verbs = ["settled ", "moved ", "flagged ", "skipped ", "removed "]
-  result.stdout.lines().filter(line => verbs.any(verb => line.starts_with(verb))).join("\n")
-}
-
 test "a ruling places a visit whatever its readings say, and its wild ones still count"
     with scenarios {
   with_tool(() => {
@@ -1267,8 +1288,6 @@ test "a visit whose ruling is added, replaced, spoiled or withdrawn during a run
     expect filed() == "D/a/3, Multan/Alipur/1, Multan/Alipur/2"
   })
 }
-
-const sheet_header = "district,village,visit,right_district,right_village,checked_by\n"
 
 const mango_readings: List<Text> = [
   in_degrees(30.005, 71.7199, 15),
@@ -1496,15 +1515,6 @@ test "rulings are saved, follow a renamed village, lapse, stand again and can be
     }
   })
 }
-
-// Each of these visits has a reading in Alipur, and sheet.csv rules that it's in Basti.
-fn add_visits_to_settle(paths: [Str]) {
-  for index, path in paths { add_whole_visit(path, index, 95) }
-  rows = paths.map(path => "{path.replace("/", ",")},Multan,Basti,Bilal\n")
-  write_file("sheet.csv", sheet_header + rows.join(""))
-}
-
-fn ruling_of(path: Str) -> Text? { read_file("root/{path}/ruling.json") }
 
 test "a new ruling replaces even a damaged one, and nothing else in the visit is touched"
     with scenarios {
@@ -2214,15 +2224,6 @@ table Neighbour | folder: Str                 | is_foreign: Bool {
   longer        | "@eaDir~2"                  | false
 }
 
-// Nobody may read or list it.
-fn forbid(path: Str) {
-  main_host().edit_disk(disk => {
-    with Fs, Disk, FileInfo, FileControl = edit disk {
-      file_details.chmod(system.any_path("root/{path}"), 0)
-    }
-  })
-}
-
 // Every file and folder whose path has the name in it.
 fn paths_through(name: Str) -> List<Text> {
   paths = main_host().edit_disk(disk => disk.files.keys() + disk.folders.keys())
@@ -2281,62 +2282,6 @@ test "a visit is filed, and a place accepted, just if no other program owns the 
     } else {
       expect has_line(refile(), "moved Multan/Alipur/v -> {district}/{village}/v")
     }
-  })
-}
-
-// Asma rules that x is in Alipur, though its reading is in Basti Nau. Bilal rules the same of y,
-// which is on the border.
-fn with_two_sheets(scene: fn()) {
-  with_tool(() => {
-    write_file("map", example_map)
-    add_visit("Multan/Alipur/x", "2", [in_degrees(30.01, 71.7203, 5)])
-    add_visit("Multan/Alipur/y", "3", [in_degrees(30.01, 71.72, 5)])
-    write_file("asma.csv", sheet_header + "Multan,Alipur,x,Multan,Alipur,Asma\n")
-    write_file("bilal.csv", sheet_header + "Multan,Alipur,y,Multan,Alipur,Bilal\n")
-    scene()
-  })
-}
-
-test "a run that's given two sheets is refused" with scenarios {
-  with_two_sheets(() => {
-    expect_refusal(
-      "--settle asma.csv --settle bilal.csv root map",
-      "--settle takes one sheet at a time",
-    )
-  })
-}
-
-// An option, and the visit whose ruling it asks for.
-table Argument | text: Str            | visit: Str? {
-  asma         | "--settle asma.csv"  | "x"
-  bilal        | "--settle bilal.csv" | "y"
-  bilal_joined | "--settle=bilal.csv" | "y"
-  dry_run      | "--dry-run"          | none
-  short        | "-n"                 | none
-}
-
-type Arguments = List<Argument> where it.size <= 2
-
-test "each sheet that's named is followed, or else the run is refused for having several" (
-  before: Arguments,
-  after: Arguments,
-) with scenarios {
-  set_time_limit(120s)
-  words = before.map(one => one.text) + ["root map"] + after.map(one => one.text)
-  ruled = (before + after).filter_map(one => one.visit)
-  with_two_sheets(() => {
-    changes = changes_tried()
-    result = run_command(words.join(" "))
-    if result.exit_code == 2 {
-      expect result.stdout == "" and result.stderr.contains("one sheet")
-      expect changes_tried() == changes
-    } else {
-      for visit in ruled {
-        expect result.stdout.contains("settled Multan/Alipur/{visit} in")
-      }
-    }
-
-    expect (result.exit_code == 2) == (ruled.size > 1)
   })
 }
 

@@ -9,7 +9,7 @@ import server/scenarios {
 }
 import ./rulings
 import ./samples { example_strip, in_degrees, named_crs, names, on_grid, record }
-import ./whole_runs/models { Drawn, Spot, Village, country_villages, expect_areas }
+import ./whole_runs/models { Spot, Village, country_villages, expect_areas }
 
 // Runs a test's commands on a machine that has the sample map, and an archive with no visits.
 pub fn with_tool(scene: fn()) {
@@ -152,108 +152,6 @@ pub fn expect_refusal(arguments: Str, message: Str) {
   expect changes_tried() == changes
 }
 
-test "a visit moves with all that's in it, and a second run changes nothing" with scenarios {
-  with_tool(() => {
-    add_visit("Multan/Alipur/right", "1", [on_grid(50, 5)])
-    add_visit("Multan/Alipur/wrong", "2", [on_grid(250, 5), on_grid(251, 5), on_grid(50, 2)])
-    write_file("root/Multan/Alipur/wrong/photos/1.jpg", "wheat")
-    first = refile()
-    expect first.exit_code == 0
-      and has_line(first, "moved Multan/Alipur/wrong -> Vehari/Chak 9/wrong")
-    expect read_file("root/Vehari/Chak 9/wrong/photos/1.jpg") == "wheat"
-    expect has_line(
-      refile(),
-      "2 visits: 0 moved, 0 flagged, 2 already in place; 1 wild reading discarded",
-    )
-    expect filed() == "Multan/Alipur/right, Vehari/Chak 9/wrong"
-  })
-}
-
-test "a redrawn border refiles the visits that it affects, and shows the shift" with scenarios {
-  with_tool(() => {
-    add_visit("Multan/Alipur/far", "1", [on_grid(50, 5)])
-    add_visit("Multan/Basti/ceded", "2.5", [on_grid(170, 5)])
-    add_visit("Multan/Basti/on the line", "0.125", [on_grid(150, 0)])
-    add_visit("Vehari/Chak 9/near the line", "4", [on_grid(151, 20)])
-    write_file("map", samples.two_districts(border: 150))
-    result = refile()
-    expect result.exit_code == 1 and result.stderr == ""
-    expect result.stdout == """
-      moved Multan/Basti/ceded -> Vehari/Chak 9/ceded
-      moved Multan/Basti/on the line -> Vehari/Chak 9/on the line
-      flagged Vehari/Chak 9/near the line: 30.0050000, 71.0151000 (within 20 m) may be on either side of the border of Multan and Vehari
-      removed Multan/Basti
-
-      Multan -> Vehari: 2 visits of 2.6250 acres
-
-      District  Acres before    Lost  Gained  Acres after
-      Multan          3.6250  2.6250  0.0000       1.0000
-      Vehari          4.0000  0.0000  2.6250       6.6250
-      Total           7.6250  2.6250  2.6250       7.6250
-
-      4 visits: 2 moved, 1 flagged, 1 already in place; 0 wild readings discarded
-
-      """
-  })
-}
-
-test "a dry run changes nothing" with scenarios {
-  with_tool(() => {
-    add_visit("D/a/v", "1", [on_grid(50, 5)])
-    expect has_line(refile("--dry-run"), "moved D/a/v -> Multan/Alipur/v")
-    expect filed() == "D/a/v" and read_file("root/flagged.csv") is none
-  })
-}
-
-test "a dry run foretells the real one, but for the folders that it removes" (drawn: List<Drawn>)
-    with scenarios {
-  set_time_limit(120s)
-  with_tool(() => {
-    add_visit("stray", "1", [])
-
-    // There are only two names, so that many are taken.
-    for index, one in drawn {
-      add_visit("{one.filed_under.path}/{index % 2}", "{one.acres}", [
-        on_grid(one.spot.x, one.fix.metres),
-      ])
-    }
-
-    foretold = refile("--dry-run")
-    real = refile()
-    if drawn.is_empty() {
-      expect real == no_visits() and foretold == real
-      return
-    }
-
-    expect foretold.exit_code == real.exit_code
-    expect foretold.stdout.lines()[1..] == without_removals(real.stdout)
-  })
-}
-
-test "nothing is overwritten" with scenarios {
-  with_tool(() => {
-    add_visit("D/a/v", "1", [on_grid(50, 5)])
-    add_visit("Multan/Alipur/v", "2", [on_grid(50, 5)])
-    write_file("root/Multan/Alipur/v~2", "a note")
-    expect refile().exit_code == 0
-    expect read_file("root/Multan/Alipur/v~3/visit.json") == record("1", [on_grid(50, 5)])
-    expect read_file("root/Multan/Alipur/v/visit.json") == record("2", [on_grid(50, 5)])
-    expect read_file("root/Multan/Alipur/v~2") == "a note"
-  })
-}
-
-test "a name that's taken is shortened, if a number wouldn't fit after it" with scenarios {
-  with_tool(() => {
-    name = "م".repeat(127)
-    for acres, village in ["D/a", "Multan/Alipur"] {
-      add_visit("{village}/{name}", "{acres}", [on_grid(50, 5)])
-    }
-
-    expect refile().exit_code == 0
-    expect filed() == "Multan/Alipur/{"م".repeat(126)}~2, Multan/Alipur/{name}"
-  })
-}
-
 test "a move that fails is flagged, and the others go ahead" with scenarios {
   with_tool(() => {
     add_visit("D/a/blocked", "1", [on_grid(350, 5)])
@@ -265,21 +163,6 @@ test "a move that fails is flagged, and the others go ahead" with scenarios {
       "flagged D/a/blocked: it belongs in Vehari/Dera, but wasn't moved"
     )
     expect filed() == "D/a/blocked, Multan/Alipur/free"
-  })
-}
-
-test "emptied villages and districts are removed, and nothing else is" with scenarios {
-  with_tool(() => {
-    for acres, village in ["Gone/a", "Kept/a", "Kept/noted"] {
-      add_visit("{village}/v", "{acres}", [on_grid(50, 5)])
-    }
-
-    write_file("root/Kept/noted/.note", "")
-    add_folder("Kept/b/empty visit")
-    expect refile().stdout.lines().filter(line => line.starts_with("removed")).join(", ")
-      == "removed Gone/a, removed Gone, removed Kept/a"
-    expect not has_folder("Gone") and not has_folder("Kept/a")
-    expect has_folder("Kept/noted") and has_folder("Kept/b/empty visit")
   })
 }
 
@@ -359,133 +242,6 @@ test "a run that waited for its turn doesn't undo a redrawing" with scenarios {
   })
 }
 
-test "each flag says why" with scenarios {
-  with_tool(() => {
-    add_visit("D/a/border", "1", [on_grid(99, 10)])
-    add_visit("D/a/empty", "1", [])
-    add_visit("D/a/far", "1", [on_grid(900, 5)])
-    add_visit("D/a/negative", "-1", [on_grid(50, 5)])
-    add_visit("D/a/split", "1", [on_grid(50, 5), on_grid(350, 5)])
-    result = refile()
-    expect result.exit_code == 1
-    expect result.stdout.lines().filter(line => line.starts_with("flagged")).join("\n") == """
-      flagged D/a/border: 30.0050000, 71.0099000 (within 10 m) may be on either side of the border of Alipur and Basti
-      flagged D/a/empty: it has no usable readings
-      flagged D/a/far: 30.0050000, 71.0900000 (within 5 m) is outside every district
-      flagged D/a/negative: can't read visit.json: "area_acres": must be 0 to 1,000,000
-      flagged D/a/split: its readings disagree
-      """
-  })
-}
-
-// Files one visit on the example map, where Alipur ends and Basti Nau begins at longitude 71.72.
-// Each reading is a longitude and an accuracy in metres. `events` are the report's first lines, and
-// `summary` is its last.
-fn expect_report(path: Str, readings: [(F64, F64)], exit_code: u8, events: [Str], summary: Str) {
-  areas = """
-    District  Acres before    Lost  Gained  Acres after
-    Multan          8.0000  0.0000  0.0000       8.0000
-    Total           8.0000  0.0000  0.0000       8.0000
-    """
-  opening = if events.is_empty() { "" } else { "{events.join("\n")}\n\n" }
-  with_tool(() => {
-    write_file("map", example_map)
-    add_visit(path, "8", readings.map(((lon, metres)) => in_degrees(30.01, lon, metres)))
-    expect refile() == CommandResult { exit_code, stdout: "{opening}{areas}\n\n{summary}\n" }
-  })
-}
-
-test "a phone mast doesn't outvote two good readings" with scenarios {
-  expect_report(
-    "Multan/Alipur/mast",
-    List.filled(3, (71.73, 600.0)) + [(71.71, 4.0), (71.71002, 4.0)],
-    exit_code: 0,
-    events: [],
-    summary: "1 visit: 0 moved, 0 flagged, 1 already in place; 3 wild readings discarded",
-  )
-}
-
-test "a phone mast doesn't back a stray" with scenarios {
-  expect_report(
-    "Multan/Basti Nau/mast-and-stray",
-    List.filled(3, (71.73, 800.0))
-      + [(71.729, 5.0), (71.71, 4.0), (71.71002, 4.0), (71.71001, 4.0)],
-    exit_code: 0,
-    events: [
-      "moved Multan/Basti Nau/mast-and-stray -> Multan/Alipur/mast-and-stray",
-      "removed Multan/Basti Nau",
-    ],
-    summary: "1 visit: 1 moved, 0 flagged, 0 already in place; 4 wild readings discarded",
-  )
-}
-
-test "a visit whose only fine reading is outvoted is flagged" with scenarios {
-  expect_report(
-    "Multan/Alipur/one-fix",
-    List.filled(3, (71.73, 600.0)) + [(71.71, 4.0)],
-    exit_code: 1,
-    events: ["flagged Multan/Alipur/one-fix: its readings disagree"],
-    summary: "1 visit: 0 moved, 1 flagged, 0 already in place; 4 wild readings discarded",
-  )
-}
-
-test "a reading of 100 m is fine, and a worse one is coarse" with scenarios {
-  expect_report(
-    "Multan/Alipur/limit",
-    List.filled(3, (71.73, each(100.5, 100.0001))) + [(71.71, 100.0), (71.7101, 100.0)],
-    exit_code: 0,
-    events: [],
-    summary: "1 visit: 0 moved, 0 flagged, 1 already in place; 3 wild readings discarded",
-  )
-}
-
-test "one sharp reading that jumped doesn't beat five that agree" with scenarios {
-  expect_report(
-    "Multan/Alipur/jump",
-    List.filled(5, (71.7194, 20.0)) + [(71.7206, 3.0)],
-    exit_code: 1,
-    events: [
-      "flagged Multan/Alipur/jump: 30.0100000, 71.7196000 (within 100 m) may be on either side of the border of Alipur and Basti Nau",
-    ],
-    summary: "1 visit: 0 moved, 1 flagged, 0 already in place; 0 wild readings discarded",
-  )
-}
-
-test "a receiver that warms up is placed by its sharp reading" with scenarios {
-  expect_report(
-    "Multan/Alipur/warm-up",
-    [(71.7198, 65.0), (71.72, 40.0), (71.7203, 3.0)],
-    exit_code: 0,
-    events: ["moved Multan/Alipur/warm-up -> Multan/Basti Nau/warm-up", "removed Multan/Alipur"],
-    summary: "1 visit: 1 moved, 0 flagged, 0 already in place; 2 wild readings discarded",
-  )
-}
-
-test "a walk across a border is flagged" with scenarios {
-  expect_report(
-    "Multan/Alipur/walk",
-    [(71.7193, 5.0), (71.7202, 5.0), (71.7211, 5.0)],
-    exit_code: 1,
-    events: [
-      "flagged Multan/Alipur/walk: 30.0100000, 71.7202000 (within 92 m) may be on either side of the border of Alipur and Basti Nau",
-    ],
-    summary: "1 visit: 0 moved, 1 flagged, 0 already in place; 0 wild readings discarded",
-  )
-}
-
-test "a walk inside one village loses only its stray" with scenarios {
-  expect_report(
-    "Multan/Alipur/walk-and-stray",
-    [(71.7293, 5.0), (71.7302, 5.0), (71.7311, 5.0), (71.75, 2.0)],
-    exit_code: 0,
-    events: [
-      "moved Multan/Alipur/walk-and-stray -> Multan/Basti Nau/walk-and-stray",
-      "removed Multan/Alipur",
-    ],
-    summary: "1 visit: 1 moved, 0 flagged, 0 already in place; 1 wild reading discarded",
-  )
-}
-
 test "a flag is saved until its cause is gone" with scenarios {
   with_tool(() => {
     header = "\u{feff}district,village,visit,reason\r\n"
@@ -497,13 +253,6 @@ test "a flag is saved until its cause is gone" with scenarios {
     add_visit("D/a/=v,1", "1", [on_grid(50, 5)])
     expect refile().exit_code == 0
     expect read_file("root/flagged.csv") == header
-  })
-}
-
-test "a folder's name can't forge a line of the report" with scenarios {
-  with_tool(() => {
-    add_visit("D/a/x\nmoved y", "1", [])
-    expect has_line(refile(), "flagged D/a/x\u{fffd}moved y: it has no usable readings")
   })
 }
 

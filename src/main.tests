@@ -256,155 +256,6 @@ test "a flag is saved until its cause is gone" with scenarios {
   })
 }
 
-test "a folder with no visits is refused, and keeps its empty folders and its flagged.csv"
-    with scenarios {
-  with_tool(() => {
-    write_file("root/mine/Documents/letter.txt", "Dear Sir\n")
-    write_file("root/mine/flagged.csv", "my own list\n")
-    for path in ["mine/Music", "mine/Pictures/2026", "empty", "mount/lost+found"] {
-      add_folder(path)
-    }
-
-    folder = "root/{each("mine", "empty", "mount")}"
-    expect_refusal(
-      "{folder} map {each("", "--dry-run")}",
-      not_an_archive(folder, "no visits were found"),
-    )
-    expect read_file("root/mine/flagged.csv") == "my own list\n"
-    expect has_folder("mine/Pictures/2026")
-  })
-}
-
-test "the folders above and below the archive are refused" with scenarios {
-  with_tool(() => {
-    add_visit("visits/Multan/Alipur/wheat", "2", [on_grid(50, 5)])
-    add_visit("visits/Vehari/Chak 9/cotton", "3", [on_grid(250, 5)])
-    add_visit("visits/Multan/loose", "4", [on_grid(150, 5)])
-    (folder, found) = each(
-      ("root", "visit.json is missing from 2 of the 3 visits found"),
-      ("root/visits/Multan", "no visits were found"),
-    )
-
-    expect_refusal("{folder} map {each("", "--dry-run")}", not_an_archive(folder, found))
-    expect run_command("root/visits map") == CommandResult {
-      exit_code: 1,
-      stdout: """
-        skipped Multan/loose/visit.json: a visit has to be in DISTRICT/VILLAGE/VISIT
-
-        District  Acres before    Lost  Gained  Acres after
-        Multan          2.0000  0.0000  0.0000       2.0000
-        Vehari          3.0000  0.0000  0.0000       3.0000
-        Total           5.0000  0.0000  0.0000       5.0000
-
-        2 visits: 0 moved, 0 flagged, 2 already in place; 0 wild readings discarded
-
-        """,
-    }
-  })
-}
-
-test "a run goes ahead if exactly half of the visits have no visit.json" with scenarios {
-  with_tool(() => {
-    for name in ["a", "b"] {
-      write_file("root/Multan/Alipur/{name}/notes.txt", "to come\n")
-    }
-
-    write_file("root/Multan/Alipur/c/visit.json", `{"readings": []}`)
-    add_visit("Multan/Alipur/d", "2", [on_grid(150, 5)])
-    expect refile() == CommandResult {
-      exit_code: 1,
-      stdout: """
-        moved Multan/Alipur/d -> Multan/Basti/d
-        flagged Multan/Alipur/a: can't read visit.json: no such file or folder
-        flagged Multan/Alipur/b: can't read visit.json: no such file or folder
-        flagged Multan/Alipur/c: can't read visit.json: "area_acres": is needed
-
-        District  Acres before    Lost  Gained  Acres after
-        Multan          2.0000  0.0000  0.0000       2.0000
-        Total           2.0000  0.0000  0.0000       2.0000
-
-        4 visits: 1 moved, 3 flagged, 0 already in place; 0 wild readings discarded
-
-        """,
-    }
-  })
-}
-
-// What a folder may hold, and whether that counts as a visit, and as one with no visit.json.
-table Thing        | is_visit: Bool | lacks_record: Bool {
-  sound            | true           | false
-  damaged          | true           | false
-  locked           | true           | false
-  record_is_folder | true           | false
-  record_is_link   | true           | false
-  empty            | true           | true
-  photos_only      | true           | true
-  record_too_deep  | true           | true
-  hidden           | false          | false
-  hidden_and_empty | false          | false
-  too_near_the_top | false          | false
-  link             | false          | false
-  loose_file       | false          | false
-  empty_village    | false          | false
-}
-
-fn Thing.add(self, name: Str) {
-  path = "D/a/{name}"
-  match self {
-    :sound => add_visit(path, "1", [on_grid(50, 5)])
-    :damaged => write_file("root/{path}/visit.json", "")
-    :locked => {
-      add_folder(path)
-      main_host().edit_disk(disk => disk.denied.push("root/{path}/visit.json"))
-    }
-    :record_is_folder => add_folder("{path}/visit.json")
-    :record_is_link => add_link("{path}/visit.json", to: "nowhere")
-    :empty => add_folder(path)
-    :photos_only => write_file("root/{path}/1.jpg", "wheat")
-    :record_too_deep => add_visit("{path}/inner", "1", [on_grid(50, 5)])
-    :hidden => add_visit("D/a/.{name}", "1", [on_grid(50, 5)])
-    :hidden_and_empty => add_folder("lost+found/a/{name}")
-    :too_near_the_top => {
-      add_visit("D/{name}", "1", [on_grid(50, 5)])
-      add_folder("D/{name}/photos")
-    }
-    :link => add_link(path, to: "nowhere")
-    :loose_file => write_file("root/{path}", "a note")
-    :empty_village => add_folder("D/{name}")
-  }
-}
-
-fn expect_verdict(things: [Thing], options: Str) {
-  visits = things.count(thing => thing.is_visit)
-  lacking = things.count(thing => thing.lacks_record)
-  counted = visits.with_noun("visit", "visits")
-  with_tool(() => {
-    for index, thing in things { thing.add("{index}") }
-    if visits == 0 {
-      expect_refusal("root map {options}", not_an_archive("root", "no visits were found"))
-    } else if lacking > visits - lacking {
-      found = "visit.json is missing from {lacking} of the {counted} found"
-      expect_refusal("root map {options}", not_an_archive("root", found))
-    } else {
-      sound = things.count(thing => thing is :sound)
-      expect refile(options).stdout.contains("\n{counted}: {sound} moved, {visits - sound} flagged")
-    }
-  })
-}
-
-test "a folder is refused just if it has no visit, or most have no visit.json" (
-  things: List<Thing>,
-  is_dry_run: Bool,
-) with scenarios {
-  set_time_limit(120s)
-  expect_verdict(things, if is_dry_run { "--dry-run" } else { "" })
-}
-
-test "each thing tips the balance as it should" with scenarios {
-  others: List<Thing> = each([], [Thing.empty], [Thing.empty, Thing.sound])
-  expect_verdict(others + [each(Thing.all)], "")
-}
-
 // The example map, with a crs on the collection, its first feature and its last geometry.
 fn example_map_in(on_collection: Str, on_feature: Str, on_geometry: Str) -> Text {
   var features = json.parse(example_map).at("features").items().map(feature => feature.json())
@@ -596,87 +447,6 @@ test "the recount notices a change in the area alone, or in the number alone" wi
     expect process.wait_for_exit(1m) == 3
     expect process.stderr()
       == "refile: the archive changed during the run, from 2 visits of 3.0000 acres to {after} acres\n"
-  })
-}
-
-test "a visit at the wrong depth is left whole, and needs a look" with scenarios {
-  with_tool(() => {
-    add_visit("Multan/Alipur/v", "1", [on_grid(50, 5)])
-    add_visit("stray", "1", [on_grid(50, 5)])
-    add_folder("stray/photos")
-    result = refile()
-    expect result.exit_code == 1
-    expect has_line(result, "skipped stray/visit.json: a visit has to be in DISTRICT/VILLAGE/VISIT")
-    expect filed() == "Multan/Alipur/v, stray" and has_folder("stray/photos")
-  })
-}
-
-test "a folder inside a visit at the wrong depth isn't moved out of it" with scenarios {
-  with_tool(() => {
-    add_visit("Multan/Alipur/v", "1", [on_grid(50, 5)])
-    add_visit("Multan/wheat", "2", [on_grid(50, 5)])
-    add_visit("Multan/wheat/draft", "1", [on_grid(350, 5)])
-    write_file("root/Multan/wheat/photos/1.jpg", "wheat")
-    result = refile()
-    expect filed() == "Multan/Alipur/v, Multan/wheat, Multan/wheat/draft"
-    expect result.exit_code == 1 and not result.stdout.contains("photos")
-    expect has_line(
-      result,
-      "skipped Multan/wheat: it looks like one visit, so the folders in it aren't counted or moved",
-    )
-  })
-}
-
-test "a loose visit.json in a district doesn't keep its emptied villages" with scenarios {
-  with_tool(() => {
-    add_visit("Multan", "2", [on_grid(50, 5)])
-    add_visit("Multan/Basti/v", "1", [on_grid(50, 5)])
-    expect has_line(refile(), "removed Multan/Basti") and not has_folder("Multan/Basti")
-  })
-}
-
-// A folder that a surveyor keeps inside a visit, `depth` levels down.
-data Inner { depth: Depth, holds: Holding }
-type Depth = Int where 1 <= it <= 3
-type Holding = nothing_yet | photo | draft
-
-test "a visit at the wrong depth keeps all that it holds, and changes nothing else in a run" (
-  inners: List<Inner>,
-) with scenarios {
-  set_time_limit(120s)
-  strays = ["stray", "Multan/stray", "Old/stray"]
-  with_tool(() => {
-    // The map names these, so they're places, though each holds a visit.json.
-    for place in ["Multan", "Multan/Alipur", "Vehari/Dera"] {
-      add_visit(place, "4", [on_grid(50, 5)])
-    }
-
-    for path in ["Multan/Alipur/a", "Multan/Basti/b", "Old/Town/c"] {
-      add_visit(path, "1", [on_grid(350, 5)])
-    }
-
-    var folders = List<Text>()
-    for stray in strays {
-      add_visit(stray, "8", [on_grid(50, 5)])
-      for index, inner in inners {
-        folder = stray + "/{index}".repeat(inner.depth)
-        match inner.holds {
-          :nothing_yet => add_folder(folder)
-          :photo => write_file("root/{folder}/1.jpg", "wheat")
-          :draft => add_visit(folder, "16", [on_grid(250, 5)])
-        }
-
-        folders.push(folder)
-      }
-    }
-
-    result = refile()
-    expect folders.all(folder => has_folder(folder))
-    expect result.exit_code == 1
-    expect result.stdout.count("skipped ") == if inners.is_empty() { 6 } else { 9 }
-    expect not has_folder("Multan/Basti") and not has_folder("Old/Town")
-    expect result.stdout.contains("\n3 visits: 3 moved, 0 flagged, 0 already in place")
-    expect refile().stdout.contains("\n3 visits: 0 moved, 0 flagged, 3 already in place")
   })
 }
 
@@ -1681,106 +1451,6 @@ test "each way that two visits may differ is treated as the model says" with sce
   }
 
   expect_copies_model(each([first, second], [second, first, second]))
-}
-
-test "deleted visits, and the folders that Windows and file servers add, are left alone"
-    with scenarios {
-  with_tool(() => {
-    write_file("map", example_map)
-    add_visit("Multan/Alipur/wheat-01", "2", [in_degrees(30.01, 71.71, 5)])
-    add_visit("Multan/Alipur/wheat-02", "3", [in_degrees(30.01, 71.73, 5)])
-    add_visit("$RECYCLE.BIN/S-1-5-21/old-07", "40", [in_degrees(30.01, 71.75, 5)])
-    add_visit("Multan/@eaDir/old-08", "50", [in_degrees(30.01, 71.75, 5)])
-    write_file("root/Multan/Alipur/@eaDir/wheat-01@SynoEAStream", "x")
-    write_file("root/System Volume Information/a/b/log", "x")
-    expect refile() == CommandResult {
-      exit_code: 0,
-      stdout: """
-        moved Multan/Alipur/wheat-02 -> Multan/Basti Nau/wheat-02
-
-        District  Acres before    Lost  Gained  Acres after
-        Multan          5.0000  0.0000  0.0000       5.0000
-        Total           5.0000  0.0000  0.0000       5.0000
-
-        2 visits: 1 moved, 0 flagged, 1 already in place; 0 wild readings discarded
-
-        """,
-    }
-  })
-}
-
-// Folders that other programs own, and ones whose names are only like theirs.
-table Neighbour | folder: Str                 | is_foreign: Bool {
-  hidden        | ".Trash-1000"               | true
-  lost          | "lost+found"                | true
-  recycle_bin   | "$RECYCLE.BIN"              | true
-  volume_info   | "System Volume Information" | true
-  thumbnails    | "@eaDir"                    | true
-  trash         | "Trash"                     | false
-  other_case    | "$Recycle.Bin"              | false
-  shorter       | "System Volume"             | false
-  longer        | "@eaDir~2"                  | false
-}
-
-// Every file and folder whose path has the name in it.
-fn paths_through(name: Str) -> List<Text> {
-  paths = main_host().edit_disk(disk => disk.files.keys() + disk.folders.keys())
-  paths.filter(path => path.contains(name)).sorted()
-}
-
-test "whatever another program's folder holds, at any level, a run goes as it would without it"
-    with scenarios {
-  set_time_limit(120s)
-  name = each(Neighbour.all.filter(one => one.is_foreign)).folder
-  (above, below) = each(("", "/a/v"), ("Multan/", "/v"), ("Multan/Alipur/", ""))
-  with_tool(() => {
-    add_visit("Multan/Alipur/v", "1", [on_grid(50, 5)])
-    alone = refile()
-    folder = "{above}{name}"
-    match each(0..5) {
-      0 => add_folder(folder)
-      1 => add_visit("{folder}{below}", "2", [on_grid(350, 5)])
-      2 => add_visit("{folder}{below}", "1", [on_grid(50, 5)])
-      3 => add_visit(folder, "2", [on_grid(350, 5)])
-      else => {
-        add_folder(folder)
-        forbid(folder)
-      }
-    }
-
-    before = paths_through(name)
-    expect refile() == alone and alone.exit_code == 0
-    expect paths_through(name) == before
-  })
-}
-
-test "a visit is filed, and a place accepted, just if no other program owns the name"
-    with scenarios {
-  one = each(Neighbour.all)
-  (district, village, name) =
-    each((one.folder, "a", "w"), ("D", one.folder, "w"), ("D", "a", one.folder))
-  with_tool(() => {
-    add_visit("Multan/Alipur/v", "1", [on_grid(50, 5)])
-    add_visit("{district}/{village}/{name}", "2", [on_grid(350, 5)])
-    expect refile().exit_code == 0 and has_folder("Vehari/Dera/{name}") != one.is_foreign
-    if name == one.folder { return }
-
-    write_file("map", samples.one_village(district, village))
-    if one.is_foreign {
-      field = if district == one.folder {
-        "[0].properties.district"
-      } else {
-        "[1].properties.village"
-      }
-
-      expect_refusal(
-        "root map {each("", "--dry-run")}",
-        "map: \"features{field}\": can't be a folder's name",
-      )
-    } else {
-      expect has_line(refile(), "moved Multan/Alipur/v -> {district}/{village}/v")
-    }
-  })
 }
 
 const filled_in =

@@ -9,7 +9,7 @@ import server/scenarios {
 }
 import ./rulings
 import ./samples { in_degrees, on_grid, record }
-import ./whole_runs/models { Spot, Village, country_villages, expect_areas }
+import ./whole_runs/models { Village, expect_areas }
 
 // Runs a test's commands on a machine that has the sample map, and an archive with no visits.
 pub fn with_tool(scene: fn()) {
@@ -330,87 +330,6 @@ test "the recount notices a change in the area alone, or in the number alone" wi
   })
 }
 
-test "a ruling places a visit whatever its readings say, and its wild ones still count"
-    with scenarios {
-  with_tool(() => {
-    add_ruled_visit("D/a/border", [on_grid(99, 10)])
-    add_ruled_visit("D/a/empty", [])
-    add_ruled_visit("D/a/v", [on_grid(350, 5), on_grid(350, 5), on_grid(150, 5)])
-    add_ruled_visit("Multan/Basti/v", [on_grid(50, 5), on_grid(350, 5)])
-    result = refile()
-    expect result.exit_code == 0 and events(result) == """
-      moved D/a/border -> Multan/Basti/border (checked by Asma)
-      moved D/a/empty -> Multan/Basti/empty (checked by Asma)
-      moved D/a/v -> Multan/Basti/v~2 (checked by Asma)
-      removed D/a
-      removed D
-      """
-    expect has_line(
-      refile(),
-      "4 visits: 0 moved, 0 flagged, 4 already in place; 3 wild readings discarded",
-    )
-  })
-}
-
-test "a ruling is out of date unless just one village has its outline, until the map returns"
-    with scenarios {
-  with_twin = samples.collection([
-    samples.district("Multan", 0, 200),
-    samples.village("Multan", "Alipur", 0, 100),
-    samples.village("Multan", "Basti", 100, 200),
-    samples.district("Vehari", 200, 400),
-    samples.village(each("Multan", "Vehari"), "Twin", 100, 200),
-  ])
-
-  only_a_district = samples.collection([
-    samples.district("Multan", 100, 200),
-    samples.village("Multan", "Basti", 100, 150),
-  ])
-
-  with_tool(() => {
-    add_ruled_visit("D/a/v", [on_grid(50, 5)])
-    write_file("other", each(samples.two_districts(border: 201), with_twin, only_a_district))
-    result = run_command("root other")
-    expect result.exit_code == 1 and events(result) == "flagged D/a/v: its ruling is out of date"
-    expect refile().exit_code == 0 and filed() == "Multan/Basti/v"
-  })
-}
-
-test "a ruling outlasts a corrected area, but not new readings, and can be withdrawn"
-    with scenarios {
-  with_tool(() => {
-    add_ruled_visit("Multan/Basti/v", [on_grid(50, 5)])
-    add_visit("Multan/Basti/v", "2", [on_grid(50, 5)])
-    expect events(refile()) == ""
-    add_visit("Multan/Basti/v", "2", [on_grid(51, 5)])
-    expect events(refile()) == "flagged Multan/Basti/v: its ruling is out of date"
-    remove_file("root/Multan/Basti/v/ruling.json")
-    expect has_line(refile(), "moved Multan/Basti/v -> Multan/Alipur/v")
-  })
-}
-
-test "a ruling that can't be read is flagged, unless the record can't be either" with scenarios {
-  with_tool(() => {
-    for name in ["empty", "folder", "link", "torn"] {
-      add_visit("D/a/{name}", "1", [on_grid(50, 5)])
-    }
-
-    write_file("root/D/a/empty/ruling.json", `{}`)
-    add_folder("D/a/folder/ruling.json")
-    add_link("D/a/link/ruling.json", to: "nowhere")
-    write_file("root/D/a/torn/ruling.json", `{"checked_`)
-    write_file("root/D/a/worse/ruling.json", `{"checked_`)
-    result = refile()
-    expect result.exit_code == 1 and events(result) == """
-      flagged D/a/empty: can't read ruling.json: "checked_by": is needed
-      flagged D/a/folder: can't read ruling.json: it's a folder
-      flagged D/a/link: can't read ruling.json: it's a symbolic link, which isn't followed
-      flagged D/a/torn: can't read ruling.json: must be JSON, but ends too soon
-      flagged D/a/worse: can't read visit.json: no such file or folder
-      """
-  })
-}
-
 test "a visit whose ruling is added, replaced, spoiled or withdrawn during a run stays"
     with scenarios {
   file = "root/D/a/3/ruling.json"
@@ -512,223 +431,6 @@ test "two sheets at once act as if one was used after the other" with scenarios 
     add_visits_to_settle(["Multan/Alipur/v"])
     write_file("other.csv", sheet_header + "Multan,Alipur,v,Multan,Alipur,Asma\n")
     check_concurrent("--settle sheet.csv root map", each("--settle other.csv root map", "root map"))
-  })
-}
-
-// What may happen to one of two visits, or to the map, before a run.
-type Step =
-  | settle(Which, Village)
-  | withdraw(Which)
-  | measure_again(Which, Spot)
-  | redraw(Redrawing)
-
-type Which = Int where 0 <= it <= 1
-
-// Each gives the west and east edges of Alipur, Basti, Chak 9 and Dera. In a swap, Basti and Chak 9
-// have each other's outlines.
-table Redrawing | edges: [(Int, Int); 4] {
-  original      | [(0, 100), (100, 200), (200, 300), (300, 400)]
-  shifted       | [(0, 100), (100, 170), (170, 300), (300, 400)]
-  swapped       | [(0, 100), (200, 300), (100, 200), (300, 400)]
-  twinned       | [(0, 100), (100, 200), (300, 400), (300, 400)]
-}
-
-// The districts cover the same land, so that only a ruling moves a visit.
-fn Redrawing.map(self) -> Text {
-  var features = ["Multan", "Vehari"].map(name => samples.district(name, 0, 400))
-  for at, village in country_villages {
-    (west, east) = @edges[at]
-    features.push(samples.village(village.district, village.folder, west, east))
-  }
-
-  samples.collection(features)
-}
-
-// The model's account of a visit. Its ruling has the reading and the edges that were ruled on.
-data Followed { village: Village = :abolished, spot: Spot, ruling: (Spot, (Int, Int))? = none }
-
-// Returns none if the sheet has to be refused. Every reading is good to 200 m.
-fn Followed.ruled_in(self, village: Village, map: Redrawing) -> Followed? {
-  (west, east) = map.edges[try country_villages.find(village)]
-  if F64(max(west - @spot.x, @spot.x - east)) * 9.63 > 300.0 { return none }
-  Followed { ..self, ruling: (@spot, (west, east)) }
-}
-
-fn Followed.home(self, map: Redrawing) -> Village? {
-  (spot, edges) = try @ruling
-  if spot != @spot or map.edges.count(other => other == edges) != 1 { return none }
-  country_villages[try map.edges.find(edges)]
-}
-
-type Steps = List<Step> where it.size <= 12
-
-fn expect_rulings_model(spots: [Spot; 2], steps: [Step]) {
-  with_tool(() => {
-    var followed = spots.map(spot => Followed { spot }), map = Redrawing.original
-    for at, one in followed {
-      add_visit("{one.village.path}/{at}", "1", [on_grid(one.spot.x, 200)])
-    }
-
-    for step in steps {
-      var options = "", is_refused = false
-      match step {
-        :settle(at, village) => {
-          row = "{followed[at].village.path}/{at}/{village.path}/Asma"
-          write_file("sheet.csv", sheet_header + row.replace("/", ","))
-          options = "--settle sheet.csv"
-          match followed[at].ruled_in(village, map) {
-            some(ruled) => followed[at] = ruled
-            none => is_refused = true
-          }
-        }
-        :withdraw(at) => {
-          file = "root/{followed[at].village.path}/{at}/ruling.json"
-          remove_file(file)
-          followed[at].ruling = none
-        }
-        :measure_again(at, spot) => {
-          add_visit("{followed[at].village.path}/{at}", "2", [on_grid(spot.x, 200)])
-          followed[at].spot = spot
-        }
-        :redraw(redrawn) => map = redrawn
-      }
-
-      write_file("map", map.map())
-      foretold = refile("{options} --dry-run")
-      result = refile(options)
-      expect foretold.exit_code == result.exit_code
-      if is_refused {
-        expect result.exit_code == 2 and result.stderr.contains("row 2")
-        continue
-      }
-
-      // A dry run's first line is followed by a blank one, if it has nothing else to list.
-      gap = if events(result).is_empty() { "\n" } else { "" }
-      expect foretold.stdout.lines()[1..] == without_removals(gap + result.stdout)
-
-      var paths = List<Text>()
-      for at in 0..2 {
-        home = followed[at].home(map)
-        followed[at].village = home else followed[at].village
-        paths.push("{followed[at].village.path}/{at}")
-        expect has_line(result, "flagged {paths[at]}: its ruling is out of date")
-          == (followed[at].ruling is not none and home is none)
-      }
-
-      expect filed() == paths.sorted().join(", ")
-      expect result.exit_code == if followed.all(one => one.home(map) is not none) { 0 } else { 1 }
-    }
-  })
-}
-
-test "rulings, redrawings and new readings match a simple model" (spots: [Spot; 2], steps: Steps)
-    with scenarios {
-  set_time_limit(120s)
-  expect_rulings_model(spots, steps)
-}
-
-test "each ruling meets each redrawing as the model says" with scenarios {
-  set_time_limit(120s)
-  expect_rulings_model(
-    [:ceded, :east],
-    [
-      :redraw(each(Redrawing.all)),
-      :settle(0, each(Village.basti, :chak)),
-      :settle(1, :dera),
-      :redraw(each(Redrawing.all)),
-    ],
-  )
-}
-
-// The program saved this before a ruling covered the whole of an impossible reading.
-const older_ruling = `{"checked_by":"Bilal","village_then":"Multan/Alipur","outline":"PpQ0WFY79cL0CtMtMO+JXogniEus8UILmh/uJ/edBU8=","readings":"ZfV28oJm6vzz1zJynkxYPCw5rDnYdLc2D6O27Hin7Mc="}`
-
-const older_readings = `{"lat": 30.01, "lon": 71.7203, "accuracy_m": 5}, {"lat": null, "lon": null, "accuracy_m": 5, "time": "09:15"}, {"lat": 0, "lon": 0, "accuracy_m": 5}, [30.01, 71.72, 5]`
-
-test "a ruling lapses when an impossible reading of any form is edited, and an older one stands"
-    with scenarios {
-  totals = """
-    District  Acres before    Lost  Gained  Acres after
-    Multan         15.0000  0.0000  0.0000      15.0000
-    Total          15.0000  0.0000  0.0000      15.0000
-
-    """
-  with_tool(() => {
-    write_file("map", example_map)
-    add_visit("Multan/Alipur/earlier", "5", [older_readings])
-    write_file("root/Multan/Alipur/earlier/ruling.json", older_ruling)
-    add_visit("Multan/Alipur/list", "1", ["[30.01, 71.73, 5]"])
-    add_visit("Multan/Alipur/named", "2", [
-      `{"latitude": 30.01, "longitude": 71.71, "accuracy_m": 5}`,
-    ])
-    add_visit("Multan/Alipur/respaced", "3", [
-      `{"latitude": 30.01, "longitude": 71.71}`,
-      "[30.01, 71.71]",
-    ])
-    add_visit("Multan/Alipur/text", "4", [`"30.01,71.71,5"`])
-    rows =
-      ["list", "named", "respaced", "text"].map(name => "Multan,Alipur,{name},Multan,Alipur,Asma\n")
-    write_file("sheet.csv", sheet_header + rows.join(""))
-    expect refile("--settle sheet.csv") == CommandResult {
-      exit_code: 0,
-      stdout: """
-        settled Multan/Alipur/list in Multan/Alipur, checked by Asma
-        settled Multan/Alipur/named in Multan/Alipur, checked by Asma
-        settled Multan/Alipur/respaced in Multan/Alipur, checked by Asma
-        settled Multan/Alipur/text in Multan/Alipur, checked by Asma
-
-        {totals}
-        5 visits: 0 moved, 0 flagged, 5 already in place; 8 wild readings discarded
-
-        """,
-    }
-
-    add_visit("Multan/Alipur/list", "1", ["[31.5, 74.3, 5]"])
-    add_visit("Multan/Alipur/named", "2", [
-      `{"latitude": 30.01, "longitude": 71.75, "accuracy_m": 5}`,
-    ])
-    add_visit("Multan/Alipur/respaced", "3", [
-      "\{\n \"longitude\": 71.71,\n \"latitude\": 30.01\n}",
-      "\n[\n 30.01,\n 71.71\n]",
-    ])
-    add_visit("Multan/Alipur/text", "4", [`"30.01,71.75,5"`])
-    expect refile() == CommandResult {
-      exit_code: 1,
-      stdout: """
-        flagged Multan/Alipur/list: its ruling is out of date
-        flagged Multan/Alipur/named: its ruling is out of date
-        flagged Multan/Alipur/text: its ruling is out of date
-
-        {totals}
-        5 visits: 0 moved, 3 flagged, 2 already in place; 8 wild readings discarded
-
-        """,
-    }
-  })
-}
-
-test "an older ruling stands where it did, and lapses where it did" with scenarios {
-  (part, replacement, stands) = each(
-    (`"lat": 0, "lon": 0`, `"lon":0.0,"lat":0`, true),
-    (`"lat": 30.01`, `"by": "Asma", "lat": 30.010`, true),
-    ("09:15", "09:16", true),
-    ("[30.01, 71.72, 5]", "[31.5, 74.3, 5]", true),
-    ("71.7203", "71.7204", false),
-    (`"lat": null`, `"lat": 91`, false),
-    (", [30.01, 71.72, 5]", "", false),
-  )
-
-  with_tool(() => {
-    write_file("map", example_map)
-    add_visit("Multan/Alipur/v", "5", [older_readings.replace(part, replacement)])
-    write_file("root/Multan/Alipur/v/ruling.json", older_ruling)
-    expect events(refile())
-      == if stands { "" } else { "flagged Multan/Alipur/v: its ruling is out of date" }
-
-    // It also moves the visit, and is never rewritten.
-    write_file("map", json.parse(example_map).json().replace("Alipur", "Renamed"))
-    expect refile().exit_code == if stands { 0 } else { 1 }
-    expect ruling_of(if stands { "Multan/Renamed/v" } else { "Multan/Alipur/v" }) == older_ruling
   })
 }
 

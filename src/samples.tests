@@ -1,5 +1,5 @@
-// Sample maps and visits for the tests. They are drawn on a grid near Multan, where a step is 11.1
-// m north or 9.6 m east.
+// Sample maps and visits for the tests. They are drawn on a grid near Multan, where a step is
+// 11.1 m north or 9.6 m east.
 import json
 import ./boundaries
 import ./fingerprints

@@ -1,10 +1,88 @@
 // Where a visit goes among the outlines, on upright borders and on slanted ones.
-import server/scenarios { write_file }
+import server/scenarios { CommandResult, write_file }
 import ../main {
-  add_visit, expect_total, filed, has_folder, has_line, no_visits, refile, with_tool,
+  add_visit, example_map, expect_total, filed, has_folder, has_line, no_visits, refile, with_tool,
 }
-import ../samples { names, on_grid }
+import ../samples { example_strip, in_degrees, names, on_grid }
 import ./models { Drawn, Village, country_villages, expect_areas }
+
+test "an exact point on a border goes east or north, and an inexact one is flagged" with scenarios {
+  with_tool(() => {
+    write_file("map", example_map)
+    add_visit("Multan/Alipur/district-line", "2", [in_degrees(30.01, 71.74, 0)])
+    add_visit("Multan/Alipur/north-edge", "1", [in_degrees(30.02, 71.71, 0)])
+    add_visit("Multan/Alipur/one-metre", "0.5", [in_degrees(30.01, 71.74, 1)])
+    add_visit("Multan/Alipur/village-line", "3", [in_degrees(30.01, 71.72, 0)])
+    add_visit("Vehari/Chak 9/south-west", "4", [in_degrees(30.0, 71.7, 0)])
+    expect refile() == CommandResult {
+      exit_code: 1,
+      stdout: """
+        moved Multan/Alipur/district-line -> Vehari/Chak 9/district-line
+        moved Multan/Alipur/village-line -> Multan/Basti Nau/village-line
+        moved Vehari/Chak 9/south-west -> Multan/Alipur/south-west
+        flagged Multan/Alipur/north-edge: 30.0200000, 71.7100000 (within 0 m) is outside every district
+        flagged Multan/Alipur/one-metre: 30.0100000, 71.7400000 (within 1 m) may be on either side of the border of Multan and Vehari
+
+        Multan -> Vehari: 1 visit of 2.0000 acres
+        Vehari -> Multan: 1 visit of 4.0000 acres
+
+        District  Acres before    Lost  Gained  Acres after
+        Multan          6.5000  2.0000  4.0000       8.5000
+        Vehari          4.0000  4.0000  2.0000       2.0000
+        Total          10.5000  6.0000  6.0000      10.5000
+
+        5 visits: 3 moved, 2 flagged, 0 already in place; 0 wild readings discarded
+
+        """,
+    }
+  })
+}
+
+// Chak 9 has an enclave in Alipur. Basti Nau begins after a gap, and reaches past its district.
+fn enclave_map() -> Text {
+  enclave = samples.ring_through([(7050, 50), (7100, 50), (7100, 100), (7050, 100)])
+  [multan, alipur, vehari] = [(7000, 7400), (7000, 7200), (7400, 7600)].map(
+    ((west, east)) => samples.ring_through([(west, 0), (east, 0), (east, 200), (west, 200)])
+  ) else panic("there are three rings")
+
+  samples.collection([
+    samples.feature(names("Multan"), "Polygon", "[{multan},{enclave}]"),
+    samples.feature(names("Multan", "Alipur"), "Polygon", "[{alipur},{enclave}]"),
+    example_strip(names("Multan", "Basti Nau"), 7250, 7450),
+    samples.feature(names("Vehari"), "MultiPolygon", "[[{vehari}],[{enclave}]]"),
+    samples.feature(names("Vehari", "Chak 9"), "MultiPolygon", "[[{vehari}],[{enclave}]]"),
+  ])
+}
+
+test "an enclave takes its visits, a gap takes none, and a village ends with its district"
+    with scenarios {
+  with_tool(() => {
+    write_file("map", enclave_map())
+    add_visit("Multan/Alipur/around", "1", [in_degrees(30.015, 71.707, 5)])
+    add_visit("Multan/Alipur/enclave", "2", [in_degrees(30.007, 71.707, 5)])
+    add_visit("Multan/Alipur/gap", "4", [in_degrees(30.01, 71.7225, 5)])
+    add_visit("Multan/Basti Nau/past", "8", [in_degrees(30.01, 71.7425, 5)])
+    expect refile() == CommandResult {
+      exit_code: 1,
+      stdout: """
+        moved Multan/Alipur/enclave -> Vehari/Chak 9/enclave
+        moved Multan/Basti Nau/past -> Vehari/Chak 9/past
+        flagged Multan/Alipur/gap: 30.0100000, 71.7225000 (within 5 m) is outside every village of Multan
+        removed Multan/Basti Nau
+
+        Multan -> Vehari: 2 visits of 10.0000 acres
+
+        District  Acres before     Lost   Gained  Acres after
+        Multan         15.0000  10.0000   0.0000       5.0000
+        Vehari          0.0000   0.0000  10.0000      10.0000
+        Total          15.0000  10.0000  10.0000      15.0000
+
+        4 visits: 2 moved, 1 flagged, 1 already in place; 0 wild readings discarded
+
+        """,
+    }
+  })
+}
 
 test "a visit that two outlines claim is flagged, and stays" with scenarios {
   with_tool(() => {

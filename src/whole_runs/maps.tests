@@ -2,11 +2,15 @@
 import json
 import server/scenarios { CommandResult, write_file }
 import ../main { add_visit, example_map, expect_refusal, filed, has_line, refile, with_tool }
-import ../samples { in_degrees, named_crs, on_grid }
+import ../samples { example_strip, in_degrees, named_crs, names, on_grid }
+
+fn example_features() -> List<Text> {
+  json.parse(example_map).at("features").items().map(feature => feature.json())
+}
 
 // The example map, with a crs on the collection, its first feature and its last geometry.
 fn example_map_in(on_collection: Str, on_feature: Str, on_geometry: Str) -> Text {
-  var features = json.parse(example_map).at("features").items().map(feature => feature.json())
+  var features = example_features()
   features[0] = samples.with_crs(features[0], on_feature)
   edit last = features[features.size - 1]
   last = samples.with_geometry_crs(last, on_geometry)
@@ -54,6 +58,15 @@ test "a map may say that it's in WGS 84" with scenarios {
 
         """,
     }
+  })
+}
+
+test "a map is refused if it has a village twice, even in another case" with scenarios {
+  again = example_strip(names("Multan", "ALIPUR"), 7000, 7100)
+  with_tool(() => {
+    write_file("map", samples.collection(example_features() + [again]))
+    add_visit("Multan/Alipur/wheat", "2", [near_the_border])
+    expect_refusal("root map", `map: "features[5].properties.village": already has an outline`)
   })
 }
 

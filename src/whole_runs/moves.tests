@@ -1,7 +1,9 @@
 // Moving visits, numbering those whose names are taken, and removing emptied folders.
-import server/scenarios { read_file, write_file }
-import ../main { add_folder, add_visit, filed, has_folder, has_line, refile, with_tool }
-import ../samples { on_grid, record }
+import server/scenarios { CommandResult, read_file, write_file }
+import ../main {
+  add_folder, add_visit, example_map, filed, has_folder, has_line, refile, with_tool,
+}
+import ../samples { in_degrees, on_grid, record }
 
 test "a visit moves with all that's in it, and a second run changes nothing" with scenarios {
   with_tool(() => {
@@ -84,5 +86,40 @@ test "emptied villages and districts are removed, and nothing else is" with scen
       == "removed Gone/a, removed Gone, removed Kept/a"
     expect not has_folder("Gone") and not has_folder("Kept/a")
     expect has_folder("Kept/noted") and has_folder("Kept/b/empty visit")
+  })
+}
+
+test "a folder's case has to match, a file takes up a name, and areas are rounded" with scenarios {
+  with_tool(() => {
+    write_file("map", example_map)
+    add_visit("Multan/Alipur/wheat", "1.23456", [in_degrees(30.01, 71.71, 5)])
+    add_visit("Multan/Basti Nau/wheat", "2", [in_degrees(30.01, 71.711, 5)])
+    add_visit("Multan/stray", "50", [in_degrees(30.01, 71.75, 5)])
+    add_visit("Multan/stray/draft", "60", [in_degrees(30.01, 71.75, 5)])
+    add_visit("vehari/Chak 9/rice", "3.00004", [in_degrees(30.01, 71.75, 5)])
+    write_file("root/Multan/Alipur/wheat~2", "a note\n")
+    write_file("root/Multan/Basti Nau/.note", "keep\n")
+    expect refile() == CommandResult {
+      exit_code: 1,
+      stdout: """
+        moved Multan/Basti Nau/wheat -> Multan/Alipur/wheat~3
+        moved vehari/Chak 9/rice -> Vehari/Chak 9/rice
+        skipped Multan/stray/visit.json: a visit has to be in DISTRICT/VILLAGE/VISIT
+        skipped Multan/stray: it looks like one visit, so the folders in it aren't counted or moved
+        removed vehari/Chak 9
+        removed vehari
+
+        vehari -> Vehari: 1 visit of 3.0000 acres
+
+        District  Acres before    Lost  Gained  Acres after
+        Multan          3.2346  0.0000  0.0000       3.2346
+        Vehari          0.0000  0.0000  3.0000       3.0000
+        vehari          3.0000  3.0000  0.0000       0.0000
+        Total           6.2346  3.0000  3.0000       6.2346
+
+        3 visits: 2 moved, 0 flagged, 1 already in place; 0 wild readings discarded
+
+        """,
+    }
   })
 }

@@ -94,3 +94,30 @@ test "an older ruling stands where it did, and lapses where it did" with scenari
     expect ruling_of(if stands { "Multan/Renamed/v" } else { "Multan/Alipur/v" }) == older_ruling
   })
 }
+
+test "an older ruling follows a renamed village after an edit to a time, but not to a latitude"
+    with scenarios {
+  with_tool(() => {
+    write_file("map", json.parse(example_map).json().replace("Alipur", "Ali Abad"))
+    add_visit("Multan/Alipur/new-lat", "1", [older_readings.replace(`"lat": null`, `"lat": 91`)])
+    add_visit("Multan/Alipur/new-time", "2", [older_readings.replace("09:15", "09:16")])
+    for name in ["new-lat", "new-time"] {
+      write_file("root/Multan/Alipur/{name}/ruling.json", older_ruling)
+    }
+
+    expect refile() == CommandResult {
+      exit_code: 1,
+      stdout: """
+        moved Multan/Alipur/new-time -> Multan/Ali Abad/new-time (checked by Bilal)
+        flagged Multan/Alipur/new-lat: its ruling is out of date
+
+        District  Acres before    Lost  Gained  Acres after
+        Multan          3.0000  0.0000  0.0000       3.0000
+        Total           3.0000  0.0000  0.0000       3.0000
+
+        2 visits: 1 moved, 1 flagged, 0 already in place; 6 wild readings discarded
+
+        """,
+    }
+  })
+}

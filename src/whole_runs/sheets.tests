@@ -247,3 +247,45 @@ test "a new ruling replaces even a damaged one, and nothing else in the visit is
     expect refile().exit_code == 0 and filed() == "Multan/Basti/v"
   })
 }
+
+test "a copy may be ruled on once in a sheet, and the other copies stay flagged" with scenarios {
+  row = "Multan,Alipur,mango,Multan,Basti Nau,Asma\n"
+  with_tool(() => {
+    write_file("map", example_map)
+    for path in ["Multan/Alipur/mango", "Multan/Basti Nau/mango", "Vehari/Chak 9/mango~2"] {
+      add_visit(path, "2", [in_degrees(30.01, 71.72, 5)])
+    }
+
+    add_visit("Vehari/Chak 9/huge", "1000001", [in_degrees(30.01, 71.75, 5)])
+    write_file("root/Multan/Basti Nau/mango/ruling.json", "\{}\n")
+    write_file("twice.csv", "{sheet_header}{row}\nMultan,Alipur,mango,Multan,Alipur,Bilal\n")
+    expect_refusal(
+      "--settle=twice.csv root map",
+      """
+        row 4: Multan/Alipur/mango is already ruled on in row 2
+        refile: the sheet was refused, and nothing has changed
+        """,
+    )
+
+    write_file("sheet.csv", sheet_header + row)
+    expect run_command("-n --settle=sheet.csv root map") == CommandResult {
+      exit_code: 1,
+      stdout: """
+        This is a dry run, so nothing has really changed.
+        settled Multan/Alipur/mango in Multan/Basti Nau, checked by Asma
+        moved Multan/Alipur/mango -> Multan/Basti Nau/mango~2 (checked by Asma)
+        flagged Multan/Basti Nau/mango: can't read ruling.json: "checked_by": is needed
+        flagged Vehari/Chak 9/huge: can't read visit.json: "area_acres": must be 0 to 1,000,000
+        flagged Vehari/Chak 9/mango~2: it looks like a copy of Multan/Alipur/mango
+
+        District  Acres before    Lost  Gained  Acres after
+        Multan          4.0000  0.0000  0.0000       4.0000
+        Vehari          2.0000  0.0000  0.0000       2.0000
+        Total           6.0000  0.0000  0.0000       6.0000
+
+        4 visits: 1 moved, 3 flagged, 0 already in place; 0 wild readings discarded
+
+        """,
+    }
+  })
+}

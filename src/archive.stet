@@ -3,7 +3,7 @@
 import io
 import json
 import system
-import ./layout { flags_file, is_counted, is_ignored }
+import ./layout { is_counted, is_ignored }
 import ./places { Place, Region }
 import ./rulings { ruling_file }
 import ./visits { Contents, Record, RulingFile, Visit, record_file }
@@ -119,11 +119,6 @@ pub fn read_contents(above: io.Folder, visit: Str) -> Contents {
 
   record = visits.parse(source) catch e { return :unreadable(:damaged("{e}")) }
   :record(record, read_ruling(above, visit, record, source))
-}
-
-// Returns none unless the list of flags is an ordinary file that can be read.
-pub fn read_flags(root: io.Folder) -> List<u8>? {
-  root.read(flags_file) catch _ { return none }
 }
 
 fn Survey.add_village(edit self, root: io.Folder, place: Place, districts: [Region]) {

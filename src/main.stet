@@ -5,6 +5,7 @@ import sockets { Signals }
 import system
 import ./archive
 import ./boundaries
+import ./flagged_csv
 import ./report
 import ./runs { Outcome }
 import ./settling
@@ -39,9 +40,10 @@ claim before io.Folder.save(_, path, _, _, _) {
 // take the lock, so that has to hold of a file that has only just been read.
 claim before io.Folder.save(_, path, _, _, _) {
   if path == "flagged.csv" {
-    last archive.read_flags returned flags
+    last flagged_csv.read returned flags
       and if flags is some(held) {
-        not sheets.is_filled_in(held) or any io.read_text returned sheet { sheet.bytes == held }
+        not flagged_csv.is_filled_in(held)
+          or any io.read_text returned sheet { sheet.bytes == held }
       }
   }
 }
@@ -53,7 +55,7 @@ claim before io.Folder.remove_folder_if_empty(_, removed, _) {
 }
 
 // No visit is moved by a map that its reader refused.
-claim before runs.refile(_, districts, _, _) {
+claim before runs.refile(_, districts, _) {
   last boundaries.parse returned map and map == districts
 }
 
@@ -111,25 +113,29 @@ fn run(options: Options) -> Outcome {
   claim succeeds == (has_seen_an_archive() and settling.check never failed)
 
   // A dry run checks flagged.csv too, though it wouldn't replace it.
-  claim if succeeds { runs.check_flags returned _ }
+  claim if succeeds { flagged_csv.check_replaceable returned _ }
 
   // Whatever was read before the wait for the lock could be out of date by the end of it.
   claim before io.read(_, _) { io.Folder.lock returned _ }
-  claim before archive.read_flags(_) { io.Folder.lock returned _ }
+  claim before flagged_csv.read(_) { io.Folder.lock returned _ }
   claim before archive.survey(_, _) { io.Folder.lock returned _ }
 
   top = options.archive.path()
   root = if options.dry_run { io.Folder.open_to_read(top) } else { io.Folder.open_to_edit(top) }
   _lock = root.lock(shared: options.dry_run)
   districts = boundaries.parse(io.read(options.boundaries.path(), max_bytes: json.max_size))
-  sheet_text: Text? = if options.settle is some(file) { io.read_text(file.path()) } else { none }
-  sheet = if sheet_text is some(text) { sheets.parse(text) } else { Sheet {} }
-  runs.check_flags(root, sheet_text)
+  sheet: Sheet? = if options.settle is some(file) {
+    sheets.parse(io.read_text(file.path()))
+  } else {
+    none
+  }
+
+  flagged_csv.check_replaceable(root, sheet)
 
   if options.dry_run {
     runs.preview(root, districts, sheet)
   } else {
-    runs.refile(root, districts, sheet, sheet_text)
+    runs.refile(root, districts, sheet)
   }
 }
 
@@ -172,7 +178,8 @@ fn main() -> u8 {
       json.Error(why) => io.report(Exit.not_started.code, "refile: {options.boundaries}: {why}")
       archive.WrongFolder(why) =>
         io.report(Exit.not_started.code, "refile: {options.archive}: {why}")
-      runs.FilledIn(why) => io.report(Exit.not_started.code, "refile: {options.archive}: {why}")
+      flagged_csv.FilledIn(why) =>
+        io.report(Exit.not_started.code, "refile: {options.archive}: {why}")
       settling.RefusedSheet(refusal) => refuse_sheet(refusal).code
       io.Error(why) => io.report(Exit.not_started.code, "refile: {why}")
     }

@@ -1,14 +1,14 @@
 // One run over an archive. Each move is a single rename that replaces nothing, so wherever a run is
 // cut off, every visit is whole and in exactly one place, and the next run carries on from there.
 // A ruling is saved whole or not at all. The caller holds the archive's lock.
-import csv
 import io
 import sockets { SignalQueue }
 import unix { SignalKind }
 import ./archive { Skipped }
 import ./filing { Filing }
+import ./flagged_csv
 import ./flags { Flag }
-import ./layout { flags_file, is_counted, is_ignored }
+import ./layout { is_counted, is_ignored }
 import ./places { Place, Region }
 import ./rulings { ruling_file }
 import ./settling { Settlement }
@@ -26,23 +26,7 @@ pub data Outcome {
   stopped_by: SignalKind? = none,
 }
 
-// The list of flags has a person's rulings in it, and isn't this run's sheet.
-pub data FilledIn {}
-
-FilledIn is Shown {
-  fn text(self) -> LogLine {
-    "flagged.csv looks filled in, and a run would replace it, so settle from it or move it away"
-  }
-}
-
-// Fails if replacing the list of flags would lose rulings.
-pub fn check_flags(root: io.Folder, sheet_text: Str?) {
-  held = archive.read_flags(root) else return
-  if sheet_text is some(text) and text.bytes == held { return }
-  if sheets.is_filled_in(held) { fail FilledIn {} }
-}
-
-pub fn preview(root: io.Folder, districts: [Region], sheet: Sheet) -> Outcome {
+pub fn preview(root: io.Folder, districts: [Region], sheet: Sheet?) -> Outcome {
   claim never uses files except [files.read]
 
   var found = archive.checked_survey(root, districts)
@@ -195,34 +179,12 @@ fn Outcome.remove_empty(edit self, root: io.Folder, place_folders: [Text]) {
   }
 }
 
-// The list is replaced at each run, so a flag lasts only as long as its cause.
-fn Outcome.save_flags(edit self, root: io.Folder, sheet_text: Str?) {
-  var sheet = csv.Writer.for_people(',')
-  sheet.write_row(["district", "village", "visit", "reason"])
-  for one in @filings {
-    :flag(flag) = one.action else continue
-    sheet.write_row([
-      one.visit.place.district,
-      one.visit.place.village,
-      one.visit.name,
-      flag.text(),
-    ])
-  }
-
-  // Someone may have filled it in since the run began.
-  check_flags(root, sheet_text) catch e {
-    @troubles.push("while saving the flags: {e}")
-    return
-  }
-
-  // Without the byte-order mark, Excel garbles names in Urdu.
-  root.save(flags_file, "\u{feff}{sheet.take_text()}") catch e {
-    @troubles.push("while saving the flags: {e}")
-  }
+fn Outcome.save_flags(edit self, root: io.Folder, sheet: Sheet?) {
+  flagged_csv.save(root, @filings, sheet) catch e { @troubles.push("while saving the flags: {e}") }
 }
 
 // This only fails before it has changed anything.
-pub fn refile(root: io.Folder, districts: [Region], sheet: Sheet, sheet_text: Str?) -> Outcome {
+pub fn refile(root: io.Folder, districts: [Region], sheet: Sheet?) -> Outcome {
   proved require places.are_all_counted(districts)
 
   // Only a visit that the survey found is moved. It goes where its row on the sheet says, or else
@@ -298,7 +260,7 @@ pub fn refile(root: io.Folder, districts: [Region], sheet: Sheet, sheet_text: St
     }
 
     outcome.move_visits(root, signals)
-    outcome.save_flags(root, sheet_text)
+    outcome.save_flags(root, sheet)
     place_folders = outcome.recount(root, districts, before)
     outcome.remove_empty(root, place_folders)
     outcome.stopped_by = outcome.stopped_by else signals.next(wait: 0s)

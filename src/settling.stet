@@ -81,11 +81,14 @@ fn settle(row: Row, found: [Visit], index: Map<Text, Size>, districts: [Region])
 }
 
 // Returns a settlement for each row, in order, or fails with the first mistake in each faulty one.
-pub fn check(sheet: Sheet, found: [Visit], districts: [Region]) -> List<Settlement> {
-  claim if succeeds {
-    sheet.damage is none
-      and result.size == sheet.rows.size
-      and every at in 0..result.size { is_made_from(result[at], sheet.rows[at], found, districts) }
+pub fn check(given: Sheet?, found: [Visit], districts: [Region]) -> List<Settlement> {
+  claim match given {
+    none => succeeds and result.is_empty()
+    some(sheet) => if succeeds {
+      sheet.damage is none and result.size == sheet.rows.size and every at in 0..result.size {
+        is_made_from(result[at], sheet.rows[at], found, districts)
+      }
+    }
   }
 
   claim if succeeds {
@@ -101,8 +104,9 @@ pub fn check(sheet: Sheet, found: [Visit], districts: [Region]) -> List<Settleme
     }
   }
 
-  claim if sheet.rows.is_empty() and sheet.damage is none { succeeds }
+  claim if given is some(sheet) and sheet.rows.is_empty() and sheet.damage is none { succeeds }
 
+  sheet = given else return []
   if sheet.rows.is_empty() and sheet.damage is none { return [] }
 
   var index = Map<Text, Size>()

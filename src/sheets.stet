@@ -15,8 +15,8 @@ pub data Row {
 
 pub data Mistake { row: Int, why: Text }
 
-// `damage` is what stopped the reading before the sheet's end.
-pub data Sheet { rows: List<Row> = [], damage: Mistake? = none }
+// `text` is the whole file, and `damage` is what stopped the reading before its end.
+pub data Sheet { text: Text, rows: List<Row> = [], damage: Mistake? = none }
 
 const columns: List<Text> = [
   "district", "village", "visit", "right_district", "right_village", "checked_by",
@@ -37,13 +37,6 @@ pub fn Row.empty_column(self) -> Text? {
     checked_by,
   ]
   columns[try cells.find("")]
-}
-
-// Whether someone has begun to turn a list of flags into a sheet. It needn't be one that `parse`
-// could read: a spreadsheet may have saved it in any encoding, and UTF-16 puts NULs between
-// letters.
-pub fn is_filled_in(flags: [u8]) -> Bool {
-  flags.cut('\n').0.filter(byte => byte != 0).contains("right_village")
 }
 
 // Returns where each of the six columns is.
@@ -83,14 +76,14 @@ fn read_place(district: Str, village: Str) -> Place {
   Place { district: csv.unescape_formula(district), village: csv.unescape_formula(village) }
 }
 
-fn Sheet.add_rows(edit self, text: Str) {
+fn read_rows(text: Str, edit rows: List<Row>) {
   var reader = csv.reader_with_blank_lines(text.trim_prefix("\u{feff}"), ',')
   var positions = List<Size>(), number = 1
   while reader.next() catch e { fail Mistake { row: number, why: "{e.kind.message()}" } } {
     if number == 1 {
       positions = find_columns(reader.row)
     } else if read_row(number, reader.row, positions) is some(row) {
-      @rows.push(row)
+      rows.push(row)
     }
 
     number += 1
@@ -99,8 +92,8 @@ fn Sheet.add_rows(edit self, text: Str) {
   if number == 1 { fail Mistake { row: 1, why: "the sheet is empty" } }
 }
 
-pub fn parse(text: Str) -> Sheet {
-  var sheet = Sheet {}
-  sheet.add_rows(text) catch mistake { sheet.damage = mistake }
-  sheet
+pub fn parse(take text: Text) -> Sheet {
+  var rows = List<Row>(), damage: Mistake? = none
+  read_rows(text, edit rows) catch mistake { damage = mistake }
+  Sheet { text, rows, damage }
 }

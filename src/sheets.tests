@@ -17,12 +17,12 @@ test "columns may be in any order, and the others are ignored" {
     "Khan, B",1,b,2,E,v,3,a,D,4,5
     """
   sheet = parse(each("", "\u{feff}") + text.replace("\n", each("\n", "\r\n")) + each("", "\r\n"))
-  expect sheet == Sheet { rows: [row(2, "Khan, B")] }
+  expect sheet.rows == [row(2, "Khan, B")] and sheet.damage is none
 }
 
 test "rows with no ruling are left out, and the rest are numbered as in a spreadsheet" {
   sheet = parse("{header},note\nD,a,w,,,,\"two\nlines\"\n\n,,,,,,\nD,a,x\nD,a,v,E,b,Asma\n")
-  expect sheet == Sheet { rows: [row(6)] }
+  expect sheet.rows == [row(6)] and sheet.damage is none
 }
 
 test "a row with part of a ruling is kept" {
@@ -40,7 +40,7 @@ test "a header that lacks a column, or repeats one, stops the reading" {
     ("{header},village\nD,a,v,E,b,Asma,c", "the header has village more than once"),
   )
 
-  expect parse(text) == Sheet { damage: Mistake { row: 1, why } }
+  expect parse(text) == Sheet { text, damage: Mistake { row: 1, why } }
 }
 
 test "what isn't CSV stops the reading at its row" {

@@ -139,13 +139,13 @@ fn run(options: Options) -> Outcome {
   }
 }
 
-fn refuse_sheet(refusal: settling.RefusedSheet) -> Exit {
+// Says why the run won't start, and returns the exit code.
+fn refuse(why: LogLine) -> u8 { io.report(Exit.not_started.code, "refile: {why}") }
+
+fn log_mistakes(refusal: settling.RefusedSheet) {
   for mistake in refusal.mistakes {
     Log.line("refile: row {mistake.row}: {system.unquoted_line(mistake.why)}")
   }
-
-  Log.line("refile: the sheet was refused, and nothing has changed")
-  :not_started
 }
 
 fn finish(outcome: Outcome) -> Exit {
@@ -166,23 +166,23 @@ fn main() -> u8 {
 
   options = cli.read<Options>("refile", reject_repeats: true) catch e {
     // Flags may be repeated, and no other option takes a value.
-    if e.reason is :repeated {
-      return io.report(Exit.not_started.code, "refile: --settle takes one sheet at a time")
-    }
-
+    if e.reason is :repeated { return refuse("--settle takes one sheet at a time") }
     return cli.report(e)
   }
 
   outcome = run(options) catch e {
-    return match e {
-      json.Error(why) => io.report(Exit.not_started.code, "refile: {options.boundaries}: {why}")
-      archive.WrongFolder(why) =>
-        io.report(Exit.not_started.code, "refile: {options.archive}: {why}")
-      flagged_csv.FilledIn(why) =>
-        io.report(Exit.not_started.code, "refile: {options.archive}: {why}")
-      settling.RefusedSheet(refusal) => refuse_sheet(refusal).code
-      io.Error(why) => io.report(Exit.not_started.code, "refile: {why}")
+    why: LogLine = match e {
+      io.Error(reason) => "{reason}"
+      json.Error(reason) => "{options.boundaries}: {reason}"
+      archive.WrongFolder(reason) => "{options.archive}: {reason}"
+      flagged_csv.FilledIn(reason) => "{options.archive}: {reason}"
+      settling.RefusedSheet(refusal) => {
+        log_mistakes(refusal)
+        "the sheet was refused, and nothing has changed"
+      }
     }
+
+    return refuse(why)
   }
 
   exit = finish(outcome)

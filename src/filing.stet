@@ -54,7 +54,7 @@ pub spec fn is_unruled_copy(found: [Visit], at: Int) -> Bool {
 }
 
 // Such a copy is flagged wherever it belongs, and no other visit is held back for its likeness.
-spec fn is_planned_right(filing: Filing, found: [Visit], at: Int, districts: [Region]) -> Bool {
+pub spec fn is_planned_right(filing: Filing, found: [Visit], at: Int, districts: [Region]) -> Bool {
   if is_unruled_copy(found, at) {
     filing.action is :flag(:copy_of(path)) and any other in 0..found.size {
       copies.is_first_other(found, at, other) and path == found[other].path()

@@ -1,10 +1,12 @@
 // One run over an archive. Each move is a single rename that replaces nothing, so wherever a run is
 // cut off, every visit is whole and in exactly one place, and the next run carries on from there.
 // A ruling is saved whole or not at all. The caller holds the archive's lock.
+part proofs/runs
+
 import io
 import sockets { SignalQueue }
 import unix { SignalKind }
-import ./archive { Skipped }
+import ./archive { Skipped, Survey }
 import ./filing { Filing }
 import ./flagged_csv
 import ./flags { Flag }
@@ -26,14 +28,29 @@ pub data Outcome {
   stopped_by: SignalKind? = none,
 }
 
+// What a run means to do. A dry run reports it, and a real one carries it out. The visits in
+// `found` have their rulings from the sheet, and those in `surveyed` don't.
+data Plan {
+  surveyed: ProofOnly<List<Visit>>,
+  found: Survey,
+  settlements: List<Settlement>,
+  filings: List<Filing>,
+}
+
+fn prepare(root: io.Folder, districts: [Region], sheet: Sheet?) -> Plan {
+  var found = archive.checked_survey(root, districts)
+  spec surveyed = found.visits
+  settlements = settling.check(sheet, found.visits, districts)
+  settling.apply(settlements, edit found.visits)
+  filings = filing.plan(found.visits, copy found.taken, districts)
+  Plan { surveyed: proof_only(surveyed), found, settlements, filings }
+}
+
 pub fn preview(root: io.Folder, districts: [Region], sheet: Sheet?) -> Outcome {
   claim never uses files except [files.read]
 
-  var found = archive.checked_survey(root, districts)
-  settled = settling.check(sheet, found.visits, districts)
-  settling.apply(settled, edit found.visits)
-  filings = filing.plan(found.visits, found.taken, districts)
-  Outcome { filings, skipped: found.skipped, is_dry_run: true, settled }
+  Plan { found, settlements, filings, .. } = take prepare(root, districts, sheet)
+  Outcome { filings, skipped: found.skipped, is_dry_run: true, settled: settlements }
 }
 
 fn save_ruling(root: io.Folder, settlement: Settlement) {
@@ -212,53 +229,22 @@ pub fn refile(root: io.Folder, districts: [Region], sheet: Sheet?) -> Outcome {
     is_counted(to.district) and is_counted(to.village) and not is_ignored(name)
   }
 
-  var found = archive.checked_survey(root, districts)
-  spec surveyed = found.visits
-  settlements = settling.check(sheet, found.visits, districts)
-  settling.apply(settlements, edit found.visits)
-  before = Totals.of(found.visits)
-  filings = filing.plan(found.visits, copy found.taken, districts)
-
-  var outcome = Outcome { filings, skipped: found.skipped }
+  var plan = prepare(root, districts, sheet)
+  before = Totals.of(plan.found.visits)
+  var outcome = Outcome { filings: take plan.filings, skipped: plan.found.skipped }
 
   // From here on a signal only stops the saves and moves, so that those made are still reported.
   sockets.receive_signals([:int, :term, :hup], signals => {
-    outcome.save_rulings(root, settlements, edit found.visits, signals)
+    outcome.save_rulings(root, plan.settlements, edit plan.found.visits, signals)
 
     // A visit whose ruling wasn't saved stays after all, and keeps its name from the others.
-    if outcome.settled.size < settlements.size {
-      outcome.filings = filing.plan(found.visits, copy found.taken, districts)
+    if outcome.settled.size < plan.settlements.size {
+      outcome.filings = filing.plan(plan.found.visits, copy plan.found.taken, districts)
     }
 
-    // Either plan moves a visit to a village on the map, by what was found or by its new ruling.
-    prove every at in 0..surveyed.size {
-      settling.is_amended(outcome.filings[at].visit, surveyed[at], at, settlements)
-    }
-
-    prove every one in outcome.filings {
-      if one.action is :move(to, _) { is_counted(to.district) and is_counted(to.village) }
-    } by {
-      if one.action is :move(to, _) { filing.home_is_counted(one.visit, to, districts) }
-    }
-
-    prove every at, planned in outcome.filings {
-      if planned.action is :move(to, _) {
-        (planned.visit == surveyed[at] and not filing.is_unruled_copy(surveyed, at))
-          or any one in settlements { one.at == at and one.place == to }
-      }
-    } by {
-      if planned.action is :move(to, _) {
-        settling.new_ruling_follows_its_row(
-          planned.visit,
-          surveyed[at],
-          at,
-          to,
-          settlements,
-          districts,
-        )
-      }
-    }
-
+    proof moves_are_justified(
+      outcome.filings, plan.found.visits, plan.surveyed, plan.settlements, districts,
+    )
     outcome.move_visits(root, signals)
     outcome.save_flags(root, sheet)
     place_folders = outcome.recount(root, districts, before)

@@ -4,9 +4,10 @@ import io
 import json
 import system
 import ./layout { is_counted, is_ignored }
+import ./older_rulings
 import ./places { Place, Region }
 import ./rulings { ruling_file }
-import ./visits { Contents, Record, RulingFile, Visit, record_file }
+import ./visits { Contents, RulingFile, Visit, record_file }
 
 // Every path in a survey starts below the archive's top.
 pub data Survey {
@@ -94,20 +95,12 @@ fn holds_record(entries: [io.Entry]) -> Bool {
   entries.any(entry => entry.name == record_file and entry.stat.kind is not :folder)
 }
 
-// `record` was read from `record_source`.
-fn read_ruling(above: io.Folder, visit: Str, record: Record, record_source: [u8]) -> RulingFile {
+fn read_ruling(above: io.Folder, visit: Str) -> RulingFile {
   source = above.read("{visit}/{ruling_file}", max_bytes: json.max_size) catch e {
     return if e.reason is :missing { :absent } else { :unreadable(:from_disk(e.reason)) }
   }
 
-  var ruling = rulings.parse(source) catch e { return :unreadable(:damaged("{e}")) }
-
-  // An older ruling that matches the readings in its own way is read as if it were saved today.
-  if not record.impossible.is_empty() {
-    older = visits.older_fingerprint(record_source) catch _ { panic("it has already been parsed") }
-    if ruling.readings == older { ruling.readings = record.fingerprint() }
-  }
-
+  ruling = rulings.parse(source) catch e { return :unreadable(:damaged("{e}")) }
   :present(Frozen.of(ruling))
 }
 
@@ -117,8 +110,10 @@ pub fn read_contents(above: io.Folder, visit: Str) -> Contents {
     return :unreadable(:from_disk(e.reason))
   }
 
-  record = visits.parse(source) catch e { return :unreadable(:damaged("{e}")) }
-  :record(record, read_ruling(above, visit, record, source))
+  document = json.parse(source) catch e { return :unreadable(:damaged("{e}")) }
+  record = visits.read_record(document.root()) catch e { return :unreadable(:damaged("{e}")) }
+  ruling = older_rulings.as_if_saved_today(read_ruling(above, visit), record, document.root())
+  :record(record, ruling)
 }
 
 fn Survey.add_village(edit self, root: io.Folder, place: Place, districts: [Region]) {

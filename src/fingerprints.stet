@@ -1,5 +1,7 @@
 // Short stand-ins for what a person ruled on, so that a later run can tell whether it's still the
 // same. They're saved in rulings, so any change in how they're made puts every ruling out of date.
+// A fingerprint of readings has two forms, which describe an impossible reading differently.
+// visits.stet makes today's, and older_rulings.stet the one that older rulings have.
 import json
 import sha256
 import ./geometry { Outline, Ring }

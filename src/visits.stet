@@ -87,34 +87,23 @@ fn read_reading(node: Node) -> Reading? {
 }
 
 // A receiver that fails may write nulls or nonsense, so a bad reading doesn't spoil the others.
-fn read_record(source: [u8], describe: fn(Node) -> Text fails json.Error) -> Record {
-  document = json.parse(source)
+// It's kept whole, in a form that doesn't depend on how the file is laid out.
+pub fn read_record(document: Node) -> Record {
   area = read_area(document.at("area_acres"))
   var record = Record { area, readings: [] }
   if not document.at("readings").has_value() { return record }
   for entry in document.at("readings").items() {
     match read_reading(entry) {
       some(reading) => record.readings.push(reading)
-      none => record.impossible.push(describe(entry))
+      none => record.impossible.push(json.normalize(entry.json()))
     }
   }
 
   record
 }
 
-// An impossible reading is kept whole, in a form that doesn't depend on how the file is laid out.
-pub fn parse(source: [u8]) -> Record { read_record(source, entry => json.normalize(entry.json())) }
-
-// The fingerprint that older rulings have, which covers just three members of an impossible
-// reading. They're set apart by spaces, so they can't be taken for a whole one.
-pub fn older_fingerprint(source: [u8]) -> Fingerprint {
-  read_record(source, three_members).fingerprint()
-}
-
-fn three_members(entry: Node) -> Text {
-  values = ["lat", "lon", "accuracy_m"].map(name => {
-    if entry.at(name).as_float() is some(number) { "{number}" } else { entry.at(name).json() }
-  })
-
-  values.join(" ")
+// The impossible readings as the file has them.
+pub fn impossible_entries(document: Node) -> List<Node> {
+  entries = document.at("readings").as_list() else return []
+  entries.filter(entry => read_reading(entry) is none)
 }

@@ -1,6 +1,8 @@
 import codec
 import ./samples
 
+pub fn parse(source: Str) -> Record { read_record(json.parse(source).root()) }
+
 fn refusal(source: Str) -> Text {
   _ = parse(source) catch e { return "{e.path} {e.reason}" }
   "accepted"
@@ -43,7 +45,7 @@ test "the readings have to be a list, if there are any" {
   expect refusal(`{"area_acres":3,"readings":` + each("7", `{}`) + "}") == "readings must be a list"
 }
 
-const two_readings =
+pub const two_readings =
   `{"area_acres":1,"readings":[{"lat":30,"lon":71.5,"accuracy_m":4.5},{"lat":91.5,"lon":0}]}`
 
 fn keeps_fingerprint(part: Str, replacement: Str) -> Bool {
@@ -82,10 +84,6 @@ test "a record's fingerprint is the one that saved rulings have" {
   // This is the SHA-256 of [[[300000000,715000000,4500]],["{\"lat\":91.5,\"lon\":0}"]].
   expect codec.hex(parse(two_readings).fingerprint())
     == "5d920c798437bb2ac04d486440853551ed855816c1d888878229a77c9cd950fe"
-
-  // This is the SHA-256 of [[[300000000,715000000,4500]],["91.5 0 null"]].
-  expect codec.hex(older_fingerprint(two_readings))
-    == "d6d6289c7ba02cbd7a78a37f7b475f45bf79c45bfe5b6285c1fc89432dc68439"
 }
 
 // Returns values that all differ, each in two layouts. None is a possible reading.

@@ -28,6 +28,14 @@ pub spec fn is_first_other(found: [Visit], at: Int, other: Int) -> Bool {
     and every earlier in 0..other { earlier == at or not are_alike(found[at], found[earlier]) }
 }
 
+// `other` is that first one, or is none if the visit isn't a copy.
+pub spec fn is_first_other_or_none(found: [Visit], at: Int, other: Size?) -> Bool {
+  match other {
+    some(first) => is_first_other(found, at, first)
+    none => not is_copy(found, at)
+  }
+}
+
 // What a visit and its copies have in common.
 data Likeness { stem: Text, area: FieldArea, readings: List<Reading> }
 
@@ -40,12 +48,7 @@ fn likeness(visit: Visit) -> Likeness? {
 // For each visit, returns the index of the first other one that's like it.
 pub fn first_others(found: [Visit]) -> List<Size?> {
   claim result.size == found.size
-  claim every at in 0..found.size {
-    match result[at] {
-      some(other) => is_first_other(found, at, other)
-      none => not is_copy(found, at)
-    }
-  }
+  claim every at in 0..found.size { is_first_other_or_none(found, at, result[at]) }
 
   var others = List<Size?>(), first_with = Map<Likeness, Size>()
   for at, visit in found {

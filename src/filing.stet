@@ -40,7 +40,8 @@ pub proof fn home_is_counted(visit: Visit, place: Place, districts: [Region]) {
   }
 }
 
-spec fn is_right(filing: Filing, districts: [Region]) -> Bool {
+// The visit is kept in or moved to where it belongs, and is only flagged if it belongs nowhere.
+spec fn goes_where_it_belongs(filing: Filing, districts: [Region]) -> Bool {
   match filing.action {
     :keep => belongs_in(filing.visit, filing.visit.place, districts)
     :move(to, _) => to != filing.visit.place and belongs_in(filing.visit, to, districts)
@@ -54,13 +55,18 @@ pub spec fn is_unruled_copy(found: [Visit], at: Int) -> Bool {
 }
 
 // Such a copy is flagged wherever it belongs, and no other visit is held back for its likeness.
-pub spec fn is_planned_right(filing: Filing, found: [Visit], at: Int, districts: [Region]) -> Bool {
+pub spec fn goes_where_it_belongs_unless_a_copy(
+  filing: Filing,
+  found: [Visit],
+  at: Int,
+  districts: [Region],
+) -> Bool {
   if is_unruled_copy(found, at) {
     filing.action is :flag(:copy_of(path)) and any other in 0..found.size {
       copies.is_first_other(found, at, other) and path == found[other].path()
     }
   } else {
-    is_right(filing, districts) and filing.action is not :flag(:copy_of(_))
+    goes_where_it_belongs(filing, districts) and filing.action is not :flag(:copy_of(_))
   }
 }
 
@@ -85,18 +91,30 @@ fn action_at(visit: Visit, record: Record, position: Position?, districts: [Regi
   }
 }
 
-fn decide(visit: Visit, districts: [Region], villages: Villages) -> Filing {
-  proved require if visit.ruling() is not none { rulings.is_index_of(villages, districts) }
-  claim result.visit == visit and is_right(result, districts)
-  claim if result.action is :move(_, name) { name == visit.name }
-  claim result.action is not :flag(:copy_of(_))
+// Decides on the visit at this index. If it's a copy, `first_other` is the first of those like it.
+fn decide(
+  found: [Visit],
+  at: Size,
+  first_other: Size?,
+  districts: [Region],
+  villages: Villages,
+) -> Filing {
+  proved require at < found.size and copies.is_first_other_or_none(found, at, first_other)
+  proved require if found[at].ruling() is not none { rulings.is_index_of(villages, districts) }
+  claim result.visit == found[at]
+    and goes_where_it_belongs_unless_a_copy(result, found, at, districts)
+  claim if result.action is :move(_, name) { name == found[at].name }
 
+  visit = found[at]
   match visit.contents {
     :unreadable(why) => Filing { visit, action: :flag(:unreadable(why)) }
     :record(record, ruling_file) => {
       position = readings.position(record.readings)
       action: Action = match ruling_file {
-        :absent => action_at(visit, record, position, districts)
+        :absent => match first_other {
+          some(other) => :flag(:copy_of(found[other].path()))
+          none => action_at(visit, record, position, districts)
+        }
         :present(ruling) => match ruling.village(record.fingerprint(), villages) {
           some(place) => file_in(visit, place)
           none => :flag(:ruling_out_of_date)
@@ -137,12 +155,19 @@ fn free_name(taken: Set<Text>, place: Place, name: Str) -> Text {
   candidate
 }
 
+// Only a ruling needs the villages by their outlines, and fingerprinting every outline on a
+// national map is slow. So an archive with no rulings gets none.
+fn villages_for_rulings(found: [Visit], districts: [Region]) -> Villages {
+  if found.any(visit => visit.ruling() is not none) { rulings.by_outline(districts) } else { Map() }
+}
+
 // `taken` has every path in the village folders. The moves have to be made in order, since one may
 // use a name that an earlier one gave up.
 pub fn plan(found: [Visit], take taken: Set<Text>, districts: [Region]) -> List<Filing> {
   claim result.size == found.size
   claim every at in 0..found.size {
-    result[at].visit == found[at] and is_planned_right(result[at], found, at, districts)
+    result[at].visit == found[at]
+      and goes_where_it_belongs_unless_a_copy(result[at], found, at, districts)
   }
 
   claim every filing in result { stays_visible(filing) }
@@ -154,23 +179,19 @@ pub fn plan(found: [Visit], take taken: Set<Text>, districts: [Region]) -> List<
     }
   }
 
-  has_rulings = found.any(visit => visit.ruling() is not none)
-  villages: Villages = if has_rulings { rulings.by_outline(districts) } else { Map() }
+  villages = villages_for_rulings(found, districts)
   first_others = copies.first_others(found)
 
   var filings = List<Filing>()
   for done, visit in found {
     invariant every at in 0..done {
-      filings[at].visit == found[at] and is_planned_right(filings[at], found, at, districts)
+      filings[at].visit == found[at]
+        and goes_where_it_belongs_unless_a_copy(filings[at], found, at, districts)
     }
 
     invariant every filing in filings { stays_visible(filing) }
 
-    var filing = decide(visit, districts, villages)
-    if first_others[done] is some(other) and visit.contents is :record(_, :absent) {
-      filing.action = :flag(:copy_of(found[other].path()))
-    }
-
+    var filing = decide(found, done, first_others[done], districts, villages)
     if filing.action is :move(to, wanted) {
       name = free_name(taken, to, wanted)
       _ = taken.add("{to.path()}/{name}")

@@ -20,7 +20,7 @@ proof fn moves_are_justified(
   require every at in 0..surveyed.size {
     filings[at].visit == planned_for[at]
       and settling.is_amended(planned_for[at], surveyed[at], at, settlements)
-      and filing.is_planned_right(filings[at], planned_for, at, districts)
+      and filing.goes_where_it_belongs_unless_a_copy(filings[at], planned_for, at, districts)
   }
 
   claim every one in filings {

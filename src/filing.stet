@@ -54,7 +54,8 @@ pub spec fn is_unruled_copy(found: [Visit], at: Int) -> Bool {
   copies.is_copy(found, at) and found[at].contents is :record(_, :absent)
 }
 
-// Such a copy is flagged wherever it belongs, and no other visit is held back for its likeness.
+// Such a copy is flagged wherever it belongs, so no field counts twice without a person having been
+// told, or having ruled on it. No other visit is held back for its likeness.
 pub spec fn goes_where_it_belongs_unless_a_copy(
   filing: Filing,
   found: [Visit],
@@ -171,13 +172,6 @@ pub fn plan(found: [Visit], take taken: Set<Text>, districts: [Region]) -> List<
   }
 
   claim every filing in result { stays_visible(filing) }
-
-  // No field counts twice without a person having been told, or having ruled on it.
-  claim every at in 0..found.size {
-    if copies.is_copy(found, at) and found[at].contents is :record(_, :absent) {
-      result[at].action is :flag(_)
-    }
-  }
 
   villages = villages_for_rulings(found, districts)
   first_others = copies.first_others(found)

@@ -53,10 +53,6 @@ fn survivors(readings: [Reading]) -> List<Reading> {
     readings.has(a) and every b in result { agree(a, b) or agree(b, a) }
   }
 
-  claim every a in readings {
-    if every b in readings { agree(a, b) } { result.has(a) }
-  }
-
   claim every a in readings { result.has(a) == never_loses(a, readings) }
 
   votes = readings.map(reading => Vote {
@@ -267,6 +263,8 @@ pub proof fn walk_is_kept_whole(walk: [Reading], midway: Reading) {
   prove fine_ones(walk) == walk or fine_ones(walk) == []
 
   // The midway reading survives, and saves all the others.
+  prove never_loses(midway, walk)
+  prove every reading in walk { is_backed(reading, walk) }
   prove if without_strays(walk) returns saved { saved == walk }
   prove if credible(walk) returns agreeing { agreeing == walk }
   prove if without_redundant(walk, midway.accuracy) returns kept { kept == walk }

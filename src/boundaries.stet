@@ -27,6 +27,17 @@ fn check_datum(object: Node) {
   }
 }
 
+fn check_datum_of_each(features: [Node]) {
+  claim if succeeds {
+    every feature in features { is_in_wgs84(feature) and is_in_wgs84(feature.at("geometry")) }
+  }
+
+  for feature in features {
+    check_datum(feature)
+    check_datum(feature.at("geometry"))
+  }
+}
+
 fn read_corner(node: Node) -> Point {
   Point.from_degrees(lat: node.item(1).float(), lon: node.item(0).float())
     else fail node.error("must be a longitude and then a latitude, in degrees")
@@ -58,7 +69,79 @@ fn read_region(feature: Node, name: Node, folder: Str) -> Region {
   Region { name: name.text(), folder, outline: read_outline(feature.at("geometry")) }
 }
 
-fn is_village(feature: Node) -> Bool { feature.at("properties").at("village").has_value() }
+fn property(feature: Node, name: Str) -> Node { feature.at("properties").at(name) }
+
+fn is_village(feature: Node) -> Bool { property(feature, "village").has_value() }
+
+// Each place has a folder of its own, which is named after it, and which a survey looks in.
+spec fn are_well_named(districts: [Region]) -> Bool {
+  places.are_all_counted(districts)
+    and places.are_folders_named_right(districts)
+    and places.have_own_folders(districts)
+    and every district in districts { places.have_own_folders(district.parts) }
+}
+
+// Returns the districts, without their villages.
+fn read_districts(features: [Node]) -> List<Region> {
+  claim if succeeds {
+    are_well_named(result) and every district in result { district.parts.is_empty() }
+  }
+
+  var districts = List<Region>(), keys = Set<Text>()
+  for feature in features {
+    invariant every district in districts {
+      district.parts.is_empty() and keys.has(unicode.name_key(district.folder))
+    }
+
+    if is_village(feature) { continue }
+    name = property(feature, "district")
+    district = read_region(feature, name, folder: name.text())
+    if district.name == flags_file { fail name.error("is the name of the list of flags") }
+    if not keys.add(unicode.name_key(district.name)) { fail name.error("already has an outline") }
+    districts.push(district)
+  }
+
+  districts
+}
+
+// The village that has a folder, by its index among the features and among its district's parts.
+data Owner { feature: Size, part: Size }
+
+fn add_villages(edit districts: List<Region>, features: [Node]) {
+  proved require are_well_named(districts)
+    and every district in districts { district.parts.is_empty() }
+  claim if succeeds { are_well_named(districts) }
+
+  var district_at = Map<Text, Size>()
+  for at, district in districts { district_at[unicode.name_key(district.name)] = at }
+
+  // The owner of each folder, in each district.
+  var owners = Map<(Size, Text), Owner>()
+  for index, feature in features {
+    invariant every district in districts { places.have_own_folders(district.parts) }
+    invariant every at, district in districts {
+      every village in district.parts { owners.has((at, unicode.name_key(village.folder))) }
+    }
+
+    if not is_village(feature) { continue }
+    (within, name) = (property(feature, "district"), property(feature, "village"))
+    at = district_at.get(unicode.name_key(within.text())) else fail within.error("has no outline")
+    village = read_region(feature, name, folder: village_folder(name.text()))
+    key = (at, unicode.name_key(village.folder))
+    if owners.get(key) is some(owner) {
+      if unicode.name_key(districts[at].parts[owner.part].name) == unicode.name_key(village.name) {
+        fail name.error("already has an outline")
+      }
+
+      fail name.error(
+        "would share a folder with features[{owner.feature}], which already has an outline"
+      )
+    }
+
+    owners[key] = Owner { feature: index, part: districts[at].parts.size }
+    districts[at].parts.push(village)
+  }
+}
 
 // Returns the districts, each with its villages. No two may share a folder. Names that differ only
 // in case count as the same, since they are one folder on some disks.
@@ -82,58 +165,13 @@ pub fn parse(source: [u8]) -> List<Region> {
 
   document = json.parse(source)
 
-  // This comes first, since a map in other units would be refused for its numbers.
+  // The datum comes first, since a map in other units would be refused for its numbers.
   check_datum(document.root())
   features = document.at("features").items().list()
-  for feature in features {
-    check_datum(feature)
-    check_datum(feature.at("geometry"))
-  }
+  check_datum_of_each(features)
 
-  var districts = List<Region>(), district_at = Map<Text, Size>()
-  for feature in features {
-    invariant every district in districts {
-      district.parts.is_empty() and district_at.has(unicode.name_key(district.folder))
-    }
-
-    if is_village(feature) { continue }
-    name = feature.at("properties").at("district")
-    district = read_region(feature, name, folder: name.text())
-    if district.name == flags_file { fail name.error("is the name of the list of flags") }
-    key = unicode.name_key(district.name)
-    if district_at.has(key) { fail name.error("already has an outline") }
-    district_at[key] = districts.size
-    districts.push(district)
-  }
-
-  // The feature that has each folder, in each district.
-  var owners = Map<(Size, Text), Size>()
-  for index, feature in features {
-    invariant every district in districts { places.have_own_folders(district.parts) }
-    invariant every at, district in districts {
-      every village in district.parts { owners.has((at, unicode.name_key(village.folder))) }
-    }
-
-    if not is_village(feature) { continue }
-    (district, name) =
-      (feature.at("properties").at("district"), feature.at("properties").at("village"))
-    at = district_at.get(unicode.name_key(district.text()))
-      else fail district.error("has no outline")
-    village = read_region(feature, name, folder: village_folder(name.text()))
-    key = (at, unicode.name_key(village.folder))
-    if owners.get(key) is some(owner) {
-      owner_name = features[owner].at("properties").at("village").text()
-      if unicode.name_key(owner_name) == unicode.name_key(village.name) {
-        fail name.error("already has an outline")
-      }
-
-      fail name.error("would share a folder with features[{owner}], which already has an outline")
-    }
-
-    owners[key] = index
-    districts[at].parts.push(village)
-  }
-
-  if owners.is_empty() { fail document.at("features").error("must include a village") }
+  var districts = read_districts(features)
+  add_villages(edit districts, features)
+  if not features.any(is_village) { fail document.at("features").error("must include a village") }
   districts
 }

@@ -301,9 +301,9 @@ pub proof fn parts_share_out_every_point(
   claim encloses(whole, point) == (encloses(one_part, point) != encloses(other_part, point))
 
   ring_in_two_halves(start, one_side, end, other_side, point)
-  ring_in_two_halves(start, one_side, end, border.reversed(), point)
 
   // Each part has one half of the whole, and the border, whose crossings cancel out.
+  ring_in_two_halves(start, one_side, end, border.reversed(), point)
   ring_in_two_halves(start, border, end, other_side, point)
   crossings_reversed([start] + border + [end], point)
 }
@@ -313,7 +313,6 @@ pub proof fn first_corner_is_ignored(a: [Point], b: [Point], point: Point) {
   claim encloses(a + b, point) == encloses(b + a, point)
 
   if a.size > 0 and b.size > 0 {
-    prove b + a == [b[0]] + b[1..] + [a[0]] + a[1..]
     ring_in_two_halves(a[0], a[1..], b[0], b[1..], point)
 
     // The other ring has the same two halves.

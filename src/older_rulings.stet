@@ -2,9 +2,9 @@
 // its fingerprint of the readings covers only `lat`, `lon` and `accuracy_m` of an impossible
 // reading, where today's covers all of it.
 //
-// Each of them is a person's check that would have to be made again if it lapsed, and a run only
-// saves the rulings on its sheet, so they stay in the archives. One has to stand just where it did
-// when it was saved, so the older fingerprint can never be dropped or changed.
+// A run never rewrites such a ruling, so they are still in the archives. If one lapsed, a person
+// would have to check its visit again. So it has to stand just where it always did, and the older
+// fingerprint can't be dropped or changed.
 import json { Node }
 import ./fingerprints { Fingerprint }
 import ./rulings { Ruling }

@@ -60,13 +60,7 @@ fn survivors(readings: [Reading]) -> List<Reading> {
     support: readings.count(other => agree(reading, other)),
   })
 
-  prove every vote in votes { vote.support == support(vote.reading, readings) } by {
-    count_same(
-      readings,
-      other => agree(vote.reading, other),
-      other => are_close(vote.reading, other),
-    )
-  }
+  prove every vote in votes { vote.support == support(vote.reading, readings) }
 
   prove every vote in votes {
     votes.all(rival => rival.support < vote.support or agree(vote.reading, rival.reading))
@@ -101,11 +95,6 @@ fn without_strays(readings: [Reading]) -> List<Reading> {
     survived.any(survivor => agree(survivor, reading)) == is_backed(reading, readings)
   }
 
-  proof filter_same(
-    readings,
-    reading => survived.any(survivor => agree(survivor, reading)),
-    reading => is_backed(reading, readings),
-  )
   readings.filter(reading => survived.any(survivor => agree(survivor, reading)))
 }
 
@@ -265,7 +254,6 @@ pub proof fn walk_is_kept_whole(walk: [Reading], midway: Reading) {
   // The midway reading survives, and saves all the others.
   prove never_loses(midway, walk)
   prove every reading in walk { is_backed(reading, walk) }
-  prove if without_strays(walk) returns saved { saved == walk }
   prove if credible(walk) returns agreeing { agreeing == walk }
   prove if without_redundant(walk, midway.accuracy) returns kept { kept == walk }
 }

@@ -1,9 +1,8 @@
 // The lemma for the claims about where a run moves a visit.
 part of runs
 
-// These are the filings of a plan for the surveyed visits, whichever of the sheet's rulings were
-// saved. So each move is to a village on the map, by what was found or by the visit's row on the
-// sheet.
+// `filings` is a plan for the surveyed visits, with whichever of the sheet's rulings were saved.
+// Each of its moves is to a village on the map, and goes by what was found or by the visit's row.
 proof fn moves_are_justified(
   filings: [Filing],
   planned_for: [Visit],
@@ -26,6 +25,7 @@ proof fn moves_are_justified(
   claim every one in filings {
     if one.action is :move(to, _) { is_counted(to.district) and is_counted(to.village) }
   } by {
+    // A visit only ever belongs in a village on the map.
     if one.action is :move(to, _) { filing.home_is_counted(one.visit, to, districts) }
   }
 

@@ -68,12 +68,6 @@ proof fn rows_list_each_district(all: [Flow], rows: [Row], filings: [Filing]) {
       and rows.count(row => ends_in(one, row.district)) == 1
   } by {
     count_range(all, flow => goes(one, flow.from, flow.to))
-    count_same(
-      rows,
-      row => starts_in(one, row.district),
-      row => row.district == one.visit.place.district,
-    )
-    count_same(rows, row => ends_in(one, row.district), row => row.district == end_of(one))
   }
 }
 

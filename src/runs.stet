@@ -69,6 +69,7 @@ fn Outcome.save_rulings(
   signals: SignalQueue,
 ) {
   claim @filings == old @filings
+  claim @settled.size <= old @settled.size + settlements.size
   claim if @settled.size == old @settled.size + settlements.size { found == old found }
   claim every at in 0..found.size { settling.is_amended(found[at], (old found)[at], at, []) }
 
